@@ -1,0 +1,3 @@
+# Gallery Story Reshuffle
+
+Simulated museum kiosks share out a dead screen's chapters among the survivors.

@@ -1,0 +1,151 @@
+// What the curators supply: kiosks, one-way routes and the chapters of one story.
+import json { Json }
+
+// Each of these is a position in one of a Museum's lists.
+pub type KioskId = Size
+pub type ChapterId = Size
+
+pub type Seconds = Int where 0 <= it <= 4_294_967_295
+
+// Scripts and reports separate names with spaces.
+type Name = Text where is_one_word(it), "must be one word"
+
+fn is_one_word(name: Str) -> Bool {
+  not name.is_empty() and name.char_list().all(c => not c.is_space() and not c.is_unsafe_to_print())
+}
+
+// The node that holds every chapter's content. No kiosk may take its name.
+pub const archive_name = "archive"
+
+pub data Kiosk is Json {
+  name: Name,
+  seconds: Seconds,      // The viewing time that its chapters may add up to.
+  has: List<Text> = [],  // Equipment, such as sound or touch.
+}
+
+pub data Route { name: Text, stops: List<KioskId> }
+
+pub data Chapter {
+  name: Text,
+  seconds: Seconds,
+  importance: Int = 0,
+  is_optional: Bool = false,
+  needs: List<Text> = [],
+  prerequisites: List<ChapterId> = [],
+  homes: List<KioskId>,  // The kiosks that play it at opening.
+}
+
+// The chapters are in story order, so a chapter's prerequisites have smaller ids than it does.
+pub data Museum { kiosks: List<Kiosk>, routes: List<Route>, chapters: List<Chapter> }
+  where every route in routes {
+    every stop in route.stops { stop < kiosks.size }
+  },
+    every id, chapter in chapters {
+      every earlier in chapter.prerequisites { earlier < id }
+    }
+
+// The file's own shape, which refers to things by name.
+data MuseumFile is Json {
+  kiosks: List<Kiosk>,
+  routes: List<RouteEntry>,
+  chapters: List<ChapterEntry>,
+}
+
+data RouteEntry is Json { name: Name, stops: List<Name> }
+
+data ChapterEntry is Json {
+  name: Name,
+  seconds: Seconds,
+  importance: Int = 0,
+  optional: Bool = false,
+  needs: List<Text> = [],
+  after: List<Name> = [],
+  at: List<Name>,
+}
+
+pub data Mistake { message: Text }
+
+pub fn parse(source: [u8]) -> Museum {
+  file = json.decode_strict<MuseumFile>(source) catch e { fail Mistake { message: "{e}" } }
+  kiosk_ids = number("kiosk", file.kiosks.map(kiosk => kiosk.name))
+  chapter_ids = number("chapter", file.chapters.map(chapter => chapter.name))
+  _ = number("route", file.routes.map(route => route.name))
+  if kiosk_ids.has(archive_name) {
+    fail Mistake { message: "no kiosk may be named {archive_name}, which is the content store" }
+  }
+
+  routes = file.routes.map(entry => Route {
+    name: entry.name,
+    stops: look_up("route {entry.name}", "kiosk", entry.stops, kiosk_ids),
+  })
+
+  var chapters = List<Chapter>()
+  for id, entry in file.chapters {
+    owner = "chapter {entry.name}"
+    prerequisites = look_up(owner, "chapter", entry.after, chapter_ids)
+    if prerequisites.first_where(other => other >= id) is some(late) {
+      fail Mistake { message: "{owner} must be listed after {file.chapters[late].name}" }
+    }
+
+    homes = look_up(owner, "kiosk", entry.at, kiosk_ids)
+    if not routes.any(route => route.stops.any(stop => homes.has(stop))) {
+      fail Mistake { message: "{owner} isn't at a kiosk on any route" }
+    }
+
+    chapters.push(Chapter {
+      name: entry.name,
+      seconds: entry.seconds,
+      importance: entry.importance,
+      is_optional: entry.optional,
+      needs: entry.needs,
+      prerequisites,
+      homes,
+    })
+  }
+
+  Museum { kiosks: file.kiosks, routes, chapters }
+}
+
+fn number(kind: Str, names: [Text]) -> Map<Text, Size> {
+  var ids = Map<Text, Size>()
+  for id, name in names {
+    if ids.has(name) {
+      fail Mistake { message: "there's more than one {kind} named {name}" }
+    }
+
+    ids[name] = id
+  }
+
+  ids
+}
+
+fn look_up(owner: Str, kind: Str, names: [Name], ids: Map<Text, Size>) -> List<Size> {
+  var found = List<Size>()
+  for name in names {
+    id = ids.get(name) else fail Mistake { message: "{owner} names an unknown {kind}, {name}" }
+    if found.has(id) {
+      fail Mistake { message: "{owner} names the {kind} {name} twice" }
+    }
+
+    found.push(id)
+  }
+
+  found
+}
+
+// Whether visitors on this route meet the chapter at opening.
+pub fn Route.tells(self, chapter: Chapter) -> Bool { @stops.any(stop => chapter.homes.has(stop)) }
+
+// What each kiosk plays at opening.
+pub fn Museum.opening_playlists(self) -> List<List<ChapterId>> {
+  var playlists = List.filled(@kiosks.size, List<ChapterId>())
+  for id, chapter in @chapters {
+    for home in chapter.homes { playlists[home].push(id) }
+  }
+
+  playlists
+}
+
+pub fn Museum.chapter_names(self, ids: [ChapterId]) -> Text {
+  if ids.is_empty() { "nothing" } else { ids.map(id => @chapters[id].name).join(", ") }
+}

@@ -1,0 +1,34 @@
+const harbor: [u8] = embed "../examples/harbor.json"
+
+fn mistake_after_edit(before: Str, after: Str) -> Text {
+  _ = parse(harbor.replace(before, after)) catch e { return e.message }
+  "accepted"
+}
+
+test "names become positions" {
+  museum = parse(harbor)
+  expect museum.routes[1].stops == [0, 1, 3, 4, 5]
+  expect museum.chapters[3].prerequisites == [2]
+  expect museum.opening_playlists() == [[0, 1], [2, 3], [4, 5], [6, 7], [8], [9, 10]]
+  expect museum.routes[0].tells(museum.chapters[4])
+  expect not museum.routes[1].tells(museum.chapters[4])
+}
+
+test mistake_after_edit {
+  `"name": "quay"`, `"name": "lobby"`   => "there's more than one kiosk named lobby"
+  `"name": "town"`, `"name": "sea"`     => "there's more than one route named sea"
+  `"name": "storm"`, `"name": "fleet"`  => "there's more than one chapter named fleet"
+  `"exit"`, `"archive"`                 => "no kiosk may be named archive, which is the content store"
+  `"quay", "market"`, `"quay", "attic"` => "route town names an unknown kiosk, attic"
+  `"quay", "market"`, `"quay", "lobby"` => "route town names the kiosk lobby twice"
+  `["welcome"]`, `["hello"]`            => "chapter founding names an unknown chapter, hello"
+  `["welcome"]`, `["storm"]`            => "chapter founding must be listed after storm"
+  `["welcome"]`, `["founding"]`         => "chapter founding must be listed after founding"
+  `"quay", "market"`, `"quay"`          => "chapter auction isn't at a kiosk on any route"
+}
+
+test "a bad name, number or field is refused" {
+  expect mistake_after_edit(`"sea"`, `"open sea"`).contains("must be one word")
+  expect mistake_after_edit(`"seconds": 40`, `"seconds": -1`).contains("chapters[0].seconds")
+  expect mistake_after_edit(`"optional"`, `"optionl"`).contains("optionl")
+}
