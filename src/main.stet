@@ -2,6 +2,7 @@
 import cli
 import io
 import system
+import ./layout
 import ./museum
 import ./report
 
@@ -17,11 +18,16 @@ fn report_error(exit_code: u8, message: Str) -> u8 {
 fn main() -> u8 {
   options = cli.read<Options>("reshuffle") catch e { return cli.report(e) }
   source = io.read(options.museum.path()) catch e { return report_error(2, "{e}") }
-  site = museum.parse(source) catch e {
+  site = Frozen.of(museum.parse(source)) catch e {
     return report_error(2, "{options.museum.text()}: {e.message}")
   }
 
-  io.with_stdout(print => print(report.tour(site, site.opening_playlists()))) catch e {
+  opening = layout.opening(site) catch flaw {
+    message = report.describe_flaw(site.value, flaw)
+    return report_error(2, "{options.museum.text()}: at opening, {message}")
+  }
+
+  io.with_stdout(print => print(report.tour(site.value, opening.playlists))) catch e {
     return report_error(3, "the output is incomplete: {e}")
   }
 

@@ -1,12 +1,12 @@
-const harbor: [u8] = embed "../examples/harbor.json"
+import ./samples { harbor_json }
 
 fn mistake_after_edit(before: Str, after: Str) -> Text {
-  _ = parse(harbor.replace(before, after)) catch e { return e.message }
+  _ = parse(harbor_json.replace(before, after)) catch e { return e.message }
   "accepted"
 }
 
 test "names become positions" {
-  museum = parse(harbor)
+  museum = parse(harbor_json)
   expect museum.routes[1].stops == [0, 1, 3, 4, 5]
   expect museum.chapters[3].prerequisites == [2]
   expect museum.opening_playlists() == [[0, 1], [2, 3], [4, 5], [6, 7], [8], [9, 10]]

@@ -1,5 +1,6 @@
 // Puts a gallery into words.
 import unicode
+import ./layout { Flaw }
 import ./museum { ChapterId, Museum }
 
 // Lists what a visitor finds at each stop of each route.
@@ -21,4 +22,18 @@ pub fn tour(museum: Museum, playlists: [List<ChapterId>]) -> Text {
   }
 
   text
+}
+
+pub fn describe_flaw(museum: Museum, flaw: Flaw) -> Text {
+  chapters = museum.chapters
+  match flaw {
+    :lacks(kiosk, id, need) =>
+      "{chapters[id].name} needs {need}, which {museum.kiosks[kiosk].name} lacks"
+    :overfull(kiosk) =>
+      "{museum.kiosks[kiosk].name} holds more than its {museum.kiosks[kiosk].seconds}s"
+    :prerequisite_missing(route, id, prerequisite) =>
+      "route {route} reaches {chapters[id].name} without {chapters[prerequisite].name} before it"
+    :out_of_order(route, earlier, later) =>
+      "route {route} reaches {chapters[later].name} before {chapters[earlier].name}"
+  }
 }
