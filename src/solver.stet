@@ -1,0 +1,249 @@
+// A satisfiability solver that also understands weight limits. It learns a clause from each dead
+// end (CDCL), and always holds a solution, which the caller improves one preference at a time.
+
+// A variable or its negation. Variable v has the literals 2v and 2v + 1.
+pub type Literal = Int
+
+pub fn negate(literal: Literal) -> Literal { literal ^ 1 }
+
+pub data Weighted { literal: Literal, weight: Int }
+
+pub type Verdict = granted | impossible | gave_up
+
+// The weights of the true literals may add up to at most `capacity`.
+type Limit { items: List<Weighted>, capacity: Int }
+
+// Why a literal is true.
+type Reason = chosen | clause(Size) | limit(Size)
+
+type Variable {
+  level: Size = 0,
+  reason: Reason = :chosen,
+  trail_position: Size = 0,
+  last_value: Literal,
+  limit: Size? = none,
+}
+
+pub type Solver {
+  variables: List<Variable> = [],
+  // The next two are indexed by literal. A clause is watched by its first two literals.
+  is_true: List<Bool> = [],
+  watchers: List<List<Size>> = [],
+  clauses: List<List<Literal>> = [],
+  limits: List<Limit> = [],
+  // The true literals in the order that they were set, and where each level of choice begins.
+  trail: List<Literal> = [],
+  level_starts: List<Size> = [],
+  propagated: Size = 0,
+  // Each variable's true literal in the latest solution.
+  solution: List<Literal> = [],
+  // The variables from recent dead ends, which are chosen before any others.
+  contested: List<Size> = [],
+}
+
+pub fn Solver.new() -> Solver { Solver {} }
+
+// Returns a literal that starts out false. Every clause and limit has to hold while all of these
+// are false, so that there's a solution to begin from.
+pub fn Solver.add_variable(edit self) -> Literal {
+  literal = 2 * @variables.size
+  @variables.push(Variable { last_value: negate(literal) })
+  @solution.push(negate(literal))
+  @is_true.grow_by(2, false)
+  @watchers.grow_by(2, [])
+  literal
+}
+
+// At least one of these has to hold. Add all clauses and limits before the first preference.
+pub fn Solver.add_clause(edit self, take literals: List<Literal>) {
+  require literals.size >= 2, literals.any(literal => @holds(literal))
+
+  _ = @watch(literals)
+}
+
+// A variable may be in only one limit.
+pub fn Solver.add_limit(edit self, take items: List<Weighted>, capacity: Int) {
+  require capacity >= 0, items.all(item => item.weight >= 0 and not @holds(item.literal))
+
+  for item in items { @variables[item.literal / 2].limit = @limits.size }
+  @limits.push(Limit { items, capacity })
+}
+
+// Whether the literal is true in the current solution.
+pub fn Solver.holds(self, literal: Literal) -> Bool { @solution[literal / 2] == literal }
+
+// Makes the literal hold from now on, if that's possible beside every preference granted so far.
+// It gives up after `max_dead_ends`.
+pub fn Solver.prefer(edit self, wanted: Literal, max_dead_ends: Int) -> Verdict {
+  verdict = if @holds(wanted) { Verdict.granted } else { @search(wanted, max_dead_ends) }
+  @undo_to(0)
+  if verdict is :granted and not @is_true[wanted] { @set(wanted, :chosen) }
+  if @propagate() is not none { panic("a granted preference contradicts its own solution") }
+  verdict
+}
+
+fn Solver.search(edit self, wanted: Literal, max_dead_ends: Int) -> Verdict {
+  var dead_ends = 0, next_variable = 0
+  @contested.clear()
+  loop {
+    if @propagate() is some(conflict) {
+      if dead_ends == max_dead_ends { return :gave_up }
+      dead_ends += 1
+      @learn_from(conflict)
+      next_variable = 0
+      continue
+    }
+
+    if @is_true[negate(wanted)] { return :impossible }
+    choice = if @is_true[wanted] { @next_choice(edit next_variable) else break } else { wanted }
+    @level_starts.push(@trail.size)
+    @set(choice, :chosen)
+  }
+
+  for literal in @trail { @solution[literal / 2] = literal }
+  :granted
+}
+
+fn Solver.is_open(self, variable: Size) -> Bool {
+  not @is_true[2 * variable] and not @is_true[2 * variable + 1]
+}
+
+// Every variable before `next_variable` already has a value.
+fn Solver.next_choice(edit self, edit next_variable: Int) -> Literal? {
+  while @contested.pop() is some(variable) {
+    if @is_open(variable) { return @variables[variable].last_value }
+  }
+
+  while next_variable < @variables.size {
+    if @is_open(next_variable) { return @solution[next_variable] }
+    next_variable += 1
+  }
+
+  none
+}
+
+fn Solver.set(edit self, literal: Literal, reason: Reason) {
+  edit variable = @variables[literal / 2]
+  variable.level = @level_starts.size
+  variable.reason = reason
+  variable.trail_position = @trail.size
+  variable.last_value = literal
+  @is_true[literal] = true
+  @trail.push(literal)
+}
+
+fn Solver.undo_to(edit self, level: Size) {
+  start = @level_starts.get(level) else return
+  for literal in @trail[start..] { @is_true[literal] = false }
+  @trail.truncate(start)
+  @level_starts.truncate(level)
+  @propagated = start
+}
+
+fn Solver.watch(edit self, take literals: List<Literal>) -> Size {
+  id = @clauses.size
+  @watchers[literals[0]].push(id)
+  @watchers[literals[1]].push(id)
+  @clauses.push(literals)
+  id
+}
+
+// Sets every literal that's forced. At a dead end, returns a clause whose literals are all false.
+fn Solver.propagate(edit self) -> List<Literal>? {
+  while @trail.get(@propagated) is some(literal) {
+    @propagated += 1
+    if @propagate_clauses(negate(literal)) is some(conflict) { return conflict }
+    if @variables[literal / 2].limit is some(id) and @propagate_limit(id) is some(conflict) {
+      return conflict
+    }
+  }
+
+  none
+}
+
+fn Solver.propagate_clauses(edit self, falsified: Literal) -> List<Literal>? {
+  for at in reverse 0..@watchers[falsified].size {
+    id = @watchers[falsified][at]
+    if @clauses[id][0] == falsified { @clauses[id].swap(0, 1) }
+    other = @clauses[id][0]
+    if @is_true[other] { continue }
+
+    if @clauses[id][2..].find_where(literal => not @is_true[negate(literal)]) is some(spare) {
+      @clauses[id].swap(1, spare + 2)
+      _ = @watchers[falsified].swap_remove(at)
+      @watchers[@clauses[id][1]].push(id)
+    } else if @is_true[negate(other)] {
+      return @clauses[id]
+    } else {
+      @set(other, :clause(id))
+    }
+  }
+
+  none
+}
+
+fn Solver.propagate_limit(edit self, id: Size) -> List<Literal>? {
+  used = @limits[id].items.sum(item => if @is_true[item.literal] { item.weight } else { 0 })
+  room = @limits[id].capacity - used
+  if room < 0 { return @users_of(id, @trail.size) }
+
+  for at in 0..@limits[id].items.size {
+    item = @limits[id].items[at]
+    if item.weight > room and @is_open(item.literal / 2) { @set(negate(item.literal), :limit(id)) }
+  }
+
+  none
+}
+
+// The negations of the limit's literals that were true before this point in the trail.
+fn Solver.users_of(self, id: Size, trail_position: Size) -> List<Literal> {
+  @limits[id].items.filter_map(item => {
+    was_true =
+      @is_true[item.literal] and @variables[item.literal / 2].trail_position < trail_position
+    if was_true { negate(item.literal) } else { none }
+  })
+}
+
+// The false literals that forced this one.
+fn Solver.causes_of(self, literal: Literal) -> List<Literal> {
+  variable = @variables[literal / 2]
+  match variable.reason {
+    :clause(id) => @clauses[id].filter(other => other != literal)
+    :limit(id) => @users_of(id, variable.trail_position)
+    :chosen => panic("a choice has no causes")
+  }
+}
+
+// Traces a dead end back to a single literal of the latest level, learns a clause that rules the
+// dead end out, and goes back to the level at which that clause forces something.
+fn Solver.learn_from(edit self, conflict: [Literal]) {
+  var learned = List<Literal>(), seen = Set<Size>(), causes = copy conflict
+  var unexplained = 0, at = @trail.size
+  loop {
+    for literal in causes {
+      level = @variables[literal / 2].level
+      if level == 0 or seen.has(literal / 2) { continue }
+      seen.add(literal / 2)
+      if level == @level_starts.size { unexplained += 1 } else { learned.push(literal) }
+    }
+
+    at = @trail[..at].find_last_where(literal => seen.has(literal / 2))
+      else panic("a dead end involves the latest choice")
+    unexplained -= 1
+    if unexplained == 0 { break }
+    causes = @causes_of(@trail[at])
+  }
+
+  @contested.extend(seen.keys())
+  forced = negate(@trail[at])
+  learned.sort_by(literal => -@variables[literal / 2].level)
+  if learned.first() is some(latest) {
+    @undo_to(@variables[latest / 2].level)
+    learned.insert(0, forced)
+    id = @watch(learned)
+    @set(forced, :clause(id))
+  } else {
+    @undo_to(0)
+    @set(forced, :chosen)
+  }
+}
