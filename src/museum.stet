@@ -136,6 +136,13 @@ fn look_up(owner: Str, kind: Str, names: [Name], ids: Map<Text, Size>) -> List<S
 // Whether visitors on this route meet the chapter at opening.
 pub fn Route.tells(self, chapter: Chapter) -> Bool { @stops.any(stop => chapter.homes.has(stop)) }
 
+// The chapters that visitors on this route meet at opening.
+pub fn Museum.story_of(self, route: Route) -> List<ChapterId> {
+  ids_below(@chapters.size).filter(id => route.tells(@chapters[id]))
+}
+
+pub fn ids_below(count: Size) -> List<Size> { List.filled_by(count, id => Size(id)) }
+
 // What each kiosk plays at opening.
 pub fn Museum.opening_playlists(self) -> List<List<ChapterId>> {
   var playlists = List.filled(@kiosks.size, List<ChapterId>())

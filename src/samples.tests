@@ -1,6 +1,56 @@
 // Museums that several modules' tests share.
-import ./museum { Museum }
+import random
+import ./layout
+import ./museum { Chapter, Kiosk, Museum, Route, ids_below }
 
 pub const harbor_json: [u8] = embed "../examples/harbor.json"
 
 pub fn harbor() -> Frozen<Museum> { Frozen.of(museum.parse(harbor_json)) }
+
+// A tight museum with a valid opening layout. Its routes branch, and some run against the others.
+pub fn random_museum(
+  edit rng: random.Rng,
+  kiosk_count: Size,
+  chapter_count: Size,
+) -> Frozen<Museum> {
+  kiosks = List.filled_by(kiosk_count, id => Kiosk {
+    name: "k{id}",
+    seconds: 10 * rng.between(2, 6),
+    has: if rng.chance(0.6) { ["sound"] } else { [] },
+  })
+
+  routes = List.filled_by(rng.between(1, 3), id => {
+    var stops = ids_below(kiosk_count).filter(_ => rng.chance(0.75))
+    if id > 0 and rng.chance(0.1) { rng.shuffle(edit stops) }
+    Route { name: "r{id}", stops }
+  })
+
+  var chapters = List<Chapter>()
+  for attempt in 0..4 * chapter_count {
+    if chapters.size == chapter_count { break }
+    progress = min(chapters.size + attempt / 4, chapter_count - 1)
+    var homes: List<Size> = [progress * kiosk_count / chapter_count]
+    if rng.chance(0.2) { homes.push_unique(rng.below(kiosk_count)) }
+    chapter = Chapter {
+      name: "c{chapters.size}",
+      seconds: 10 * rng.between(0, 3),
+      importance: rng.below(3),
+      is_optional: rng.chance(0.4),
+      needs: if rng.chance(0.25) { ["sound"] } else { [] },
+      prerequisites: rng.sample(ids_below(chapters.size), rng.below(3)),
+      homes,
+    }
+
+    _ = layout.opening(Frozen.of(Museum {
+      kiosks,
+      routes,
+      chapters: chapters + [chapter],
+    })) catch _ {
+      continue
+    }
+
+    if routes.any(route => route.tells(chapter)) { chapters.push(chapter) }
+  }
+
+  Frozen.of(Museum { kiosks, routes, chapters })
+}

@@ -21,6 +21,7 @@ type Variable {
   reason: Reason = :chosen,
   trail_position: Size = 0,
   last_value: Literal,
+  is_likely: Bool,
   limit: Size? = none,
 }
 
@@ -44,10 +45,10 @@ pub type Solver {
 pub fn Solver.new() -> Solver { Solver {} }
 
 // Returns a literal that starts out false. Every clause and limit has to hold while all of these
-// are false, so that there's a solution to begin from.
-pub fn Solver.add_variable(edit self) -> Literal {
+// are false, so that there's a solution to begin from. Searches try a likely one as true first.
+pub fn Solver.add_variable(edit self, is_likely: Bool = false) -> Literal {
   literal = 2 * @variables.size
-  @variables.push(Variable { last_value: negate(literal) })
+  @variables.push(Variable { last_value: negate(literal), is_likely })
   @solution.push(negate(literal))
   @is_true.grow_by(2, false)
   @watchers.grow_by(2, [])
@@ -56,14 +57,15 @@ pub fn Solver.add_variable(edit self) -> Literal {
 
 // At least one of these has to hold. Add all clauses and limits before the first preference.
 pub fn Solver.add_clause(edit self, take literals: List<Literal>) {
-  require literals.size >= 2, literals.any(literal => @holds(literal))
+  require literals.size >= 2
 
+  if not literals.any(literal => @holds(literal)) { panic("a clause rules out the first solution") }
   _ = @watch(literals)
 }
 
-// A variable may be in only one limit.
+// The items are variables, not their negations, and each may be in only one limit.
 pub fn Solver.add_limit(edit self, take items: List<Weighted>, capacity: Int) {
-  require capacity >= 0, items.all(item => item.weight >= 0 and not @holds(item.literal))
+  require capacity >= 0, items.all(item => item.weight >= 0 and item.literal % 2 == 0)
 
   for item in items { @variables[item.literal / 2].limit = @limits.size }
   @limits.push(Limit { items, capacity })
@@ -115,7 +117,11 @@ fn Solver.next_choice(edit self, edit next_variable: Int) -> Literal? {
   }
 
   while next_variable < @variables.size {
-    if @is_open(next_variable) { return @solution[next_variable] }
+    if @is_open(next_variable) {
+      if @variables[next_variable].is_likely { return 2 * next_variable }
+      return @solution[next_variable]
+    }
+
     next_variable += 1
   }
 
@@ -153,8 +159,8 @@ fn Solver.propagate(edit self) -> List<Literal>? {
   while @trail.get(@propagated) is some(literal) {
     @propagated += 1
     if @propagate_clauses(negate(literal)) is some(conflict) { return conflict }
-    if @variables[literal / 2].limit is some(id) and @propagate_limit(id) is some(conflict) {
-      return conflict
+    if literal % 2 == 0 and @variables[literal / 2].limit is some(id) {
+      if @propagate_limit(id) is some(conflict) { return conflict }
     }
   }
 

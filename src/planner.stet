@@ -1,0 +1,209 @@
+// Decides where the chapters go when kiosks are down. The answer depends only on the museum and the
+// situation, so kiosks that agree on the situation agree on the layout without electing a leader.
+import ./layout { Layout, Playlist }
+import ./museum { ChapterId, KioskId, Museum, Route }
+import ./solver { Literal, Solver, Weighted, negate }
+
+// Both lists are in increasing order.
+pub data Situation {
+  down: List<KioskId> = [],
+  unavailable: List<ChapterId> = [],  // No node in reach has these chapters' content.
+}
+
+// A chapter that a route had at opening, and so should keep.
+pub data Wish { route: Size, chapter: ChapterId }
+
+pub data Plan {
+  situation: Situation,
+  layout: Layout,
+  undecided: List<Wish>,  // The search gave up on these before it knew whether they could be kept.
+}
+
+// Packing chapters is NP-hard, so each question gets a fixed effort. It's counted in dead ends and
+// not in time, so that every kiosk stops at the same point.
+const usual_max_dead_ends = 2000
+
+// Keeps each wish, from the highest rank down, if any layout can keep it beside those above it.
+// Then leaves chapters at their homes where it can, and otherwise near them.
+pub fn plan(
+  museum: Frozen<Museum>,
+  situation: Situation,
+  max_dead_ends: Int = usual_max_dead_ends,
+) -> Plan {
+  var puzzle = Puzzle(museum.value, situation), undecided = List<Wish>()
+  for wish in ranked_wishes(museum.value) {
+    is_met = puzzle.is_met(wish.route, wish.chapter) else continue
+    if puzzle.solver.prefer(is_met, max_dead_ends) is :gave_up { undecided.push(wish) }
+  }
+
+  for literal in puzzle.least_disruption(museum.value) {
+    _ = puzzle.solver.prefer(literal, max_dead_ends)
+  }
+
+  layout = Layout(museum, puzzle.playlists(museum.kiosks.size)) catch _ {
+    panic("the planner proposed a layout that breaks a rule")
+  }
+
+  Plan { situation, layout, undecided }
+}
+
+// Required chapters come first, then the more important, then the earlier in the story.
+fn ranked_wishes(museum: Museum) -> List<Wish> {
+  var wishes = List<Wish>()
+  for id, chapter in museum.chapters {
+    for at, route in museum.routes {
+      if route.tells(chapter) { wishes.push(Wish { route: at, chapter: id }) }
+    }
+  }
+
+  wishes.sort_by(wish => {
+    chapter = museum.chapters[wish.chapter]
+    (chapter.is_optional, -i128(chapter.importance))
+  })
+
+  wishes
+}
+
+// The layout rules, as the solver's clauses. A literal is none where it can't be true.
+type Puzzle {
+  solver: Solver = Solver(),
+  // plays[chapter][kiosk]
+  plays: List<List<Literal?>> = [],
+  // met_within[chapter][route][n]: the chapter is at one of the route's first n stops.
+  met_within: List<List<List<Literal?>>> = [],
+}
+
+fn Puzzle.new(museum: Museum, situation: Situation) -> Puzzle {
+  var puzzle = Puzzle {}
+  for id in 0..museum.chapters.size { puzzle.add_chapter(museum, situation, id) }
+  for kiosk in 0..museum.kiosks.size { puzzle.limit_seconds(museum, kiosk) }
+  for route in 0..museum.routes.size { puzzle.keep_order(museum, route) }
+  puzzle
+}
+
+fn Puzzle.is_met(self, route: Size, id: ChapterId) -> Literal? {
+  within = @met_within[id][route]
+  within[within.size - 1]
+}
+
+fn Puzzle.add_chapter(edit self, museum: Museum, situation: Situation, id: ChapterId) {
+  var plays = List<Literal?>()
+  for kiosk in 0..museum.kiosks.size {
+    is_in_reach = not situation.down.has(kiosk) and not situation.unavailable.has(id)
+    plays.push(if is_in_reach { @add_placement(museum, id, kiosk) } else { none })
+  }
+
+  @met_within.push(museum.routes.map(route => running_any(edit @solver, route, plays)))
+  @plays.push(plays)
+}
+
+fn Puzzle.add_placement(edit self, museum: Museum, id: ChapterId, kiosk: KioskId) -> Literal? {
+  chapter = museum.chapters[id]
+  host = museum.kiosks[kiosk]
+  if chapter.seconds > host.seconds or not chapter.needs.all(need => host.has.has(need)) {
+    return none
+  }
+
+  // A prerequisite at this same kiosk comes earlier, since a playlist is in story order.
+  var conditions = List<Literal>()
+  for at, route in museum.routes {
+    stop = route.stops.find(kiosk) else continue
+    for prerequisite in chapter.prerequisites {
+      conditions.push(try @met_within[prerequisite][at][stop + 1])
+    }
+  }
+
+  plays = @solver.add_variable(is_likely: chapter.homes.has(kiosk))
+  for condition in conditions { @solver.add_clause([negate(plays), condition]) }
+  plays
+}
+
+// For each n, whether any of the route's first n stops plays the chapter.
+fn running_any(edit solver: Solver, route: Route, plays: [Literal?]) -> List<Literal?> {
+  var within: List<Literal?> = [none]
+  for at, stop in route.stops { within.push(either(edit solver, within[at], plays[stop])) }
+  within
+}
+
+fn either(edit solver: Solver, first: Literal?, second: Literal?) -> Literal? {
+  a = first else return second
+  b = second else return first
+  a_or_b = solver.add_variable()
+  solver.add_clause([negate(a), a_or_b])
+  solver.add_clause([negate(b), a_or_b])
+  solver.add_clause([negate(a_or_b), a, b])
+  a_or_b
+}
+
+fn Puzzle.limit_seconds(edit self, museum: Museum, kiosk: KioskId) {
+  var items = List<Weighted>()
+  for id, chapter in museum.chapters {
+    literal = @plays[id][kiosk] else continue
+    items.push(Weighted { literal, weight: chapter.seconds })
+  }
+
+  @solver.add_limit(items, museum.kiosks[kiosk].seconds)
+}
+
+// If the route meets a chapter at all, it does so no later than any chapter that used to follow it.
+fn Puzzle.keep_order(edit self, museum: Museum, at: Size) {
+  route = museum.routes[at]
+  told = museum.story_of(route)
+  for stop_count in 1..route.stops.size {
+    var is_later_met: Literal? = none
+    for id in reverse told {
+      is_met = @is_met(at, id) else continue
+      is_met_so_far = @met_within[id][at][stop_count]
+      if is_later_met is some(later) and is_met_so_far != is_met {
+        var clause: List<Literal> = [negate(later), negate(is_met)]
+        if is_met_so_far is some(so_far) { clause.push(so_far) }
+        @solver.add_clause(clause)
+      }
+
+      is_later_met = either(edit @solver, is_later_met, is_met_so_far)
+    }
+  }
+}
+
+// Each chapter should stay at its homes, and shouldn't be anywhere else. The farthest places are
+// ruled out first, so a chapter that has to move ends up close to the room that it explains.
+fn Puzzle.least_disruption(self, museum: Museum) -> List<Literal> {
+  var stays = List<Literal>(), moves = List<(Int, Literal)>()
+  for id, chapter in museum.chapters {
+    for kiosk, placement in @plays[id] {
+      plays = placement else continue
+      if chapter.homes.has(kiosk) {
+        stays.push(plays)
+      } else {
+        moves.push((stops_between(museum, kiosk, chapter.homes), negate(plays)))
+      }
+    }
+  }
+
+  moves.sort_by_int(((distance, _)) => -distance)
+  stays + moves.map(((_, literal)) => literal)
+}
+
+// A kiosk that shares no route with a home is farther away than any that does.
+fn stops_between(museum: Museum, kiosk: KioskId, homes: [KioskId]) -> Int {
+  var nearest = museum.kiosks.size
+  for route in museum.routes {
+    here = route.stops.find(kiosk) else continue
+    for at, stop in route.stops {
+      if homes.has(stop) { nearest = min(nearest, (at - here).abs()) }
+    }
+  }
+
+  nearest
+}
+
+fn Puzzle.playlists(self, kiosk_count: Size) -> List<Playlist> {
+  var playlists = List.filled(kiosk_count, Playlist())
+  for id, placements in @plays {
+    for kiosk, placement in placements {
+      if placement is some(plays) and @solver.holds(plays) { playlists[kiosk].push(id) }
+    }
+  }
+
+  playlists
+}
