@@ -1,0 +1,236 @@
+// What one kiosk is playing, and when that may change. All of it is on the kiosk's disk, so it
+// outlasts a crash.
+//
+// Kiosks never switch at the same instant, so they rely on promises: "this chapter stays on my
+// screen until then". A screen promises a chapter for no longer than it has been promised the
+// chapter's prerequisites, and takes it off only when that promise runs out. A lost message can
+// therefore blank a chapter, but can't leave one playing without its prerequisites.
+import ./layout { Layout, Playlist, suits }
+import ./museum { ChapterId, KioskId, Museum, Seconds }
+
+// Seconds since the museum opened.
+pub type Time = Size
+
+// The chapter stays at least until just before this time.
+pub data Promise { chapter: ChapterId, until: Time }
+
+// What a kiosk knows at one moment.
+pub data Heard {
+  promises: List<List<Promise>>,  // By kiosk.
+  now: Time,
+  horizon: Time,  // The furthest that it may promise.
+}
+
+pub data Session { visitor: Text, times_out_at: Time }
+
+pub type Screen {
+  pub readonly museum: Frozen<Museum>,
+  pub readonly kiosk: KioskId,
+  pub readonly stored: Set<ChapterId>,  // The chapters whose content is here.
+  pub readonly playing: List<Promise>,
+  pub readonly session: Session? = none,
+}
+  claim @kiosk < @museum.kiosks.size
+  claim every slot in @playing {
+    slot.chapter < @museum.chapters.size and @stored.has(slot.chapter)
+  }
+  claim suits(@museum.value, @kiosk, @playlist())
+  // Nothing is taken from a visitor, or added, while their session lasts.
+  claim every method {
+    if (old @session) is not none { @playlist() == (old self).playlist() }
+  }
+  // Only the passing of time and the visitor's leaving end a session.
+  claim every method except [time_out, leave] {
+    if (old @session) is not none { @session == old @session }
+  }
+
+// A screen as it was installed, with every chapter promised until the given time.
+pub fn Screen.new(opening: Layout, kiosk: KioskId, until: Time) -> Screen {
+  require kiosk < opening.playlists.size
+
+  playlist = opening.playlists[kiosk]
+  playing = playlist.map(chapter => Promise { chapter, until })
+  Screen { museum: opening.museum, kiosk, stored: Set.of(playlist), playing }
+}
+
+pub fn Screen.playlist(self) -> Playlist { @playing.map(slot => slot.chapter) }
+
+pub fn Screen.store(edit self, chapter: ChapterId) { @stored.add(chapter) }
+
+// The session times out once the visitor has had time for every chapter, and `idle_limit` more.
+// Returns false if someone else is using the screen or there's nothing on it.
+pub fn Screen.visit(edit self, visitor: Str, now: Time, idle_limit: Seconds) -> Bool {
+  if @session is not none or @playing.is_empty() { return false }
+  seconds = @playing.sum(slot => @museum.chapters[slot.chapter].seconds)
+  @session = Session { visitor, times_out_at: now + seconds + idle_limit }
+  true
+}
+
+// Returns false if this visitor has no session here.
+pub fn Screen.leave(edit self, visitor: Str) -> Bool {
+  claim result == ((old @session) is some(session) and session.visitor == visitor)
+  claim @session == if result { none } else { old @session }
+
+  if @session?.visitor != visitor { return false }
+  @session = none
+  true
+}
+
+// Ends a session whose time is up, and returns it.
+pub fn Screen.time_out(edit self, now: Time) -> Session? {
+  claim if (old @session) is some(session) {
+    @session == if now < session.times_out_at { session } else { none }
+  }
+
+  if now < (try @session).times_out_at { return none }
+  @session.take()
+}
+
+// Moves as near to `target` as the promises and the visitor allow.
+pub fn Screen.update(edit self, target: Playlist, heard: Heard) {
+  proved require every id in target { id < @museum.chapters.size }
+  proved require suits(@museum.value, @kiosk, target)
+
+  // No promise is broken.
+  claim every was in old @playing {
+    was.until <= heard.now or is_promised(@playing, was.chapter, was.until)
+  }
+
+  // No new promise outlasts the chapter's prerequisites.
+  claim every slot in @playing {
+    slot.until <= heard.now
+      or is_promised(old @playing, slot.chapter, slot.until)
+      or is_backed(@museum.value, @kiosk, slot, @playing, heard)
+  }
+
+  // With no visitor, nothing plays beyond its promise.
+  claim if @session is none {
+    every slot in @playing { slot.until > heard.now }
+  }
+
+  next = @playable(target, heard)
+  if @session is none and keeps_promises(@playing, next, heard.now) {
+    @playing = next
+  } else if @session is none {
+    @playing = @renewed(next, heard).filter(slot => slot.until > heard.now)
+  } else {
+    @playing = @renewed(next, heard)
+  }
+}
+
+// The part of `target` that has its content and its prerequisites.
+fn Screen.playable(self, target: Playlist, heard: Heard) -> List<Promise> {
+  proved require every id in target { id < @museum.chapters.size }
+  claim every slot in result {
+    target.has(slot.chapter) and @stored.has(slot.chapter) and slot.until > heard.now
+  }
+
+  claim every slot in result { is_backed(@museum.value, @kiosk, slot, result, heard) }
+  claim result.sum(slot => @museum.chapters[slot.chapter].seconds)
+    <= target.sum(id => @museum.chapters[id].seconds)
+
+  var next = List<Promise>()
+  for chapter in target {
+    until = @backed_until(chapter, next, heard, heard.horizon)
+    if until > heard.now and @stored.has(chapter) { next.push(Promise { chapter, until }) }
+  }
+
+  next
+}
+
+// What's playing now, while a switch to `next` has to wait. Only the chapters that the switch will
+// keep are promised any further, so that the others run out.
+fn Screen.renewed(self, next: [Promise], heard: Heard) -> List<Promise> {
+  claim result.size == @playing.size
+  claim every at, slot in result {
+    slot.chapter == @playing[at].chapter and slot.until >= @playing[at].until
+  }
+
+  claim every at, slot in result {
+    slot.until == @playing[at].until or is_backed(@museum.value, @kiosk, slot, result, heard)
+  }
+
+  var renewed = List<Promise>()
+  for slot in @playing {
+    until = @backed_until(slot.chapter, renewed, heard, promised_until(next, slot.chapter))
+    renewed.push(Promise { ..slot, until: max(slot.until, until) })
+  }
+
+  renewed
+}
+
+// How long every route through this kiosk is promised all of the chapter's prerequisites, either at
+// an earlier stop or in `earlier_here`. It's at most `limit`.
+fn Screen.backed_until(
+  self,
+  chapter: ChapterId,
+  earlier_here: [Promise],
+  heard: Heard,
+  limit: Time,
+) -> Time {
+  proved require chapter < @museum.chapters.size
+  claim result == 0
+    or is_backed(@museum.value, @kiosk, Promise { chapter, until: result }, earlier_here, heard)
+
+  var until = limit
+  for route in @museum.routes {
+    here = route.stops.find(@kiosk) else continue
+    for prerequisite in @museum.chapters[chapter].prerequisites {
+      upstream = heard.longest_promise(route.stops[..here], prerequisite)
+      until = min(until, max(upstream, promised_until(earlier_here, prerequisite)))
+    }
+  }
+
+  until
+}
+
+fn Heard.longest_promise(self, stops: [KioskId], chapter: ChapterId) -> Time {
+  claim result == 0 or is_promised_at(self, stops, chapter, result)
+
+  var longest: Time = 0
+  for stop in stops {
+    longest = max(longest, promised_until(@promises[stop], chapter))
+  }
+
+  longest
+}
+
+// A chapter with no promise counts as having run out at opening.
+fn promised_until(promises: [Promise], chapter: ChapterId) -> Time {
+  claim result == 0 or is_promised(promises, chapter, result)
+
+  promises.first_where(slot => slot.chapter == chapter)?.until else 0
+}
+
+fn keeps_promises(before: [Promise], after: [Promise], now: Time) -> Bool {
+  before.all(was => was.until <= now or promised_until(after, was.chapter) >= was.until)
+}
+
+spec fn is_promised(promises: [Promise], chapter: ChapterId, until: Time) -> Bool {
+  any slot in promises { slot.chapter == chapter and slot.until >= until }
+}
+
+spec fn is_promised_at(heard: Heard, stops: [KioskId], chapter: ChapterId, until: Time) -> Bool {
+  any stop in stops {
+    stop < heard.promises.size and is_promised(heard.promises[stop], chapter, until)
+  }
+}
+
+// On every route through the kiosk, each prerequisite is promised for as long as the chapter is, at
+// this kiosk or at an earlier stop.
+spec fn is_backed(
+  museum: Museum,
+  kiosk: KioskId,
+  slot: Promise,
+  here: [Promise],
+  heard: Heard,
+) -> Bool {
+  slot.chapter < museum.chapters.size and every route in museum.routes {
+    if route.stops.find(kiosk) is some(at) {
+      every prerequisite in museum.chapters[slot.chapter].prerequisites {
+        is_promised(here, prerequisite, slot.until)
+          or is_promised_at(heard, route.stops[..at], prerequisite, slot.until)
+      }
+    }
+  }
+}
