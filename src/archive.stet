@@ -1,0 +1,19 @@
+// The archive's rules. It has every chapter's content and no screen, and it decides nothing.
+import ./museum { Museum, ids_below }
+import ./protocol { Envelope, News, Status, archive_id, gossip_to_kiosks }
+import ./screen { Time }
+
+pub fn status(museum: Museum, now: Time) -> Frozen<Status> {
+  Frozen.of(Status { made_at: now, stored: Set.of(ids_below(museum.chapters.size)) })
+}
+
+pub fn tick(museum: Museum, now: Time) -> List<Envelope> {
+  var news: News = List.filled(museum.kiosks.size, none)
+  news.push(status(museum, now))
+  gossip_to_kiosks(museum, archive_id(museum), news)
+}
+
+pub fn receive(envelope: Envelope) -> Envelope? {
+  :fetch(chapter) = envelope.message else return none
+  Envelope { from: envelope.to, to: envelope.from, message: :content(chapter) }
+}

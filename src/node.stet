@@ -1,0 +1,179 @@
+// The rules that every kiosk follows. There's no leader, and any number of survivors can act.
+//
+// Each second a kiosk works out who has gone silent, plans for that situation, and fetches the
+// content for its own part. It adopts the plan once all the survivors say that they're ready for
+// the same situation. Its screen then moves to the new playlist as promises and visitors allow.
+import ./archive
+import ./layout { Layout, Playlist }
+import ./museum { ChapterId, KioskId, Museum, Seconds, ids_below }
+import ./planner { Plan, Situation }
+import ./protocol { Envelope, News, NodeId, Status, gossip_to_kiosks }
+import ./screen { Heard, Screen, Session, Time }
+
+pub data Timing {
+  silence: Seconds,     // A node that hasn't been heard of for longer than this counts as down.
+  idle_limit: Seconds,  // How long a session may outlast its chapters.
+}
+
+pub type Node {
+  // The screen is on disk. A crash loses the news and the plans.
+  pub readonly screen: Screen,
+  pub readonly proposed: Frozen<Plan>?,
+  pub readonly adopted: Frozen<Plan>?,
+  news: News,
+  awake_since: Time = 0,
+  timing: Timing,
+  promise_length: Time,
+}
+  // A kiosk adopts only a layout of its own museum, and only with the content for its part.
+  claim if @adopted is some(plan) {
+    identical(plan.layout.museum, @screen.museum)
+      and every id in plan.layout.playlists[@screen.kiosk] { @screen.stored.has(id) }
+  }
+
+// The kiosks as they're installed, each knowing what the others play.
+pub fn install(opening: Layout, timing: Timing) -> List<Node> {
+  museum = opening.museum
+  promise_length = promise_length_for(museum.value, timing.silence)
+  screens = ids_below(museum.kiosks.size).map(kiosk => Screen(opening, kiosk, promise_length))
+  var news: News = screens.map(screen => some(status_of(screen, 0, Situation {})))
+  news.push(archive.status(museum.value, 0))
+  plan = Frozen.of(Plan { situation: Situation {}, layout: opening, undecided: [] })
+
+  var nodes = List<Node>()
+  for kiosk in 0..museum.kiosks.size {
+    screen = Screen(opening, kiosk, promise_length)
+    nodes.push(Node { screen, proposed: plan, adopted: plan, news, timing, promise_length })
+  }
+
+  nodes
+}
+
+// A promise is a little older at each kiosk that builds on it, so it has to be long enough to reach
+// the end of the longest chain of prerequisites.
+fn promise_length_for(museum: Museum, silence: Seconds) -> Time {
+  var depths = List<Size>()
+  for chapter in museum.chapters {
+    depths.push(chapter.prerequisites.map(id => depths[id] + 1).max() else 0)
+  }
+
+  hops = min(depths.max() else 0, museum.kiosks.size)
+  silence + hops * silence.ceil_div(4)
+}
+
+fn status_of(screen: Screen, now: Time, ready_for: Situation?) -> Frozen<Status> {
+  Frozen.of(Status { made_at: now, stored: screen.stored, promises: screen.playing, ready_for })
+}
+
+pub fn Node.restart(edit self, now: Time) {
+  @news = List.filled(@news.size, none)
+  @proposed = none
+  @adopted = none
+  @awake_since = now
+}
+
+pub fn Node.receive(edit self, envelope: Envelope) -> Envelope? {
+  match envelope.message {
+    :gossip(news) => merge(edit @news, news.value)
+    :content(chapter) => @screen.store(chapter)
+    :fetch(chapter) => if @screen.stored.has(chapter) {
+      return Envelope { from: envelope.to, to: envelope.from, message: :content(chapter) }
+    }
+  }
+
+  none
+}
+
+fn merge(edit known: News, received: News) {
+  for node, entry in received {
+    status = entry else continue
+    if known[node] is some(mine) and mine.made_at >= status.made_at { continue }
+    known[node] = status
+  }
+}
+
+// Runs once a second, and returns what to send. `plan_for` has to answer as `planner.plan` does.
+pub fn Node.tick(edit self, now: Time, plan_for: fn(Situation) -> Frozen<Plan>) -> List<Envelope> {
+  me = @screen.kiosk
+  @news[me] = status_of(@screen, now, none)
+  @proposed = @situation(now).map(situation => plan_for(situation))
+  missing = @missing_content()
+  ready_for = if missing.is_empty() { @proposed?.situation } else { none }
+  if ready_for is some(situation) and @are_others_ready_for(situation) { @adopt() }
+
+  @update_screen(now)
+  @news[me] = status_of(@screen, now, ready_for)
+  gossip_to_kiosks(@screen.museum.value, me, @news) + missing.map(id => @request(id, now))
+}
+
+fn Node.recent_status(self, node: NodeId, now: Time) -> Frozen<Status>? {
+  status = try @news[node]
+  if now - status.made_at <= @timing.silence { status } else { none }
+}
+
+// Returns none just after a restart, when silence doesn't mean anything yet.
+fn Node.situation(self, now: Time) -> Situation? {
+  museum = @screen.museum
+  heard = ids_below(@news.size).filter_map(node => @recent_status(node, now))
+  if heard.size < @news.size and now - @awake_since <= @timing.silence { return none }
+  Situation {
+    down: ids_below(museum.kiosks.size).filter(kiosk => @recent_status(kiosk, now) is none),
+    unavailable: ids_below(museum.chapters.size).filter(id => {
+      heard.find_last_where(status => status.stored.has(id)) is none
+    }),
+  }
+}
+
+// The chapters in this kiosk's part of the proposed plan that it still has to fetch.
+pub fn Node.missing_content(self) -> List<ChapterId> {
+  plan = @proposed else return []
+  plan.layout.playlists[@screen.kiosk].filter(id => not @screen.stored.has(id))
+}
+
+// Takes turns among the nodes that have the chapter, in case one of them has just died.
+fn Node.request(self, chapter: ChapterId, now: Time) -> Envelope {
+  holders = ids_below(@news.size).filter(node => {
+    @recent_status(node, now) is some(status) and status.stored.has(chapter)
+  })
+
+  if holders.is_empty() {
+    panic("a plan uses only chapters that some node in reach has")
+  }
+
+  Envelope { from: @screen.kiosk, to: holders[now % holders.size], message: :fetch(chapter) }
+}
+
+fn Node.are_others_ready_for(self, situation: Situation) -> Bool {
+  ids_below(@screen.museum.kiosks.size).all(kiosk => {
+    kiosk == @screen.kiosk or situation.down.has(kiosk) or @news[kiosk]?.ready_for == situation
+  })
+}
+
+fn Node.adopt(edit self) {
+  proved require @missing_content().is_empty()
+
+  plan = @proposed else return
+  if @adopted?.situation == plan.situation { return }
+  if plan.layout.museum != @screen.museum { panic("a plan is for this kiosk's museum") }
+  @adopted = plan
+}
+
+fn Node.update_screen(edit self, now: Time) {
+  promises = @news.map(status => copy (status?.promises else []))
+  heard = Heard { promises, now, horizon: now + @promise_length }
+  if @adopted is some(plan) {
+    @screen.update(plan.layout.playlists[@screen.kiosk], heard)
+  } else {
+    @screen.update([], heard)
+  }
+}
+
+// A visitor starts on the playlist that's due now, so a queue of them can't hold a switch off.
+pub fn Node.visit(edit self, visitor: Str, now: Time) -> Bool {
+  @update_screen(now)
+  @screen.visit(visitor, now, @timing.idle_limit)
+}
+
+pub fn Node.leave(edit self, visitor: Str) -> Bool { @screen.leave(visitor) }
+
+pub fn Node.time_out(edit self, now: Time) -> Session? { @screen.time_out(now) }

@@ -1,0 +1,81 @@
+import ./protocol { Message }
+import ./samples
+
+const lobby = 0
+const quay = 1
+const founding = 2
+
+fn installed_lobby() -> Node {
+  install(layout.opening(samples.harbor()), Timing { silence: 12, idle_limit: 30 })[lobby]
+}
+
+fn Node.run(edit self, now: Time) -> List<Envelope> {
+  @tick(now, situation => Frozen.of(planner.plan(samples.harbor(), situation)))
+}
+
+// Gives the node a status from everyone but the quay.
+fn Node.hear_survivors(edit self, now: Time, ready_for: Situation?) {
+  status = Frozen.of(Status { made_at: now, stored: Set(), ready_for })
+  news: News = [
+    none,
+    none,
+    status,
+    status,
+    status,
+    status,
+    archive.status(@screen.museum.value, now),
+  ]
+  _ = @receive(Envelope { from: 2, to: lobby, message: :gossip(Frozen.of(news)) })
+}
+
+test "a silent kiosk counts as down once the limit has passed" {
+  var node = installed_lobby()
+  node.hear_survivors(12, none)
+  _ = node.run(12)
+  expect node.proposed?.situation == Situation {}
+  _ = node.run(13)
+  expect node.proposed?.situation == Situation { down: [quay] }
+}
+
+test "a plan is adopted only when the content is here and the others are ready" {
+  situation = Situation { down: [quay] }
+  var node = installed_lobby()
+  node.hear_survivors(13, situation)
+  request = node.run(13).last() else panic("nothing was sent")
+  expect request == Envelope { from: lobby, to: 6, message: :fetch(founding) }
+  expect node.adopted?.situation == Situation {}
+
+  _ = node.receive(archive.receive(request) else panic("the archive didn't answer"))
+  node.hear_survivors(14, none)
+  _ = node.run(14)
+  expect node.adopted?.situation == Situation {}
+
+  node.hear_survivors(15, situation)
+  _ = node.run(15)
+  expect node.adopted?.situation == situation
+}
+
+test "an overtaken status is ignored" {
+  var node = installed_lobby()
+  node.hear_survivors(20, none)
+  node.hear_survivors(3, none)
+  _ = node.run(21)
+  expect node.proposed?.situation == Situation { down: [quay] }
+}
+
+test "a restarted kiosk listens before it decides that it's alone" {
+  var node = installed_lobby()
+  node.restart(100)
+  _ = node.run(112)
+  expect node.proposed is none
+  _ = node.run(113)
+  expect node.adopted?.situation
+    == Situation { down: [1, 2, 3, 4, 5], unavailable: [2, 3, 4, 5, 6, 7, 8, 9, 10] }
+}
+
+test "a kiosk serves only the content that it has" {
+  var node = installed_lobby()
+  expect node.receive(Envelope { from: quay, to: lobby, message: :fetch(0) })
+    == Envelope { from: lobby, to: quay, message: :content(0) }
+  expect node.receive(Envelope { from: quay, to: lobby, message: :fetch(founding) }) is none
+}
