@@ -10,7 +10,7 @@ pub type Seconds = Int where 0 <= it <= 4_294_967_295
 // Scripts and reports separate names with spaces.
 type Name = Text where is_one_word(it), "must be one word"
 
-fn is_one_word(name: Str) -> Bool {
+pub fn is_one_word(name: Str) -> Bool {
   not name.is_empty() and name.char_list().all(c => not c.is_space() and not c.is_unsafe_to_print())
 }
 

@@ -1,0 +1,42 @@
+import ./samples
+
+test "every kind of line is read, in order of time" {
+  source = """
+    # A comment.
+    9 restart quay
+    5 crash archive
+
+    5 cut lobby  exit
+    6 heal
+    7 loss 100
+    8 visit market ada
+    8 leave market ada
+    """
+  expect parse(samples.harbor().value, source) == [
+    Event { at: 5, action: :crash(6) },
+    Event { at: 5, action: :cut([0, 5]) },
+    Event { at: 6, action: :heal },
+    Event { at: 7, action: :loss(100) },
+    Event { at: 8, action: :visit(3, "ada") },
+    Event { at: 8, action: :leave(3, "ada") },
+    Event { at: 9, action: :restart(1) },
+  ]
+}
+
+fn mistake_in(source: Str) -> Text {
+  _ = parse(samples.harbor().value, source) catch e { return e.message }
+  "accepted"
+}
+
+test mistake_in {
+  "1 heal\n-1 heal"       => "line 2: -1 isn't a time in seconds"
+  "4294967296 heal"       => "line 1: 4294967296 isn't a time in seconds"
+  "1 crash attic"         => "line 1: there's no kiosk named attic"
+  "1 visit archive ada"   => "line 1: there's no kiosk named archive"
+  "1 visit quay a\u{1b}a" => "line 1: a visitor's name must be one word"
+  "1 loss 101"            => "line 1: 101 isn't a number from 0 to 100"
+}
+
+test "a line of the wrong shape lists the right ones" {
+  expect mistake_in(each("1", "1 cut", "1 heal now", "1 melt quay")).contains("expected crash NODE")
+}
