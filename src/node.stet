@@ -38,7 +38,7 @@ pub fn install(opening: Layout, timing: Timing) -> List<Node> {
   screens = ids_below(museum.kiosks.size).map(kiosk => Screen(opening, kiosk, promise_length))
   var news: News = screens.map(screen => some(status_of(screen, 0, Situation {})))
   news.push(archive.status(museum.value, 0))
-  plan = Frozen.of(Plan { situation: Situation {}, layout: opening, undecided: [] })
+  plan = Frozen.of(planner.opening_plan(opening))
 
   var nodes = List<Node>()
   for kiosk in 0..museum.kiosks.size {

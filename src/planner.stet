@@ -19,6 +19,11 @@ pub data Plan {
   undecided: List<Wish>,  // The search gave up on these before it knew whether they could be kept.
 }
 
+// What `plan` gives when nothing is wrong, without the search.
+pub fn opening_plan(opening: Layout) -> Plan {
+  Plan { situation: Situation {}, layout: opening, undecided: [] }
+}
+
 // Packing chapters is NP-hard, so each question gets a fixed effort. It's counted in dead ends and
 // not in time, so that every kiosk stops at the same point.
 const usual_max_dead_ends = 2000

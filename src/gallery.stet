@@ -1,0 +1,202 @@
+// Runs the nodes on the simulated network a second at a time, and records what they do. Only this
+// module knows which nodes are really down.
+import ./archive
+import ./layout { Layout, Playlist }
+import ./museum { ChapterId, KioskId, Museum, ids_below }
+import ./network { Network }
+import ./node { Node, Timing }
+import ./planner { Plan, Situation }
+import ./protocol { Envelope, NodeId, archive_id }
+import ./screen { Time }
+import ./script { Action, Event }
+
+pub type Happening =
+  | scripted(Action)
+  | ignored(Action)  // It had no effect, as when a visitor finds the screen in use.
+  | timed_out(KioskId, visitor: Text)
+  | noticed(KioskId, Situation)
+  | fetched(KioskId, ChapterId)
+  | adopted(KioskId, Situation)
+  | switched(KioskId, Playlist)
+
+pub data Entry { at: Time, what: Happening }
+
+pub type Gallery {
+  pub readonly museum: Frozen<Museum>,
+  pub readonly nodes: List<Node>,
+  pub readonly is_up: List<Bool>,  // By node, including the archive.
+  pub readonly now: Time = 0,      // The latest second that has run.
+  pub readonly log: List<Entry> = [],
+  network: Network,
+  // The events that are still to come, with the next one last.
+  upcoming: List<Event>,
+  // Every kiosk would work out the same plan for a situation, so the simulator does that once.
+  plans: Map<Situation, Frozen<Plan>>,
+}
+
+// Opens the museum, and runs second 0.
+pub fn Gallery.new(
+  opening: Layout,
+  timing: Timing,
+  take network: Network,
+  events: [Event],
+) -> Gallery {
+  var gallery = Gallery {
+    museum: opening.museum,
+    nodes: node.install(opening, timing),
+    is_up: List.filled(opening.museum.kiosks.size + 1, true),
+    network,
+    upcoming: events.reversed(),
+    plans: Map.of_pairs([(Situation {}, Frozen.of(planner.opening_plan(opening)))]),
+  }
+
+  gallery.run_second()
+  gallery
+}
+
+pub fn Gallery.step(edit self) {
+  @now += 1
+  @run_second()
+}
+
+// Runs the rest of the script, and then until the kiosks settle or `patience` more seconds pass.
+pub fn Gallery.run_until_settled(edit self, patience: Time) {
+  while not @upcoming.is_empty() { @step() }
+  deadline = @now + patience
+  while @now < deadline and not @is_settled() { @step() }
+}
+
+// Whether each working kiosk is playing its part of the plan for the situation that it's really in.
+pub fn Gallery.is_settled(self) -> Bool {
+  @working_kiosks().all(kiosk => {
+    plan = @nodes[kiosk].adopted else return false
+    @nodes[kiosk].screen.playlist() == plan.layout.playlists[kiosk]
+      and plan.situation == @real_situation(kiosk)
+  })
+}
+
+fn Gallery.real_situation(self, kiosk: KioskId) -> Situation {
+  kiosks = ids_below(@nodes.size)
+  sources = kiosks.filter(other => @is_in_reach(kiosk, other))
+  has_archive = @is_in_reach(kiosk, archive_id(@museum.value))
+  Situation {
+    down: kiosks.filter(other => not sources.has(other)),
+    unavailable: ids_below(@museum.chapters.size).filter(id => {
+      not has_archive and not sources.any(source => @nodes[source].screen.stored.has(id))
+    }),
+  }
+}
+
+fn Gallery.is_in_reach(self, from: NodeId, to: NodeId) -> Bool {
+  @is_up[to] and @network.connects(from, to)
+}
+
+fn Gallery.working_kiosks(self) -> List<KioskId> {
+  ids_below(@nodes.size).filter(kiosk => @is_up[kiosk])
+}
+
+// What a visitor would find at each kiosk.
+pub fn Gallery.playlists(self) -> List<Playlist> {
+  ids_below(@nodes.size)
+    .map(kiosk => if @is_up[kiosk] { @nodes[kiosk].screen.playlist() } else { [] })
+}
+
+fn Gallery.run_second(edit self) {
+  for envelope in @network.deliver(@now) { @deliver(envelope) }
+  for kiosk in @working_kiosks() { @time_out(kiosk) }
+  while @upcoming.last() is some(event) and event.at == @now {
+    @apply(copy event.action)
+    _ = @upcoming.pop()
+  }
+
+  for kiosk in @working_kiosks() { @tick(kiosk) }
+  if @is_up[archive_id(@museum.value)] { @send(archive.tick(@museum.value, @now)) }
+}
+
+fn Gallery.record(edit self, take what: Happening) { @log.push(Entry { at: @now, what }) }
+
+fn Gallery.send(edit self, envelopes: [Envelope]) {
+  for envelope in envelopes { @network.send(envelope, @now) }
+}
+
+fn Gallery.deliver(edit self, envelope: Envelope) {
+  to = envelope.to
+  if not @is_up[to] { return }
+  is_kiosk = to < @nodes.size
+  if is_kiosk and envelope.message is :content(id) and not @nodes[to].screen.stored.has(id) {
+    @record(:fetched(to, id))
+  }
+
+  reply = if is_kiosk { @nodes[to].receive(envelope) } else { archive.receive(envelope) }
+  if reply is some(answer) { @network.send(answer, @now) }
+}
+
+fn Gallery.time_out(edit self, kiosk: KioskId) {
+  if @nodes[kiosk].time_out(@now) is some(session) { @record(:timed_out(kiosk, session.visitor)) }
+}
+
+fn Gallery.tick(edit self, kiosk: KioskId) {
+  was_proposed = @nodes[kiosk].proposed
+  was_adopted = @nodes[kiosk].adopted
+  was_playing = @nodes[kiosk].screen.playlist()
+  envelopes = @nodes[kiosk].tick(@now, situation => {
+    @plans.get_or_insert_by(situation, () => Frozen.of(planner.plan(@museum, situation)))
+  })
+
+  @send(envelopes)
+  if @nodes[kiosk].proposed is some(plan) and was_proposed?.situation != plan.situation {
+    @record(:noticed(kiosk, plan.situation))
+  }
+
+  if @nodes[kiosk].adopted is some(plan) and was_adopted?.situation != plan.situation {
+    @record(:adopted(kiosk, plan.situation))
+  }
+
+  @record_switch(kiosk, was_playing)
+}
+
+fn Gallery.record_switch(edit self, kiosk: KioskId, was_playing: Playlist) {
+  playing = @nodes[kiosk].screen.playlist()
+  if playing != was_playing { @record(:switched(kiosk, playing)) }
+}
+
+fn Gallery.apply(edit self, action: Action) {
+  has_effect = match action {
+    :crash(node) => replace(edit @is_up[node], false)
+    :restart(node) => @restart(node)
+    :visit(kiosk, visitor) => @is_up[kiosk] and @visit(kiosk, visitor)
+    :leave(kiosk, visitor) => @is_up[kiosk] and @nodes[kiosk].leave(visitor)
+    :cut(nodes) => {
+      @network.cut_off(nodes)
+      true
+    }
+    :heal => {
+      @network.heal()
+      true
+    }
+    :loss(percent) => {
+      @network.loss = percent
+      true
+    }
+  }
+
+  @record(if has_effect { :scripted(action) } else { :ignored(action) })
+}
+
+fn Gallery.restart(edit self, node: NodeId) -> Bool {
+  if @is_up[node] { return false }
+  @is_up[node] = true
+  if node < @nodes.size {
+    @nodes[node].restart(@now)
+    @time_out(node)
+  }
+
+  true
+}
+
+fn Gallery.visit(edit self, kiosk: KioskId, visitor: Str) -> Bool {
+  was_playing = @nodes[kiosk].screen.playlist()
+  has_started = @nodes[kiosk].visit(visitor, @now)
+  @record_switch(kiosk, was_playing)
+  has_started
+}
