@@ -1,18 +1,5 @@
 import random
-import ./samples
-
-fn harbor_after(script_text: Str, loss: network.Percent = 0) -> Gallery {
-  harbor = samples.harbor()
-  var gallery = Gallery(
-    layout.opening(harbor),
-    Timing { silence: 12, idle_limit: 30 },
-    Network(7, seed: 1, loss, max_delay: 2),
-    script.parse(harbor.value, script_text),
-  )
-
-  gallery.run_until_settled(600)
-  gallery
-}
+import ./samples { harbor_after }
 
 const without_quay: List<Playlist> = [[0, 2], [], [3, 4], [3, 6], [7, 8], [9, 10]]
 

@@ -10,9 +10,72 @@ fn with_tool(scene: fn()) {
   })
 }
 
-test "shows the opening tour" with scenarios {
+const bad_day: [u8] = embed "../examples/bad-day.txt"
+const bad_day_report: [u8] = embed "../examples/bad-day.out"
+
+test "the example prints its timeline, tour and omissions" with scenarios {
   with_tool(() => {
-    expect run_command("harbor.json").stdout.contains("  quay        110/120s  founding, herring\n")
+    write_file("bad-day.txt", bad_day)
+    expect run_command("harbor.json bad-day.txt")
+      == CommandResult { stdout: bad_day_report.utf8_lossy() }
+  })
+}
+
+test "with no script, shows the opening tour" with scenarios {
+  with_tool(() => {
+    run = run_command("harbor.json")
+    expect run.exit_code == 0 and run.stdout.starts_with("Tour at 0s\n")
+    expect run.stdout.contains("  quay        110/120s  founding, herring\n")
+    expect run.stdout.ends_with("\nNothing is omitted.\n")
+  })
+}
+
+test "losing a required chapter exits with 1" with scenarios {
+  with_tool(() => {
+    run = run_command("harbor.json - --quiet", input: "0 crash lighthouse\n0 crash market")
+    expect run.exit_code == 1 and run.stdout.starts_with("Tour at")
+    expect run.stdout.contains("fleet (REQUIRED, importance 6, 60s) from sea\n")
+    expect run.stdout.contains("boathouse: if it were here, route sea reaches storm before fleet\n")
+    expect run.stdout.contains("It comes after fleet, which is omitted.\n")
+  })
+}
+
+test "--until shows a tour that's still changing" with scenarios {
+  with_tool(() => {
+    run = run_command("harbor.json - --until 60", input: "0 crash exit\n1 visit lighthouse ada")
+    expect run.stdout.contains("Tour at 60s (the kiosks haven't settled)\n")
+    expect run.stdout.contains("lighthouse: will play it once ada's session ends\n")
+  })
+}
+
+test "a slow network gets a longer silence limit" with scenarios {
+  with_tool(() => {
+    run = run_command("harbor.json - --delay 20", input: "0 crash quay")
+    expect run.exit_code == 0 and not run.stdout.contains("haven't settled")
+  })
+}
+
+test "events that change nothing are reported as such" with scenarios {
+  events = "1 restart quay\n1 visit quay ada\n1 visit quay bo\n1 leave quay bo\n"
+    + "1 crash archive\n1 crash archive"
+  with_tool(() => {
+    expect run_command("harbor.json -", input: events).stdout.lines()[1..7] == [
+      "  1s  * quay was already running",
+      "  1s  * ada began a session at quay",
+      "  1s  * bo found quay dark or in use",
+      "  1s  * bo had no session to end at quay",
+      "  1s  * archive crashed",
+      "  1s  * archive was already down",
+    ]
+  })
+}
+
+test "a mistake in the script is reported with its line" with scenarios {
+  with_tool(() => {
+    expect run_command("harbor.json -", input: "\n5 crash attic") == CommandResult {
+      exit_code: 2,
+      stderr: "reshuffle: -: line 2: there's no kiosk named attic\n",
+    }
   })
 }
 

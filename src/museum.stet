@@ -8,7 +8,7 @@ pub type ChapterId = Size
 pub type Seconds = Int where 0 <= it <= 4_294_967_295
 
 // Scripts and reports separate names with spaces.
-type Name = Text where is_one_word(it), "must be one word"
+pub type Name = Text where is_one_word(it), "must be one word"
 
 pub fn is_one_word(name: Str) -> Bool {
   not name.is_empty() and name.char_list().all(c => not c.is_space() and not c.is_unsafe_to_print())
@@ -20,7 +20,7 @@ pub const archive_name = "archive"
 pub data Kiosk is Json {
   name: Name,
   seconds: Seconds,      // The viewing time that its chapters may add up to.
-  has: List<Text> = [],  // Equipment, such as sound or touch.
+  has: List<Name> = [],  // Equipment, such as sound or touch.
 }
 
 pub data Route { name: Text, stops: List<KioskId> }
@@ -30,7 +30,7 @@ pub data Chapter {
   seconds: Seconds,
   importance: Int = 0,
   is_optional: Bool = false,
-  needs: List<Text> = [],
+  needs: List<Name> = [],
   prerequisites: List<ChapterId> = [],
   homes: List<KioskId>,  // The kiosks that play it at opening.
 }
@@ -58,7 +58,7 @@ data ChapterEntry is Json {
   seconds: Seconds,
   importance: Int = 0,
   optional: Bool = false,
-  needs: List<Text> = [],
+  needs: List<Name> = [],
   after: List<Name> = [],
   at: List<Name>,
 }
@@ -131,6 +131,11 @@ fn look_up(owner: Str, kind: Str, names: [Name], ids: Map<Text, Size>) -> List<S
   }
 
   found
+}
+
+// Whether the kiosk would suit the chapter if it had nothing else to play.
+pub fn Kiosk.can_play(self, chapter: Chapter) -> Bool {
+  chapter.seconds <= @seconds and chapter.needs.all(need => @has.has(need))
 }
 
 // Whether visitors on this route meet the chapter at opening.

@@ -10,8 +10,10 @@ import ./planner { Plan, Situation }
 import ./protocol { Envelope, News, NodeId, Status, gossip_to_kiosks }
 import ./screen { Heard, Screen, Session, Time }
 
+pub type Silence = Int where 1 <= it <= 4_294_967_295
+
 pub data Timing {
-  silence: Seconds,     // A node that hasn't been heard of for longer than this counts as down.
+  silence: Silence,     // A node that hasn't been heard of for longer than this counts as down.
   idle_limit: Seconds,  // How long a session may outlast its chapters.
 }
 

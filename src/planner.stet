@@ -104,10 +104,7 @@ fn Puzzle.add_chapter(edit self, museum: Museum, situation: Situation, id: Chapt
 
 fn Puzzle.add_placement(edit self, museum: Museum, id: ChapterId, kiosk: KioskId) -> Literal? {
   chapter = museum.chapters[id]
-  host = museum.kiosks[kiosk]
-  if chapter.seconds > host.seconds or not chapter.needs.all(need => host.has.has(need)) {
-    return none
-  }
+  if not museum.kiosks[kiosk].can_play(chapter) { return none }
 
   // A prerequisite at this same kiosk comes earlier, since a playlist is in story order.
   var conditions = List<Literal>()

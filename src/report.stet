@@ -1,27 +1,199 @@
-// Puts a gallery into words.
+// Puts a run into words: what happened, the tour that resulted, and what it omits.
 import unicode
+import ./gallery { Gallery, Happening }
 import ./layout { Flaw }
-import ./museum { ChapterId, Museum }
+import ./museum { ChapterId, KioskId, Museum, archive_name }
+import ./omission { Obstacle, Omission, Reason }
+import ./planner { Situation }
+import ./protocol { NodeId }
+import ./script { Action }
 
-// Lists what a visitor finds at each stop of each route.
-pub fn tour(museum: Museum, playlists: [List<ChapterId>]) -> Text {
-  var text = ""
-  for route in museum.routes {
-    rows = route.stops.map(stop => {
-      kiosk = museum.kiosks[stop]
-      seconds = playlists[stop].sum(id => museum.chapters[id].seconds)
-      row: List<Text> = [
-        "  {kiosk.name}",
-        "{seconds}/{kiosk.seconds}s",
-        museum.chapter_names(playlists[stop]),
-      ]
-      row
+// One line for each thing that happened. Kiosks that did the same thing in a second share a line.
+pub fn timeline(gallery: Gallery) -> Text {
+  museum = gallery.museum.value
+  var rows = List<List<Text>>()
+  for second in gallery.log.chunks_by(entry => entry.at) {
+    for line in group(museum, second.map(entry => describe_happening(museum, entry.what))) {
+      rows.push(["  {second[0].at}s", line])
+    }
+  }
+
+  if rows.is_empty() { "" } else { "Timeline\n{unicode.format_table(rows, [:right])}\n" }
+}
+
+// Something said of a kiosk, or of no kiosk in particular.
+data Remark { kiosk: KioskId?, text: Text }
+
+// Joins the kiosks that have the same remark, as in "lobby, exit: down". A remark never moves ahead
+// of one about the same kiosk, or of one about no kiosk.
+fn group(museum: Museum, remarks: [Remark]) -> List<Text> {
+  var groups = List<(List<KioskId>, Text)>()
+  for remark in remarks {
+    kiosk = remark.kiosk else {
+      groups.push(([], remark.text))
+      continue
+    }
+
+    last = groups.find_last_where(((kiosks, text)) => {
+      kiosks.is_empty() or kiosks.has(kiosk) or text == remark.text
     })
 
-    text.add("Route {route.name}\n{unicode.format_table(rows, [:left, :right])}")
+    if last is some(at) and groups[at].1 == remark.text and not groups[at].0.has(kiosk) {
+      groups[at].0.push(kiosk)
+    } else {
+      groups.push(([kiosk], remark.text))
+    }
+  }
+
+  groups.map(((kiosks, text)) => {
+    if kiosks.is_empty() { copy text } else { "{names(museum, kiosks.sorted())}: {text}" }
+  })
+}
+
+fn names(museum: Museum, nodes: [NodeId]) -> Text {
+  nodes.map(node => museum.kiosks.get(node)?.name else archive_name).join(", ")
+}
+
+fn describe_happening(museum: Museum, what: Happening) -> Remark {
+  (kiosk, text): (KioskId?, Text) = match what {
+    :scripted(action) => (none, "* {describe_action(museum, action)}")
+    :ignored(action) => (none, "* {describe_ignored(museum, action)}")
+    :timed_out(kiosk, visitor) => (kiosk, "{visitor}'s session timed out")
+    :noticed(kiosk, situation) =>
+      (kiosk, "planned a layout {describe_situation(museum, situation)}")
+    :fetched(kiosk, id) => (kiosk, "fetched {museum.chapters[id].name}")
+    :adopted(kiosk, situation) =>
+      (kiosk, "adopted the layout {describe_situation(museum, situation)}")
+    :switched(kiosk, playlist) => (kiosk, "now playing {museum.chapter_names(playlist)}")
+  }
+
+  Remark { kiosk, text }
+}
+
+fn describe_action(museum: Museum, action: Action) -> Text {
+  match action {
+    :crash(node) => "{names(museum, [node])} crashed"
+    :restart(node) => "{names(museum, [node])} restarted"
+    :cut(nodes) => "the network cut off {names(museum, nodes)}"
+    :heal => "the network healed"
+    :loss(percent) => "the network now loses {percent}% of messages"
+    :visit(kiosk, visitor) => "{visitor} began a session at {names(museum, [kiosk])}"
+    :leave(kiosk, visitor) => "{visitor} left {names(museum, [kiosk])}"
+  }
+}
+
+fn describe_ignored(museum: Museum, action: Action) -> Text {
+  match action {
+    :crash(node) => "{names(museum, [node])} was already down"
+    :restart(node) => "{names(museum, [node])} was already running"
+    :visit(kiosk, visitor) => "{visitor} found {names(museum, [kiosk])} dark or in use"
+    :leave(kiosk, visitor) => "{visitor} had no session to end at {names(museum, [kiosk])}"
+    :cut(_) | :heal | :loss(_) => panic("a change to the network always has an effect")
+  }
+}
+
+fn describe_situation(museum: Museum, situation: Situation) -> Text {
+  var text = "with every kiosk"
+  if not situation.down.is_empty() { text = "without {names(museum, situation.down)}" }
+  if not situation.unavailable.is_empty() {
+    text.add(" (no content for {situation.unavailable.size.with_noun("chapter", "chapters")})")
   }
 
   text
+}
+
+// Lists what a visitor finds at each stop of each route.
+pub fn tour(gallery: Gallery) -> Text {
+  playlists = gallery.playlists()
+  var text = "Tour at {gallery.now}s"
+  if not gallery.is_settled() { text.add(" (the kiosks haven't settled)") }
+  text.add("\n")
+  for route in gallery.museum.routes {
+    rows = route.stops.map(stop => tour_row(gallery, stop, playlists[stop]))
+    text.add("  Route {route.name}\n{unicode.format_table(rows, [:left, :right])}")
+  }
+
+  text
+}
+
+fn tour_row(gallery: Gallery, stop: KioskId, playlist: [ChapterId]) -> List<Text> {
+  museum = gallery.museum.value
+  kiosk = museum.kiosks[stop]
+  if not gallery.is_up[stop] { return ["    {kiosk.name}", "down"] }
+
+  seconds = playlist.sum(id => museum.chapters[id].seconds)
+  titles = playlist.map(id => {
+    chapter = museum.chapters[id]
+    if chapter.homes.has(stop) {
+      copy chapter.name
+    } else {
+      "{chapter.name} (from {names(museum, chapter.homes)})"
+    }
+  })
+
+  [
+    "    {kiosk.name}",
+    "{seconds}/{kiosk.seconds}s",
+    if titles.is_empty() { "nothing" } else { titles.join(", ") },
+  ]
+}
+
+pub fn omissions(gallery: Gallery, found: [Omission]) -> Text {
+  if found.is_empty() { return "Nothing is omitted.\n" }
+
+  museum = gallery.museum.value
+  var text = "Omitted\n"
+  for entry in found {
+    chapter = museum.chapters[entry.chapter]
+    kind = if chapter.is_optional { "optional" } else { "REQUIRED" }
+    routes = entry.routes.map(route => museum.routes[route].name).join(", ")
+    text.add("  {chapter.name} ({kind}, importance {chapter.importance}, {chapter.seconds}s) ")
+    text.add("from {routes}\n    {describe_reason(museum, entry.reason)}\n")
+    if entry.reason is :prerequisite_omitted(_) | :no_content { continue }
+
+    remarks = omission.obstacles(gallery, entry).map(((kiosk, obstacle)) => Remark {
+      kiosk,
+      text: describe_obstacle(museum, entry.chapter, obstacle),
+    })
+
+    for line in group(museum, remarks) { text.add("    - {line}\n") }
+  }
+
+  text
+}
+
+fn describe_reason(museum: Museum, reason: Reason) -> Text {
+  match reason {
+    :prerequisite_omitted(id) => "It comes after {museum.chapters[id].name}, which is omitted."
+    :no_suitable_kiosk => "No working kiosk on the way can play it."
+    :no_content => "The archive is out of reach, and no kiosk in reach has its content."
+    :unsettled => "The kiosks are still rearranging."
+    :search_gave_up => "The search for a place gave up, so there may be one."
+    :out_of_touch => "The network is split, and no group of kiosks can fit it in by itself."
+    :outranked => "No layout has a place for it beside the chapters that rank higher."
+  }
+}
+
+fn describe_obstacle(museum: Museum, id: ChapterId, obstacle: Obstacle) -> Text {
+  match obstacle {
+    :down => "down"
+    :rejoining => "restarted, and still listening for the others"
+    :in_use(visitor) => "will play it once {visitor}'s session ends"
+    :waiting_for_promises => "will play it once its prerequisites are in place and there's room"
+    :fetching => "fetching content"
+    :waiting_for_others => "ready, and waiting for the other kiosks"
+    :left_to(host) => "expecting {names(museum, [host])} to play it"
+    :no_content => "can't get its content"
+    :not_chosen => "could play it, but the search didn't find that"
+    :would_break(:lacks(_, _, need)) => "no {need}"
+    :would_break(:overfull(kiosk)) => if museum.chapters[id].seconds
+        > museum.kiosks[kiosk].seconds {
+      "too long for it"
+    } else {
+      "too full"
+    }
+    :would_break(flaw) => "if it were here, {describe_flaw(museum, flaw)}"
+  }
 }
 
 pub fn describe_flaw(museum: Museum, flaw: Flaw) -> Text {

@@ -1,11 +1,29 @@
 // Museums that several modules' tests share.
 import random
+import ./gallery { Gallery }
 import ./layout
 import ./museum { Chapter, Kiosk, Museum, Route, ids_below }
+import ./network { Network, Percent }
+import ./node { Timing }
+import ./script
 
 pub const harbor_json: [u8] = embed "../examples/harbor.json"
 
 pub fn harbor() -> Frozen<Museum> { Frozen.of(museum.parse(harbor_json)) }
+
+// The harbor museum once it has run this script, and then settled or run out of patience.
+pub fn harbor_after(script_text: Str, loss: Percent = 0, patience: Size = 600) -> Gallery {
+  site = harbor()
+  var result = Gallery(
+    layout.opening(site),
+    Timing { silence: 12, idle_limit: 30 },
+    Network(7, seed: 1, loss, max_delay: 2),
+    script.parse(site.value, script_text),
+  )
+
+  result.run_until_settled(patience)
+  result
+}
 
 // A tight museum with a valid opening layout. Its routes branch, and some run against the others.
 pub fn random_museum(

@@ -1,0 +1,46 @@
+Timeline
+   0s  * the network now loses 30% of messages
+   5s  * quay crashed
+  10s  * ada began a session at lobby
+  17s  lobby, boathouse, market, lighthouse, exit: planned a layout without quay
+  20s  lighthouse: fetched recipes
+  21s  boathouse, market: fetched herring
+  23s  lobby: fetched founding
+  24s  lobby, boathouse, market, lighthouse, exit: adopted the layout without quay
+  24s  lighthouse: now playing recipes, storm
+  25s  boathouse: now playing nothing
+  25s  market, lighthouse: now playing recipes
+  25s  exit: now playing credits
+  47s  market: now playing nothing
+  70s  * ada left lobby
+  70s  lobby: now playing welcome, founding
+  71s  boathouse: now playing herring, fleet
+  71s  market: now playing herring, auction
+  73s  lighthouse: now playing recipes, storm
+  74s  exit: now playing rebuilding, credits
+
+Tour at 74s
+  Route sea
+    lobby       100/120s  welcome, founding (from quay)
+    quay            down
+    boathouse   110/150s  herring (from quay), fleet
+    lighthouse  110/120s  recipes (from market), storm
+    exit         70/100s  rebuilding, credits
+  Route town
+    lobby       100/120s  welcome, founding (from quay)
+    quay            down
+    market      110/120s  herring (from quay), auction
+    lighthouse  110/120s  recipes (from market), storm
+    exit         70/100s  rebuilding, credits
+
+Omitted
+  old-maps (optional, importance 2, 50s) from sea, town
+    No layout has a place for it beside the chapters that rank higher.
+    - lobby, market: too full
+    - quay: down
+    - boathouse, lighthouse, exit: no touch
+  shanties (optional, importance 3, 45s) from sea
+    No layout has a place for it beside the chapters that rank higher.
+    - lobby, exit: no sound
+    - quay: down
+    - boathouse, lighthouse: too full

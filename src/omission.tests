@@ -1,0 +1,83 @@
+import random
+import ./network { Network }
+import ./node { Timing }
+import ./samples { harbor_after }
+import ./script { Event }
+
+fn reasons_after(script_text: Str, patience: Size = 600) -> List<(ChapterId, Reason)> {
+  find_all(harbor_after(script_text, patience: patience))
+    .map(found => (found.chapter, found.reason))
+}
+
+test "a healthy gallery omits nothing" { expect reasons_after("") == [] }
+
+test "a chapter that's crowded out says what's in the way at each kiosk" {
+  gallery = harbor_after("0 crash quay")
+  omissions = find_all(gallery)
+  expect omissions == [
+    Omission { chapter: 1, routes: [0, 1], reason: :outranked },
+    Omission { chapter: 5, routes: [0], reason: :outranked },
+  ]
+  expect obstacles(gallery, omissions[1]) == [
+    (0, :would_break(:lacks(0, 5, "sound"))),
+    (1, :down),
+    (2, :would_break(:overfull(2))),
+    (4, :would_break(:overfull(4))),
+    (5, :would_break(:lacks(5, 5, "sound"))),
+  ]
+}
+
+test "missing equipment is named as the cause, and its dependents point to it" {
+  reasons = reasons_after("0 crash quay\n0 crash boathouse\n0 crash market\n0 crash lighthouse")
+  expect reasons.has((3, :no_suitable_kiosk)) and reasons.has((4, :prerequisite_omitted(3)))
+}
+
+test "missing content is named as the cause" {
+  expect reasons_after("0 crash archive\n0 crash exit") == [(9, :no_content), (10, :no_content)]
+}
+
+test "a split network is named as the cause" {
+  expect reasons_after("0 cut lighthouse exit archive").has((8, :out_of_touch))
+}
+
+test "a run that stops early says that the kiosks haven't settled" {
+  expect reasons_after("0 crash exit", patience: 5) == [(9, :unsettled), (10, :unsettled)]
+}
+
+// The lighthouse is to take over `rebuilding` from the exit.
+fn lighthouse_obstacle(script_text: Str, patience: Size) -> Obstacle {
+  gallery = harbor_after("0 crash exit\n{script_text}", patience: patience)
+  omission = find_all(gallery).first_where(found => found.chapter == 9) else panic("it's playing")
+  obstacles(gallery, omission)[4].1
+}
+
+test lighthouse_obstacle {
+  "", 5                        => :left_to(5)
+  "", 13                       => :fetching
+  "12 crash lobby", 10         => :waiting_for_others
+  "1 visit lighthouse ada", 50 => :in_use("ada")
+  "1 crash lighthouse\n20 restart lighthouse", 5 => :rejoining
+}
+
+test "every lost chapter is explained, and no kiosk could simply have added it" (seed: u32) {
+  var rng = random.new(seed)
+  site = samples.random_museum(edit rng, 6, 12)
+  events = List.filled_by(2, _ => Event { at: 0, action: :crash(rng.below(7)) })
+  timing = Timing { silence: 8, idle_limit: 0 }
+  var gallery = Gallery(layout.opening(site), timing, Network(7, seed, 0, 1), events)
+  gallery.run_until_settled(200)
+  omissions = find_all(gallery)
+  for at, route in site.routes {
+    met = route.stops.flat_map(stop => gallery.playlists()[stop])
+    for id, chapter in site.chapters {
+      is_lost = chapter.homes.any(home => route.stops.has(home)) and not met.has(id)
+      entries = omissions.count(omission => omission.chapter == id and omission.routes.has(at))
+      expect entries == if is_lost { 1 } else { 0 }
+    }
+  }
+
+  for omission in omissions {
+    expect obstacles(gallery, omission)
+      .all(((_, obstacle)) => { obstacle is :down | :no_content | :would_break(_) })
+  }
+}
