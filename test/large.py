@@ -1,0 +1,112 @@
+#!/usr/bin/env python3
+"""Runs museums far larger than the example through the built program, $PROGRAM."""
+import json
+import os
+import random
+import re
+import subprocess
+
+
+def run(museum, script):
+    with open("museum.json", "w") as file:
+        json.dump(museum, file)
+    done = subprocess.run(
+        [os.environ["PROGRAM"], "museum.json", "-"], input=script, capture_output=True, text=True
+    )
+    assert done.returncode == (1 if "REQUIRED" in done.stdout else 0), done.stderr
+    assert "haven't settled" not in done.stdout
+    check_printed_tour(museum, done.stdout)
+    return done.stdout
+
+
+def check_printed_tour(museum, output):
+    """Walks each route as printed, and checks the rules against the museum file."""
+    chapters = {chapter["name"]: chapter for chapter in museum["chapters"]}
+    allowed = {kiosk["name"]: kiosk["seconds"] for kiosk in museum["kiosks"]}
+    tours = output.split("Tour at")[1].split("\n\n")[0].split("  Route ")[1:]
+    assert len(tours) == len(museum["routes"])
+    for route, tour in zip(museum["routes"], tours):
+        met = []
+        for row in tour.splitlines()[1:]:
+            kiosk, _, *titles = re.sub(r" \(from .*?\)|,", "", row).split()
+            titles = [title for title in titles if title != "nothing"]
+            assert sum(chapters[title]["seconds"] for title in titles) <= allowed[kiosk]
+            for title in titles:
+                assert all(prerequisite in met for prerequisite in chapters[title].get("after", []))
+                if title not in met:
+                    met.append(title)
+
+        story = [name for name in chapters if set(chapters[name]["at"]) & set(route["stops"])]
+        assert [name for name in met if name in story] == [name for name in story if name in met]
+        for name in set(story) - set(met):
+            assert re.search(rf"^  {name} \(.* from .*\b{route['name']}\b", output, re.M), name
+
+
+def branching_museum():
+    """40 kiosks and 120 chapters: eight halls, each followed by a choice of two wings."""
+    rng = random.Random(1)
+    kiosks, chapters, routes, trunk = [], [], [[] for _ in range(6)], []
+
+    def add_kiosk(name, earlier):
+        lengths = [rng.randint(20, 60) for _ in range(3)]
+        kiosks.append({"name": name, "seconds": sum(lengths) + rng.randint(0, 30)})
+        for number, seconds in enumerate(lengths):
+            is_optional = rng.random() < 0.35
+            chapters.append({
+                "name": f"{name}-{number}",
+                "seconds": seconds,
+                "importance": rng.randint(1, 9),
+                "optional": is_optional,
+                "after": rng.sample(earlier[-4:], min(len(earlier), rng.randint(0, 2))),
+                "at": [name],
+            })
+            if not is_optional:
+                earlier.append(f"{name}-{number}")
+
+    for hall in range(8):
+        add_kiosk(f"hall{hall}", trunk)
+        wings = [[f"{side}{hall}a", f"{side}{hall}b"] for side in ["east", "west"]]
+        for wing in wings:
+            earlier = list(trunk)
+            for name in wing:
+                add_kiosk(name, earlier)
+        for number, stops in enumerate(routes):
+            stops += [f"hall{hall}"] + wings[number if number < 2 else rng.randrange(2)]
+
+    routes = [{"name": f"r{number}", "stops": stops} for number, stops in enumerate(routes)]
+    return {"kiosks": kiosks, "routes": routes, "chapters": chapters}
+
+
+def corridor():
+    """50 kiosks in a line, each chapter needing the last. Only the last kiosk has spare time."""
+    return {
+        "kiosks": [{"name": f"k{n}", "seconds": 60 if n == 49 else 30} for n in range(50)],
+        "routes": [{"name": "line", "stops": [f"k{n}" for n in range(50)]}],
+        "chapters": [
+            {"name": f"c{n}", "seconds": 30, "after": [f"c{n - 1}"] if n else [], "at": [f"k{n}"]}
+            for n in range(50)
+        ],
+    }
+
+
+def pigeonholes():
+    """13 entrances lead to 12 kiosks that hold one chapter each. It's too hard to rule out."""
+    shared = [f"shared{n}" for n in range(12)]
+    doors = [f"door{n}" for n in range(13)]
+    return {
+        "kiosks": [{"name": name, "seconds": 30} for name in doors + shared],
+        "routes": [{"name": f"from-{door}", "stops": [door] + shared} for door in doors],
+        "chapters": [{"name": f"{door}-intro", "seconds": 30, "at": [door]} for door in doors],
+    }
+
+
+output = run(branching_museum(), "0 loss 30\n5 crash hall0\n5 crash hall3\n40 crash west4a\n")
+assert "gave up" not in output
+
+# Promises have to last down the whole chain, and then every chapter has to shift along by one.
+output = run(corridor(), "0 loss 20\n600 crash k0\n")
+assert "now playing" not in output.split("k0 crashed")[0]
+assert output.count("(from ") == 49 and "Nothing is omitted" in output
+
+output = run(pigeonholes(), "".join(f"0 crash door{n}\n" for n in range(13)))
+assert output.count("REQUIRED") == 1 and "The search for a place gave up" in output
