@@ -70,6 +70,19 @@ test "events that change nothing are reported as such" with scenarios {
   })
 }
 
+test "the timeline follows a split, a restart and a timeout" with scenarios {
+  events = "0 cut exit\n0 visit lobby ada\n50 heal\n60 crash quay\n130 restart quay"
+  with_tool(() => {
+    report = run_command("harbor.json - --silence 20 --idle 5", input: events).stdout
+    expect report.contains("  0s  * the network cut off exit\n")
+    expect report.contains(" 21s  exit: planned a layout without lobby, quay, boathouse, market, ")
+    expect report.contains(" 50s  * the network healed\n")
+    expect report.contains(" 95s  lobby: ada's session timed out\n")
+    expect report.contains("130s  * quay restarted\n")
+    expect report.ends_with("Nothing is omitted.\n")
+  })
+}
+
 test "a mistake in the script is reported with its line" with scenarios {
   with_tool(() => {
     expect run_command("harbor.json -", input: "\n5 crash attic") == CommandResult {

@@ -139,7 +139,11 @@ pub fn Kiosk.can_play(self, chapter: Chapter) -> Bool {
 }
 
 // Whether visitors on this route meet the chapter at opening.
-pub fn Route.tells(self, chapter: Chapter) -> Bool { @stops.any(stop => chapter.homes.has(stop)) }
+pub fn Route.tells(self, chapter: Chapter) -> Bool {
+  claim result == any home in chapter.homes { @stops.has(home) }
+
+  @stops.any(stop => chapter.homes.has(stop))
+}
 
 // The chapters that visitors on this route meet at opening.
 pub fn Museum.story_of(self, route: Route) -> List<ChapterId> {

@@ -32,6 +32,12 @@ pub type Node {
     identical(plan.layout.museum, @screen.museum)
       and every id in plan.layout.playlists[@screen.kiosk] { @screen.stored.has(id) }
   }
+  // No message, switch or restart disturbs a visitor.
+  claim every method except [leave, time_out] {
+    if (old @screen.session) is not none {
+      @screen.session == old @screen.session and @screen.playlist() == (old @screen).playlist()
+    }
+  }
 
 // The kiosks as they're installed, each knowing what the others play.
 pub fn install(opening: Layout, timing: Timing) -> List<Node> {

@@ -60,6 +60,14 @@ pub fn Screen.store(edit self, chapter: ChapterId) { @stored.add(chapter) }
 // The session times out once the visitor has had time for every chapter, and `idle_limit` more.
 // Returns false if someone else is using the screen or there's nothing on it.
 pub fn Screen.visit(edit self, visitor: Str, now: Time, idle_limit: Seconds) -> Bool {
+  claim result == ((old @session) is none and not @playing.is_empty())
+  claim if result {
+    @session is some(session)
+      and session.visitor == visitor
+      and session.times_out_at
+        == now + @playlist().sum(id => @museum.chapters[id].seconds) + idle_limit
+  }
+
   if @session is not none or @playing.is_empty() { return false }
   seconds = @playing.sum(slot => @museum.chapters[slot.chapter].seconds)
   @session = Session { visitor, times_out_at: now + seconds + idle_limit }
