@@ -9,6 +9,9 @@
 - **Does the order hold for a visitor who is walking while the layout changes?** The spec speaks of
   layouts, and kiosks don't track visitors. Someone who is halfway along can miss a chapter that
   moves to a kiosk behind them.
+- **Does the order have to hold between layouts?** While kiosks are switching, or the network is
+  split, their screens follow different layouts. Prerequisites still come first, but two chapters
+  with none between them may be met out of order.
 
 ## What must always hold
 1. On every route, I meet a chapter's prerequisites before I meet the chapter.
@@ -17,3 +20,23 @@
 4. What I'm watching isn't taken away until I leave or my session times out.
 5. A kiosk never offers me a chapter that it can't play, for lack of equipment or of content.
 6. No chapter is left out to keep less important ones, and I'm told why each is missing.
+
+## Other rules
+- Chapters rank by being required, then by importance, then by coming earlier in the story. One
+  chapter outranks any number below it. An optional prerequisite is kept for what depends on it.
+- Each route tries to keep the chapters that it had at opening. If a chapter can be kept on only
+  some of them, the route that's listed first wins.
+- A chapter may be copied to several kiosks, such as one on each branch, and may be met by a route
+  that didn't have it. A route's order goes by where it first meets each of its own chapters.
+- A chapter stays at its opening kiosk if it can, and otherwise goes as few stops away as it can.
+  When every kiosk is back, so is the opening layout.
+- A museum is refused if its opening layout breaks a rule, a chapter is listed before one that it
+  comes after or is on no route, a route passes a kiosk twice, or a name isn't one word.
+- A kiosk has one visitor at a time, and its whole playlist is in use. The session times out after
+  the playlist's length and `--idle` more seconds. It outlasts a restart of the kiosk.
+- A kiosk that's out of reach counts as down, so each side of a split tells what it can by itself.
+- Content comes from the archive or any kiosk that has it, and is never deleted. A chapter that no
+  node in reach has is omitted until one does.
+- The nodes share one clock, which ticks in seconds. The network repeats 5% of messages.
+- Events in the same second happen in the order of their lines. One that can't take effect, such as
+  a visit to a dark screen, is noted in the timeline and isn't an error.
