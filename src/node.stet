@@ -182,6 +182,18 @@ pub fn Node.visit(edit self, visitor: Str, now: Time) -> Bool {
   @screen.visit(visitor, now, @timing.idle_limit)
 }
 
-pub fn Node.leave(edit self, visitor: Str) -> Bool { @screen.leave(visitor) }
+pub fn Node.leave(edit self, visitor: Str) -> Bool {
+  claim if (old @screen.session) is some(session) and session.visitor != visitor {
+    @screen.session == session and @screen.playlist() == (old @screen).playlist()
+  }
 
-pub fn Node.time_out(edit self, now: Time) -> Session? { @screen.time_out(now) }
+  @screen.leave(visitor)
+}
+
+pub fn Node.time_out(edit self, now: Time) -> Session? {
+  claim if (old @screen.session) is some(session) and now < session.times_out_at {
+    @screen.session == session and @screen.playlist() == (old @screen).playlist()
+  }
+
+  @screen.time_out(now)
+}
