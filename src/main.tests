@@ -44,6 +44,7 @@ test "--until shows a tour that's still changing" with scenarios {
   with_tool(() => {
     run = run_command("harbor.json - --until 60", input: "0 crash exit\n1 visit lighthouse ada")
     expect run.stdout.contains("Tour at 60s (the kiosks haven't settled)\n")
+    expect run.stdout.contains("70/120s  storm [in use by ada]\n")
     expect run.stdout.contains("lighthouse: will play it once ada's session ends\n")
   })
 }

@@ -131,11 +131,12 @@ fn tour_row(gallery: Gallery, stop: KioskId, playlist: [ChapterId]) -> List<Text
     }
   })
 
-  [
-    "    {kiosk.name}",
-    "{seconds}/{kiosk.seconds}s",
-    if titles.is_empty() { "nothing" } else { titles.join(", ") },
-  ]
+  var listing = if titles.is_empty() { "nothing" } else { titles.join(", ") }
+  if gallery.nodes[stop].screen.session is some(session) {
+    listing.add(" [in use by {session.visitor}]")
+  }
+
+  ["    {kiosk.name}", "{seconds}/{kiosk.seconds}s", listing]
 }
 
 pub fn omissions(gallery: Gallery, found: [Omission]) -> Text {
