@@ -33,6 +33,7 @@ pub type Gallery {
   // Every kiosk would work out the same plan for a situation, so the simulator does that once.
   plans: Map<Situation, Frozen<Plan>>,
 }
+  claim every situation, plan in @plans { plan.situation == situation }
 
 // Opens the museum, and runs second 0.
 pub fn Gallery.new(

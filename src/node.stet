@@ -121,6 +121,16 @@ fn Node.recent_status(self, node: NodeId, now: Time) -> Frozen<Status>? {
 
 // Returns none just after a restart, when silence doesn't mean anything yet.
 fn Node.situation(self, now: Time) -> Situation? {
+  // A kiosk counts as down just when it has been silent for longer than the limit.
+  claim if result is some(situation) {
+    every kiosk in 0..@screen.museum.kiosks.size {
+      situation.down.has(kiosk)
+        == not (@news.get(kiosk) is some(some(status)) and now - status.made_at <= @timing.silence)
+    }
+  }
+
+  claim now - @awake_since <= @timing.silence or result is not none
+
   museum = @screen.museum
   heard = ids_below(@news.size).filter_map(node => @recent_status(node, now))
   if heard.size < @news.size and now - @awake_since <= @timing.silence { return none }

@@ -13,14 +13,42 @@ pub data Situation {
 // A chapter that a route had at opening, and so should keep.
 pub data Wish { route: Size, chapter: ChapterId }
 
-pub data Plan {
-  situation: Situation,
-  layout: Layout,
-  undecided: List<Wish>,  // The search gave up on these before it knew whether they could be kept.
+pub type Plan {
+  pub readonly situation: Situation,
+  pub readonly layout: Layout,
+  // The search gave up on these before it knew whether they could be kept.
+  pub readonly undecided: List<Wish>,
+}
+  // A kiosk that's down gets nothing, and nothing is planned that has no content.
+  claim every kiosk, playlist in @layout.playlists {
+    every id in playlist { is_usable(@situation, kiosk, id) }
+  }
+  // So a visitor who walks past the dead screens can still watch each prerequisite first.
+  claim every route in @layout.museum.routes {
+    every at, stop in route.stops {
+      every slot, id in @layout.playlists[stop] {
+        every prerequisite in @layout.museum.chapters[id].prerequisites {
+          (is_usable(@situation, stop, prerequisite)
+              and @layout.playlists[stop][..slot].has(prerequisite))
+            or any earlier in route.stops[..at] {
+              is_usable(@situation, earlier, prerequisite)
+                and @layout.playlists[earlier].has(prerequisite)
+            }
+        }
+      }
+    }
+  }
+
+// The kiosk is working, and the chapter's content is in reach.
+spec fn is_usable(situation: Situation, kiosk: Int, id: Int) -> Bool {
+  (every down in situation.down { down != kiosk })
+    and every unavailable in situation.unavailable { unavailable != id }
 }
 
 // What `plan` gives when nothing is wrong, without the search.
 pub fn opening_plan(opening: Layout) -> Plan {
+  claim result.situation == Situation {} and identical(result.layout, opening)
+
   Plan { situation: Situation {}, layout: opening, undecided: [] }
 }
 
@@ -35,6 +63,8 @@ pub fn plan(
   situation: Situation,
   max_dead_ends: Int = usual_max_dead_ends,
 ) -> Plan {
+  claim result.situation == situation and identical(result.layout.museum, museum)
+
   var puzzle = Puzzle(museum.value, situation), undecided = List<Wish>()
   for wish in ranked_wishes(museum.value) {
     is_met = puzzle.is_met(wish.route, wish.chapter) else continue
@@ -71,16 +101,23 @@ fn ranked_wishes(museum: Museum) -> List<Wish> {
 
 // The layout rules, as the solver's clauses. A literal is none where it can't be true.
 type Puzzle {
+  situation: Situation,
   solver: Solver = Solver(),
   // plays[chapter][kiosk]
   plays: List<List<Literal?>> = [],
   // met_within[chapter][route][n]: the chapter is at one of the route's first n stops.
   met_within: List<List<List<Literal?>>> = [],
 }
+  claim every id, placements in @plays {
+    every kiosk, placement in placements { placement is none or is_usable(@situation, kiosk, id) }
+  }
+  claim every method { @situation == old @situation }
 
 fn Puzzle.new(museum: Museum, situation: Situation) -> Puzzle {
-  var puzzle = Puzzle {}
-  for id in 0..museum.chapters.size { puzzle.add_chapter(museum, situation, id) }
+  claim result.situation == situation
+
+  var puzzle = Puzzle { situation }
+  for _ in museum.chapters { puzzle.add_next_chapter(museum) }
   for kiosk in 0..museum.kiosks.size { puzzle.limit_seconds(museum, kiosk) }
   for route in 0..museum.routes.size { puzzle.keep_order(museum, route) }
   puzzle
@@ -91,10 +128,11 @@ fn Puzzle.is_met(self, route: Size, id: ChapterId) -> Literal? {
   within[within.size - 1]
 }
 
-fn Puzzle.add_chapter(edit self, museum: Museum, situation: Situation, id: ChapterId) {
+fn Puzzle.add_next_chapter(edit self, museum: Museum) {
+  id = @plays.size
   var plays = List<Literal?>()
   for kiosk in 0..museum.kiosks.size {
-    is_in_reach = not situation.down.has(kiosk) and not situation.unavailable.has(id)
+    is_in_reach = not @situation.down.has(kiosk) and not @situation.unavailable.has(id)
     plays.push(if is_in_reach { @add_placement(museum, id, kiosk) } else { none })
   }
 
@@ -200,6 +238,10 @@ fn stops_between(museum: Museum, kiosk: KioskId, homes: [KioskId]) -> Int {
 }
 
 fn Puzzle.playlists(self, kiosk_count: Size) -> List<Playlist> {
+  claim every kiosk, playlist in result {
+    every id in playlist { is_usable(@situation, kiosk, id) }
+  }
+
   var playlists = List.filled(kiosk_count, Playlist())
   for id, placements in @plays {
     for kiosk, placement in placements {
