@@ -9,11 +9,17 @@ pub type Layout { pub readonly museum: Frozen<Museum>, pub readonly playlists: L
   claim every route in @museum.routes { has_prerequisites_first(@museum.value, @playlists, route) }
   claim every route in @museum.routes { keeps_order(@museum.value, @playlists, route) }
 
-// There's a playlist for each kiosk, and each is in story order with no repeats.
+// There's a playlist for each kiosk, and each is in story order.
 pub spec fn is_well_formed(museum: Museum, playlists: [Playlist]) -> Bool {
   playlists.size == museum.kiosks.size and every playlist in playlists {
-    (every id in playlist { id < museum.chapters.size })
-      and every slot in 1..playlist.size { playlist[slot - 1] < playlist[slot] }
+    (every id in playlist { id < museum.chapters.size }) and is_in_story_order(playlist)
+  }
+}
+
+// Each chapter comes later in the story than all those before it.
+pub spec fn is_in_story_order(playlist: [ChapterId]) -> Bool {
+  every slot, later in playlist {
+    every earlier in 0..slot { playlist[earlier] < later }
   }
 }
 

@@ -5,7 +5,7 @@
 // screen until then". A screen promises a chapter for no longer than it has been promised the
 // chapter's prerequisites, and takes it off only when that promise runs out. A lost message can
 // therefore blank a chapter, but can't leave one playing without its prerequisites.
-import ./layout { Layout, Playlist, suits }
+import ./layout { Layout, Playlist, is_in_story_order, suits }
 import ./museum { ChapterId, KioskId, Museum, Seconds }
 
 // Seconds since the museum opened.
@@ -35,6 +35,7 @@ pub type Screen {
     slot.chapter < @museum.chapters.size and @stored.has(slot.chapter)
   }
   claim suits(@museum.value, @kiosk, @playlist())
+  claim is_in_story_order(@playlist())
   // Nothing is taken from a visitor, or added, while their session lasts.
   claim every method {
     if (old @session) is not none { @playlist() == (old self).playlist() }
@@ -97,7 +98,7 @@ pub fn Screen.time_out(edit self, now: Time) -> Session? {
 // Moves as near to `target` as the promises and the visitor allow.
 pub fn Screen.update(edit self, target: Playlist, heard: Heard) {
   proved require every id in target { id < @museum.chapters.size }
-  proved require suits(@museum.value, @kiosk, target)
+  proved require suits(@museum.value, @kiosk, target), is_in_story_order(target)
 
   // No promise is broken.
   claim every was in old @playing {
@@ -105,10 +106,10 @@ pub fn Screen.update(edit self, target: Playlist, heard: Heard) {
   }
 
   // No new promise outlasts the chapter's prerequisites.
-  claim every slot in @playing {
+  claim every at, slot in @playing {
     slot.until <= heard.now
       or is_promised(old @playing, slot.chapter, slot.until)
-      or is_backed(@museum.value, @kiosk, slot, @playing, heard)
+      or is_backed(@museum.value, @kiosk, slot, @playing[..at], heard)
   }
 
   // With no visitor, nothing plays beyond its promise.
@@ -129,11 +130,13 @@ pub fn Screen.update(edit self, target: Playlist, heard: Heard) {
 // The part of `target` that has its content and its prerequisites.
 fn Screen.playable(self, target: Playlist, heard: Heard) -> List<Promise> {
   proved require every id in target { id < @museum.chapters.size }
+  proved require is_in_story_order(target)
+  claim is_in_story_order(result.map(slot => slot.chapter))
   claim every slot in result {
     target.has(slot.chapter) and @stored.has(slot.chapter) and slot.until > heard.now
   }
 
-  claim every slot in result { is_backed(@museum.value, @kiosk, slot, result, heard) }
+  claim every at, slot in result { is_backed(@museum.value, @kiosk, slot, result[..at], heard) }
   claim result.sum(slot => @museum.chapters[slot.chapter].seconds)
     <= target.sum(id => @museum.chapters[id].seconds)
 
@@ -155,7 +158,7 @@ fn Screen.renewed(self, next: [Promise], heard: Heard) -> List<Promise> {
   }
 
   claim every at, slot in result {
-    slot.until == @playing[at].until or is_backed(@museum.value, @kiosk, slot, result, heard)
+    slot.until == @playing[at].until or is_backed(@museum.value, @kiosk, slot, result[..at], heard)
   }
 
   var renewed = List<Promise>()
@@ -224,19 +227,19 @@ spec fn is_promised_at(heard: Heard, stops: [KioskId], chapter: ChapterId, until
   }
 }
 
-// On every route through the kiosk, each prerequisite is promised for as long as the chapter is, at
-// this kiosk or at an earlier stop.
+// On every route through the kiosk, each prerequisite is promised for as long as the chapter is,
+// either earlier in this kiosk's playlist or at an earlier stop.
 spec fn is_backed(
   museum: Museum,
   kiosk: KioskId,
   slot: Promise,
-  here: [Promise],
+  earlier_here: [Promise],
   heard: Heard,
 ) -> Bool {
   slot.chapter < museum.chapters.size and every route in museum.routes {
     if route.stops.find(kiosk) is some(at) {
       every prerequisite in museum.chapters[slot.chapter].prerequisites {
-        is_promised(here, prerequisite, slot.until)
+        is_promised(earlier_here, prerequisite, slot.until)
           or is_promised_at(heard, route.stops[..at], prerequisite, slot.until)
       }
     }
