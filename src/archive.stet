@@ -1,7 +1,7 @@
 // The archive's rules. It has every chapter's content and no screen, and it decides nothing.
 import ./museum { Museum, ids_below }
+import ./promise { Time }
 import ./protocol { Envelope, News, Status, archive_id, gossip_to_kiosks }
-import ./screen { Time }
 
 pub fn status(museum: Museum, now: Time) -> Frozen<Status> {
   Frozen.of(Status { made_at: now, stored: Set.of(ids_below(museum.chapters.size)) })

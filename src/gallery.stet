@@ -6,8 +6,8 @@ import ./museum { ChapterId, KioskId, Museum, ids_below }
 import ./network { Network }
 import ./node { Node, Timing }
 import ./planner { Plan, Situation }
+import ./promise { Time }
 import ./protocol { Envelope, NodeId, archive_id }
-import ./screen { Time }
 import ./script { Action, Event }
 
 pub type Happening =

@@ -1,7 +1,7 @@
 // A simulated network that loses, delays, repeats and reorders messages, and can be split.
 import random
+import ./promise { Time }
 import ./protocol { Envelope, NodeId }
-import ./screen { Time }
 
 pub type Percent = Int where 0 <= it <= 100
 pub type Delay = Int where 1 <= it <= 86_400

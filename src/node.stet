@@ -7,8 +7,9 @@ import ./archive
 import ./layout { Layout, Playlist }
 import ./museum { ChapterId, KioskId, Museum, Seconds, ids_below }
 import ./planner { Plan, Situation }
+import ./promise { Time }
 import ./protocol { Envelope, News, NodeId, Status, gossip_to_kiosks }
-import ./screen { Heard, Screen, Session, Time }
+import ./screen { Heard, Screen, Session }
 
 pub type Silence = Int where 1 <= it <= 4_294_967_295
 

@@ -1,7 +1,7 @@
 // What the nodes say to each other. Any message may be lost, repeated or overtaken.
 import ./museum { ChapterId, Museum, ids_below }
 import ./planner { Situation }
-import ./screen { Promise, Time }
+import ./promise { Promise, Time }
 
 // A kiosk's node has the kiosk's id, and the archive comes after the last kiosk.
 pub type NodeId = Size

@@ -7,16 +7,13 @@
 // therefore blank a chapter, but can't leave one playing without its prerequisites.
 import ./layout { Layout, Playlist, is_in_story_order, suits }
 import ./museum { ChapterId, KioskId, Museum, Seconds }
-
-// Seconds since the museum opened.
-pub type Time = Size
-
-// The chapter stays at least until just before this time.
-pub data Promise { chapter: ChapterId, until: Time }
+import ./promise {
+  Board, Promise, Time, are_kept, are_new_ones_backed, is_backed, is_promised, is_promised_at,
+}
 
 // What a kiosk knows at one moment.
 pub data Heard {
-  promises: List<List<Promise>>,  // By kiosk.
+  promises: Board,
   now: Time,
   horizon: Time,  // The furthest that it may promise.
 }
@@ -101,16 +98,17 @@ pub fn Screen.update(edit self, target: Playlist, heard: Heard) {
   proved require suits(@museum.value, @kiosk, target), is_in_story_order(target)
 
   // No promise is broken.
-  claim every was in old @playing {
-    was.until <= heard.now or is_promised(@playing, was.chapter, was.until)
-  }
+  claim are_kept(old @playing, @playing, heard.now)
 
   // No new promise outlasts the chapter's prerequisites.
-  claim every at, slot in @playing {
-    slot.until <= heard.now
-      or is_promised(old @playing, slot.chapter, slot.until)
-      or is_backed(@museum.value, @kiosk, slot, @playing[..at], heard)
-  }
+  claim are_new_ones_backed(
+    @museum.value,
+    @kiosk,
+    old @playing,
+    @playing,
+    heard.promises,
+    heard.now,
+  )
 
   // With no visitor, nothing plays beyond its promise.
   claim if @session is none {
@@ -136,7 +134,10 @@ fn Screen.playable(self, target: Playlist, heard: Heard) -> List<Promise> {
     target.has(slot.chapter) and @stored.has(slot.chapter) and slot.until > heard.now
   }
 
-  claim every at, slot in result { is_backed(@museum.value, @kiosk, slot, result[..at], heard) }
+  claim every at, slot in result {
+    is_backed(@museum.value, @kiosk, slot, result[..at], heard.promises)
+  }
+
   claim result.sum(slot => @museum.chapters[slot.chapter].seconds)
     <= target.sum(id => @museum.chapters[id].seconds)
 
@@ -158,7 +159,8 @@ fn Screen.renewed(self, next: [Promise], heard: Heard) -> List<Promise> {
   }
 
   claim every at, slot in result {
-    slot.until == @playing[at].until or is_backed(@museum.value, @kiosk, slot, result[..at], heard)
+    slot.until == @playing[at].until
+      or is_backed(@museum.value, @kiosk, slot, result[..at], heard.promises)
   }
 
   var renewed = List<Promise>()
@@ -181,7 +183,13 @@ fn Screen.backed_until(
 ) -> Time {
   proved require chapter < @museum.chapters.size
   claim result == 0
-    or is_backed(@museum.value, @kiosk, Promise { chapter, until: result }, earlier_here, heard)
+    or is_backed(
+      @museum.value,
+      @kiosk,
+      Promise { chapter, until: result },
+      earlier_here,
+      heard.promises,
+    )
 
   var until = limit
   for route in @museum.routes {
@@ -196,7 +204,7 @@ fn Screen.backed_until(
 }
 
 fn Heard.longest_promise(self, stops: [KioskId], chapter: ChapterId) -> Time {
-  claim result == 0 or is_promised_at(self, stops, chapter, result)
+  claim result == 0 or is_promised_at(@promises, stops, chapter, result)
 
   var longest: Time = 0
   for stop in stops {
@@ -215,33 +223,4 @@ fn promised_until(promises: [Promise], chapter: ChapterId) -> Time {
 
 fn keeps_promises(before: [Promise], after: [Promise], now: Time) -> Bool {
   before.all(was => was.until <= now or promised_until(after, was.chapter) >= was.until)
-}
-
-spec fn is_promised(promises: [Promise], chapter: ChapterId, until: Time) -> Bool {
-  any slot in promises { slot.chapter == chapter and slot.until >= until }
-}
-
-spec fn is_promised_at(heard: Heard, stops: [KioskId], chapter: ChapterId, until: Time) -> Bool {
-  any stop in stops {
-    stop < heard.promises.size and is_promised(heard.promises[stop], chapter, until)
-  }
-}
-
-// On every route through the kiosk, each prerequisite is promised for as long as the chapter is,
-// either earlier in this kiosk's playlist or at an earlier stop.
-spec fn is_backed(
-  museum: Museum,
-  kiosk: KioskId,
-  slot: Promise,
-  earlier_here: [Promise],
-  heard: Heard,
-) -> Bool {
-  slot.chapter < museum.chapters.size and every route in museum.routes {
-    if route.stops.find(kiosk) is some(at) {
-      every prerequisite in museum.chapters[slot.chapter].prerequisites {
-        is_promised(earlier_here, prerequisite, slot.until)
-          or is_promised_at(heard, route.stops[..at], prerequisite, slot.until)
-      }
-    }
-  }
 }
