@@ -7,8 +7,8 @@ import ./archive
 import ./layout { Layout, Playlist }
 import ./museum { ChapterId, KioskId, Museum, Seconds, ids_below }
 import ./planner { Plan, Situation }
-import ./promise { Time }
-import ./protocol { Envelope, News, NodeId, Status, gossip_to_kiosks }
+import ./promise { Board, Time, are_kept, are_new_ones_backed, is_promised }
+import ./protocol { Envelope, News, NodeId, Status, gossip_to_kiosks, promises_in }
 import ./screen { Heard, Screen, Session }
 
 pub type Silence = Int where 1 <= it <= 4_294_967_295
@@ -26,8 +26,9 @@ pub type Node {
   news: News,
   awake_since: Time = 0,
   timing: Timing,
-  promise_length: Time,
+  pub readonly promise_length: Time,
 }
+  claim @news.size == @screen.museum.kiosks.size + 1
   // A kiosk adopts only a layout of its own museum, and only with the content for its part.
   claim if @adopted is some(plan) {
     identical(plan.layout.museum, @screen.museum)
@@ -39,6 +40,42 @@ pub type Node {
       @screen.session == old @screen.session and @screen.playlist() == (old @screen).playlist()
     }
   }
+  // No message or restart touches a promise. These three are told the time, and claim the rules
+  // for promises themselves.
+  claim every method except [tick, visit, update_screen] { @screen.playing == old @screen.playing }
+  // A kiosk learns of promises only from gossip.
+  claim every method except [receive, restart, tick] { @heard() == (old self).heard() }
+  claim every method {
+    @screen.kiosk == old @screen.kiosk
+      and identical(@screen.museum, old @screen.museum)
+      and @promise_length == old @promise_length
+  }
+
+// The promises that this kiosk believes each node has made.
+pub spec fn Node.heard(self) -> Board { promises_in(@news) }
+
+// Since it was `before`, the kiosk has broken no promise. Each new one is backed by those that it
+// has heard, and lasts no longer than `promise_length`.
+pub spec fn Node.has_promised_safely(self, before: Node, now: Time) -> Bool {
+  was = before.screen.playing
+  are_kept(was, @screen.playing, now)
+    and are_new_ones_backed(
+      @screen.museum.value,
+      @screen.kiosk,
+      was,
+      @screen.playing,
+      @heard(),
+      now,
+    )
+    and every slot in @screen.playing {
+      slot.until <= now + @promise_length or is_promised(was, slot.chapter, slot.until)
+    }
+}
+
+// No chapter has outstayed its promise.
+pub spec fn Node.is_current(self, now: Time) -> Bool {
+  every slot in @screen.playing { slot.until > now }
+}
 
 // The kiosks as they're installed, each knowing what the others play.
 pub fn install(opening: Layout, timing: Timing) -> List<Node> {
@@ -75,6 +112,8 @@ fn status_of(screen: Screen, now: Time, ready_for: Situation?) -> Frozen<Status>
 }
 
 pub fn Node.restart(edit self, now: Time) {
+  claim every promises in @heard() { promises.is_empty() }
+
   @news = List.filled(@news.size, none)
   @proposed = none
   @adopted = none
@@ -82,6 +121,16 @@ pub fn Node.restart(edit self, now: Time) {
 }
 
 pub fn Node.receive(edit self, envelope: Envelope) -> Envelope? {
+  // What it has now heard of each node is what it had heard before, or what this gossip says.
+  claim every node, promises in @heard() {
+    promises == (old self).heard()[node]
+      or (envelope.message is :gossip(news)
+        and node < news.value.size
+        and promises == promises_in(news.value)[node])
+  }
+
+  claim result?.message is not some(:gossip(_))
+
   match envelope.message {
     :gossip(news) => merge(edit @news, news.value)
     :content(chapter) => @screen.store(chapter)
@@ -94,6 +143,12 @@ pub fn Node.receive(edit self, envelope: Envelope) -> Envelope? {
 }
 
 fn merge(edit known: News, received: News) {
+  claim known.size == old known.size
+  claim every node, entry in known {
+    identical(entry, (old known)[node])
+      or (node < received.size and identical(entry, received[node]))
+  }
+
   for node, entry in received {
     status = entry else continue
     if known[node] is some(mine) and mine.made_at >= status.made_at { continue }
@@ -103,6 +158,13 @@ fn merge(edit known: News, received: News) {
 
 // Runs once a second, and returns what to send. `plan_for` has to answer as `planner.plan` does.
 pub fn Node.tick(edit self, now: Time, plan_for: fn(Situation) -> Frozen<Plan>) -> List<Envelope> {
+  claim @has_promised_safely(old self, now)
+  claim @screen.session is not none or @is_current(now)
+
+  // It sends the promises that its screen has really made, and passes on the others unchanged.
+  claim @heard() == (old self).heard().with_item_at(@screen.kiosk, @screen.playing)
+  claim every envelope in result { envelope.tells_only(@heard()) }
+
   me = @screen.kiosk
   @news[me] = status_of(@screen, now, none)
   @proposed = @situation(now).map(situation => plan_for(situation))
@@ -178,6 +240,10 @@ fn Node.adopt(edit self) {
 }
 
 fn Node.update_screen(edit self, now: Time) {
+  claim @has_promised_safely(old self, now)
+  claim @screen.session is not none or @is_current(now)
+  claim @screen.session == old @screen.session
+
   promises = @news.map(status => copy (status?.promises else []))
   heard = Heard { promises, now, horizon: now + @promise_length }
   if @adopted is some(plan) {
@@ -189,6 +255,9 @@ fn Node.update_screen(edit self, now: Time) {
 
 // A visitor starts on the playlist that's due now, so a queue of them can't hold a switch off.
 pub fn Node.visit(edit self, visitor: Str, now: Time) -> Bool {
+  claim @has_promised_safely(old self, now)
+  claim if result { @is_current(now) }
+
   @update_screen(now)
   @screen.visit(visitor, now, @timing.idle_limit)
 }

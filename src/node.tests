@@ -1,3 +1,4 @@
+import ./promise { Promise }
 import ./protocol { Message }
 import ./samples
 
@@ -78,4 +79,19 @@ test "a kiosk serves only the content that it has" {
   expect node.receive(Envelope { from: quay, to: lobby, message: :fetch(0) })
     == Envelope { from: lobby, to: quay, message: :content(0) }
   expect node.receive(Envelope { from: quay, to: lobby, message: :fetch(founding) }) is none
+}
+
+// The promises in the status that the lobby sends of itself.
+fn Node.announce(edit self, now: Time) -> List<Promise> {
+  :gossip(news) = @run(now)[0].message else panic("gossip goes first")
+  news.value[lobby]?.promises else panic("a kiosk sends its own status")
+}
+
+test "a restarted kiosk plays what it promised until the promise runs out" {
+  var node = installed_lobby()
+  promised = node.announce(5)
+  expect promised.map(slot => (slot.chapter, slot.until)) == [(0, 29), (1, 29)]
+  node.restart(28)
+  expect node.announce(28) == promised and node.screen.playlist() == [0, 1]
+  expect node.announce(29) == [] and node.screen.playlist() == []
 }

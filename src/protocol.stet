@@ -1,7 +1,7 @@
 // What the nodes say to each other. Any message may be lost, repeated or overtaken.
 import ./museum { ChapterId, Museum, ids_below }
 import ./planner { Situation }
-import ./promise { Promise, Time }
+import ./promise { Board, Promise, Time }
 
 // A kiosk's node has the kiosk's id, and the archive comes after the last kiosk.
 pub type NodeId = Size
@@ -23,7 +23,17 @@ pub type Message = gossip(Frozen<News>) | fetch(ChapterId) | content(ChapterId)
 
 pub data Envelope { from: NodeId, to: NodeId, message: Message }
 
+// What the news says that each node has promised.
+pub spec fn promises_in(news: News) -> Board { news.map(status => status?.promises else []) }
+
+// Whoever gets this message hears of no promises, or else of just these.
+pub spec fn Envelope.tells_only(self, promises: Board) -> Bool {
+  if @message is :gossip(news) { promises_in(news.value) == promises }
+}
+
 pub fn gossip_to_kiosks(museum: Museum, from: NodeId, take news: News) -> List<Envelope> {
+  claim every envelope in result { envelope.tells_only(promises_in(old news)) }
+
   message = Message.gossip(Frozen.of(news))
   ids_below(museum.kiosks.size).filter(to => to != from).map(to => Envelope { from, to, message })
 }

@@ -41,6 +41,9 @@ pub type Screen {
   claim every method except [time_out, leave] {
     if (old @session) is not none { @session == old @session }
   }
+  // Only an update makes or drops a promise.
+  claim every method except [update] { @playing == old @playing }
+  claim every method { @kiosk == old @kiosk and identical(@museum, old @museum) }
 
 // A screen as it was installed, with every chapter promised until the given time.
 pub fn Screen.new(opening: Layout, kiosk: KioskId, until: Time) -> Screen {
@@ -110,6 +113,11 @@ pub fn Screen.update(edit self, target: Playlist, heard: Heard) {
     heard.now,
   )
 
+  // Nor does it go past the horizon.
+  claim every slot in @playing {
+    slot.until <= heard.horizon or is_promised(old @playing, slot.chapter, slot.until)
+  }
+
   // With no visitor, nothing plays beyond its promise.
   claim if @session is none {
     every slot in @playing { slot.until > heard.now }
@@ -131,7 +139,9 @@ fn Screen.playable(self, target: Playlist, heard: Heard) -> List<Promise> {
   proved require is_in_story_order(target)
   claim is_in_story_order(result.map(slot => slot.chapter))
   claim every slot in result {
-    target.has(slot.chapter) and @stored.has(slot.chapter) and slot.until > heard.now
+    target.has(slot.chapter)
+      and @stored.has(slot.chapter)
+      and heard.now < slot.until <= heard.horizon
   }
 
   claim every at, slot in result {
@@ -153,14 +163,16 @@ fn Screen.playable(self, target: Playlist, heard: Heard) -> List<Promise> {
 // What's playing now, while a switch to `next` has to wait. Only the chapters that the switch will
 // keep are promised any further, so that the others run out.
 fn Screen.renewed(self, next: [Promise], heard: Heard) -> List<Promise> {
-  claim result.size == @playing.size
+  proved require every slot in next { slot.until <= heard.horizon }
+  claim result.map(slot => slot.chapter) == @playlist()
   claim every at, slot in result {
     slot.chapter == @playing[at].chapter and slot.until >= @playing[at].until
   }
 
   claim every at, slot in result {
     slot.until == @playing[at].until
-      or is_backed(@museum.value, @kiosk, slot, result[..at], heard.promises)
+      or (slot.until <= heard.horizon
+        and is_backed(@museum.value, @kiosk, slot, result[..at], heard.promises))
   }
 
   var renewed = List<Promise>()
@@ -182,6 +194,7 @@ fn Screen.backed_until(
   limit: Time,
 ) -> Time {
   proved require chapter < @museum.chapters.size
+  claim result <= limit
   claim result == 0
     or is_backed(
       @museum.value,
