@@ -8,12 +8,18 @@ pub fn status(museum: Museum, now: Time) -> Frozen<Status> {
 }
 
 pub fn tick(museum: Museum, now: Time) -> List<Envelope> {
+  claim every envelope in result {
+    every promises in envelope.promises() { promises.is_empty() }
+  }
+
   var news: News = List.filled(museum.kiosks.size, none)
   news.push(status(museum, now))
   gossip_to_kiosks(museum, archive_id(museum), news)
 }
 
 pub fn receive(envelope: Envelope) -> Envelope? {
+  claim if result is some(reply) { reply.promises().is_empty() }
+
   :fetch(chapter) = envelope.message else return none
   Envelope { from: envelope.to, to: envelope.from, message: :content(chapter) }
 }

@@ -176,7 +176,7 @@ fn Gallery.apply(edit self, action: Action) {
       true
     }
     :loss(percent) => {
-      @network.loss = percent
+      @network.set_loss(percent)
       true
     }
   }

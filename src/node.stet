@@ -79,6 +79,20 @@ pub spec fn Node.is_current(self, now: Time) -> Bool {
 
 // The kiosks as they're installed, each knowing what the others play.
 pub fn install(opening: Layout, timing: Timing) -> List<Node> {
+  claim result.size == opening.playlists.size
+  claim every kiosk, node in result {
+    node.screen.kiosk == kiosk
+      and identical(node.screen.museum, opening.museum)
+      and node.screen.playlist() == opening.playlists[kiosk]
+      and every slot in node.screen.playing { slot.until == node.promise_length }
+  }
+
+  claim every node in result {
+    every kiosk, other in result {
+      node.heard()[kiosk] == other.screen.playing and node.promise_length == other.promise_length
+    }
+  }
+
   museum = opening.museum
   promise_length = promise_length_for(museum.value, timing.silence)
   screens = ids_below(museum.kiosks.size).map(kiosk => Screen(opening, kiosk, promise_length))
@@ -86,13 +100,16 @@ pub fn install(opening: Layout, timing: Timing) -> List<Node> {
   news.push(archive.status(museum.value, 0))
   plan = Frozen.of(planner.opening_plan(opening))
 
-  var nodes = List<Node>()
-  for kiosk in 0..museum.kiosks.size {
-    screen = Screen(opening, kiosk, promise_length)
-    nodes.push(Node { screen, proposed: plan, adopted: plan, news, timing, promise_length })
-  }
+  prove every kiosk, screen in screens { promises_in(news)[kiosk] == screen.playing }
 
-  nodes
+  screens.map(screen => Node {
+    screen,
+    proposed: plan,
+    adopted: plan,
+    news,
+    timing,
+    promise_length,
+  })
 }
 
 // A promise is a little older at each kiosk that builds on it, so it has to be long enough to reach
@@ -123,13 +140,10 @@ pub fn Node.restart(edit self, now: Time) {
 pub fn Node.receive(edit self, envelope: Envelope) -> Envelope? {
   // What it has now heard of each node is what it had heard before, or what this gossip says.
   claim every node, promises in @heard() {
-    promises == (old self).heard()[node]
-      or (envelope.message is :gossip(news)
-        and node < news.value.size
-        and promises == promises_in(news.value)[node])
+    promises == (old self).heard()[node] or envelope.promises().get(node) == promises
   }
 
-  claim result?.message is not some(:gossip(_))
+  claim if result is some(reply) { reply.promises().is_empty() }
 
   match envelope.message {
     :gossip(news) => merge(edit @news, news.value)
@@ -163,7 +177,9 @@ pub fn Node.tick(edit self, now: Time, plan_for: fn(Situation) -> Frozen<Plan>) 
 
   // It sends the promises that its screen has really made, and passes on the others unchanged.
   claim @heard() == (old self).heard().with_item_at(@screen.kiosk, @screen.playing)
-  claim every envelope in result { envelope.tells_only(@heard()) }
+  claim every envelope in result {
+    envelope.promises().is_empty() or envelope.promises() == @heard()
+  }
 
   me = @screen.kiosk
   @news[me] = status_of(@screen, now, none)

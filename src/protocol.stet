@@ -26,13 +26,13 @@ pub data Envelope { from: NodeId, to: NodeId, message: Message }
 // What the news says that each node has promised.
 pub spec fn promises_in(news: News) -> Board { news.map(status => status?.promises else []) }
 
-// Whoever gets this message hears of no promises, or else of just these.
-pub spec fn Envelope.tells_only(self, promises: Board) -> Bool {
-  if @message is :gossip(news) { promises_in(news.value) == promises }
+// Only gossip tells of promises.
+pub spec fn Envelope.promises(self) -> Board {
+  if @message is :gossip(news) { promises_in(news.value) } else { [] }
 }
 
 pub fn gossip_to_kiosks(museum: Museum, from: NodeId, take news: News) -> List<Envelope> {
-  claim every envelope in result { envelope.tells_only(promises_in(old news)) }
+  claim every envelope in result { envelope.promises() == promises_in(old news) }
 
   message = Message.gossip(Frozen.of(news))
   ids_below(museum.kiosks.size).filter(to => to != from).map(to => Envelope { from, to, message })

@@ -48,6 +48,9 @@ pub type Screen {
 // A screen as it was installed, with every chapter promised until the given time.
 pub fn Screen.new(opening: Layout, kiosk: KioskId, until: Time) -> Screen {
   require kiosk < opening.playlists.size
+  claim result.kiosk == kiosk and identical(result.museum, opening.museum)
+  claim result.playlist() == opening.playlists[kiosk]
+  claim every slot in result.playing { slot.until == until }
 
   playlist = opening.playlists[kiosk]
   playing = playlist.map(chapter => Promise { chapter, until })
