@@ -6,7 +6,7 @@ import ./museum { ChapterId, KioskId, Museum, ids_below }
 import ./network { Network }
 import ./node { Node, Timing }
 import ./planner { Plan, Situation }
-import ./promise { Time }
+import ./promise { Board, Time, adds_up, is_truthful, opening_adds_up, still_adds_up }
 import ./protocol { Envelope, NodeId, archive_id }
 import ./script { Action, Event }
 
@@ -34,6 +34,18 @@ pub type Gallery {
   plans: Map<Situation, Frozen<Plan>>,
 }
   claim every situation, plan in @plans { plan.situation == situation }
+  claim @nodes.size == @museum.kiosks.size and @is_up.size == @nodes.size + 1
+  claim every kiosk, node in @nodes {
+    node.screen.kiosk == kiosk and identical(node.screen.museum, @museum)
+  }
+  // Every promise that a kiosk has heard, or that's on its way to one, is being kept.
+  claim every node in @nodes { is_truthful(node.heard(), board_of(@nodes), @now) }
+  claim every envelope: Envelope {
+    if @network.carries(envelope) { is_truthful(envelope.promises(), board_of(@nodes), @now) }
+  }
+  claim adds_up(@museum.value, board_of(@nodes), @now)
+
+spec fn board_of(nodes: [Node]) -> Board { nodes.map(node => node.screen.playing) }
 
 // Opens the museum, and runs second 0.
 pub fn Gallery.new(
@@ -42,9 +54,16 @@ pub fn Gallery.new(
   take network: Network,
   events: [Event],
 ) -> Gallery {
+  proved require every envelope: Envelope { not network.carries(envelope) }
+
+  nodes = node.install(opening, timing)
+  proof if nodes.size > 0 {
+    opening_adds_up(opening, board_of(nodes), nodes[0].promise_length)
+  }
+
   var gallery = Gallery {
     museum: opening.museum,
-    nodes: node.install(opening, timing),
+    nodes,
     is_up: List.filled(opening.museum.kiosks.size + 1, true),
     network,
     upcoming: events.reversed(),
@@ -117,10 +136,17 @@ fn Gallery.run_second(edit self) {
 fn Gallery.record(edit self, take what: Happening) { @log.push(Entry { at: @now, what }) }
 
 fn Gallery.send(edit self, envelopes: [Envelope]) {
+  proved require every envelope in envelopes {
+    is_truthful(envelope.promises(), board_of(@nodes), @now)
+  }
+
   for envelope in envelopes { @network.send(envelope, @now) }
 }
 
 fn Gallery.deliver(edit self, envelope: Envelope) {
+  proved require is_truthful(envelope.promises(), board_of(@nodes), @now)
+  claim board_of(@nodes) == board_of(old @nodes) and @now == old @now
+
   to = envelope.to
   if not @is_up[to] { return }
   is_kiosk = to < @nodes.size
@@ -144,6 +170,14 @@ fn Gallery.tick(edit self, kiosk: KioskId) {
     @plans.get_or_insert_by(situation, () => Frozen.of(planner.plan(@museum, situation)))
   })
 
+  proof still_adds_up(
+    @museum.value,
+    board_of(old @nodes),
+    board_of(@nodes),
+    kiosk,
+    @nodes[kiosk].heard(),
+    @now,
+  )
   @send(envelopes)
   if @nodes[kiosk].proposed is some(plan) and was_proposed?.situation != plan.situation {
     @record(:noticed(kiosk, plan.situation))
@@ -198,6 +232,14 @@ fn Gallery.restart(edit self, node: NodeId) -> Bool {
 fn Gallery.visit(edit self, kiosk: KioskId, visitor: Str) -> Bool {
   was_playing = @nodes[kiosk].screen.playlist()
   has_started = @nodes[kiosk].visit(visitor, @now)
+  proof still_adds_up(
+    @museum.value,
+    board_of(old @nodes),
+    board_of(@nodes),
+    kiosk,
+    @nodes[kiosk].heard(),
+    @now,
+  )
   @record_switch(kiosk, was_playing)
   has_started
 }

@@ -1,4 +1,5 @@
 // A kiosk's promise to go on playing a chapter, and the terms that claims use for promises.
+import ./layout { Layout, is_in_story_order }
 import ./museum { ChapterId, KioskId, Museum }
 
 // Seconds since the museum opened.
@@ -66,4 +67,73 @@ pub spec fn are_new_ones_backed(
       or is_promised(before, slot.chapter, slot.until)
       or is_backed(museum, kiosk, slot, after[..at], heard)
   }
+}
+
+// Whatever was `heard` to be promised really is, or has run out.
+pub spec fn is_truthful(heard: Board, board: Board, now: Time) -> Bool {
+  every kiosk, promises in heard { kiosk >= board.size or are_kept(promises, board[kiosk], now) }
+}
+
+// Each promise that's still running is backed by those that the other screens have really made.
+pub spec fn adds_up(museum: Museum, board: Board, now: Time) -> Bool {
+  every kiosk, playing in board {
+    every at, slot in playing {
+      slot.until <= now or is_backed(museum, kiosk, slot, playing[..at], board)
+    }
+  }
+}
+
+// The promises still add up after one screen changes by the rules. A promise that it carries over
+// rests on the same ones as before, a new one rests on what it has heard, and the other screens
+// rest on promises that it has kept.
+pub proof fn still_adds_up(
+  museum: Museum,
+  before: Board,
+  after: Board,
+  kiosk: KioskId,
+  heard: Board,
+  now: Time,
+) {
+  require after.size == before.size, kiosk < before.size
+  require every other, promises in before { are_kept(promises, after[other], now) }
+  require every other, promises in before { other == kiosk or after[other] == promises }
+  require adds_up(museum, before, now), is_truthful(heard, after, now)
+  require every route in museum.routes {
+    every stop in route.stops { stop < after.size }
+  }
+
+  require are_new_ones_backed(museum, kiosk, before[kiosk], after[kiosk], heard, now)
+  require is_in_story_order(after[kiosk].map(slot => slot.chapter))
+  claim adds_up(museum, after, now)
+
+  prove every other, playing in after {
+    every at, slot in playing {
+      if other != kiosk and slot.until > now {
+        is_backed(museum, other, slot, playing[..at], after)
+      }
+    }
+  }
+
+  prove every at, slot in after[kiosk] {
+    if slot.until > now and is_backed(museum, kiosk, slot, after[kiosk][..at], heard) {
+      is_backed(museum, kiosk, slot, after[kiosk][..at], after)
+    }
+  }
+
+  prove every at, slot in after[kiosk] {
+    if slot.until > now and is_promised(before[kiosk], slot.chapter, slot.until) {
+      is_backed(museum, kiosk, slot, after[kiosk][..at], after)
+    }
+  }
+}
+
+// An opening layout has its prerequisites first, so promising all of it until one time adds up.
+pub proof fn opening_adds_up(opening: Layout, board: Board, until: Time) {
+  require board.size == opening.playlists.size
+  require every kiosk, playing in board {
+    playing.map(slot => slot.chapter) == opening.playlists[kiosk]
+      and every slot in playing { slot.until == until }
+  }
+
+  claim adds_up(opening.museum.value, board, 0)
 }
