@@ -6,7 +6,7 @@ import ./museum { ChapterId, KioskId, Museum, ids_below }
 import ./network { Network }
 import ./node { Node, Timing }
 import ./planner { Plan, Situation }
-import ./promise { Board, Time, adds_up, is_truthful, opening_adds_up, still_adds_up }
+import ./promise { Board, Time, adds_up, is_backed, is_truthful, opening_adds_up, still_adds_up }
 import ./protocol { Envelope, NodeId, archive_id }
 import ./script { Action, Event }
 
@@ -44,6 +44,76 @@ pub type Gallery {
     if @network.carries(envelope) { is_truthful(envelope.promises(), board_of(@nodes), @now) }
   }
   claim adds_up(@museum.value, board_of(@nodes), @now)
+  // A promise runs out within `promise_length`, and a kiosk that's down makes no new ones.
+  claim every kiosk, node in @nodes {
+    every slot in node.screen.playing {
+      slot.until <= @now + node.promise_length
+        and (@is_up[kiosk] or crashed_since(@log, kiosk, slot.until - node.promise_length))
+    }
+  }
+  claim every method except [step, run_until_settled] { @now == old @now }
+
+spec fn crashed_since(log: [Entry], kiosk: KioskId, time: Int) -> Bool {
+  any entry in log {
+    entry.what is :scripted(:crash(node)) and node == kiosk and entry.at >= time
+  }
+}
+
+// What a visitor needs, said without promises. On every route to this kiosk, each of its chapters'
+// prerequisites is earlier on the same screen, or is showing at an earlier stop.
+spec fn Gallery.has_prerequisites_first(self, kiosk: KioskId) -> Bool {
+  require kiosk < @nodes.size
+
+  playlist = @nodes[kiosk].screen.playlist()
+  every route in @museum.routes {
+    every at, stop in route.stops {
+      stop != kiosk or every slot, id in playlist {
+        every prerequisite in @museum.chapters[id].prerequisites {
+          playlist[..slot].has(prerequisite)
+            or any earlier in route.stops[..at] { @is_showing(earlier, prerequisite) }
+        }
+      }
+    }
+  }
+}
+
+// No kiosk can know of a crash at once, so a dead screen's chapters count for a short while.
+spec fn Gallery.is_showing(self, kiosk: KioskId, id: ChapterId) -> Bool {
+  require kiosk < @nodes.size
+
+  node = @nodes[kiosk]
+  node.screen.playlist().has(id)
+    and (@is_up[kiosk] or crashed_since(@log, kiosk, @now + 1 - node.promise_length))
+}
+
+// That holds of every screen that a new visitor could walk up to.
+spec fn Gallery.is_fit_to_visit(self) -> Bool {
+  every kiosk, node in @nodes {
+    if @is_up[kiosk] and node.screen.session is none { @has_prerequisites_first(kiosk) }
+  }
+}
+
+// A chapter that's promised beyond now has prerequisites that are too, so they're still showing.
+proof fn promises_put_prerequisites_first(gallery: Gallery) {
+  claim every kiosk, node in gallery.nodes {
+    if node.is_current(gallery.now) { gallery.has_prerequisites_first(kiosk) }
+  }
+
+  spec board = board_of(gallery.nodes)
+  prove every kiosk, playing in board {
+    every slot in playing {
+      if slot.until > gallery.now { gallery.is_showing(kiosk, slot.chapter) }
+    }
+  }
+
+  prove every kiosk, node in gallery.nodes {
+    if node.is_current(gallery.now) { gallery.has_prerequisites_first(kiosk) }
+  } by {
+    prove every at, slot in board[kiosk] {
+      is_backed(gallery.museum.value, kiosk, slot, board[kiosk][..at], board)
+    }
+  }
+}
 
 spec fn board_of(nodes: [Node]) -> Board { nodes.map(node => node.screen.playing) }
 
@@ -55,6 +125,7 @@ pub fn Gallery.new(
   events: [Event],
 ) -> Gallery {
   proved require every envelope: Envelope { not network.carries(envelope) }
+  claim result.is_fit_to_visit()
 
   nodes = node.install(opening, timing)
   proof if nodes.size > 0 {
@@ -75,6 +146,8 @@ pub fn Gallery.new(
 }
 
 pub fn Gallery.step(edit self) {
+  claim @now == old @now + 1 and @is_fit_to_visit()
+
   @now += 1
   @run_second()
 }
@@ -117,20 +190,47 @@ fn Gallery.working_kiosks(self) -> List<KioskId> {
 
 // What a visitor would find at each kiosk.
 pub fn Gallery.playlists(self) -> List<Playlist> {
+  claim result.size == @nodes.size
+  claim every kiosk, node in @nodes {
+    result[kiosk] == if @is_up[kiosk] { node.screen.playlist() } else { [] }
+  }
+
   ids_below(@nodes.size)
     .map(kiosk => if @is_up[kiosk] { @nodes[kiosk].screen.playlist() } else { [] })
 }
 
 fn Gallery.run_second(edit self) {
+  claim @is_fit_to_visit()
+
   for envelope in @network.deliver(@now) { @deliver(envelope) }
   for kiosk in @working_kiosks() { @time_out(kiosk) }
+  @apply_due_events()
+  @tick_working_kiosks()
+  if @is_up[archive_id(@museum.value)] { @send(archive.tick(@museum.value, @now)) }
+  proof promises_put_prerequisites_first(self)
+}
+
+fn Gallery.apply_due_events(edit self) {
   while @upcoming.last() is some(event) and event.at == @now {
-    @apply(copy event.action)
+    action = copy event.action
     _ = @upcoming.pop()
+    @apply(action)
+  }
+}
+
+fn Gallery.tick_working_kiosks(edit self) {
+  claim every kiosk, node in @nodes {
+    if @is_up[kiosk] and node.screen.session is none { node.is_current(@now) }
   }
 
-  for kiosk in @working_kiosks() { @tick(kiosk) }
-  if @is_up[archive_id(@museum.value)] { @send(archive.tick(@museum.value, @now)) }
+  for kiosk in 0..@nodes.size {
+    invariant @is_up == old @is_up and @now == old @now
+    invariant every done, node in @nodes[..kiosk] {
+      if @is_up[done] and node.screen.session is none { node.is_current(@now) }
+    }
+
+    if @is_up[kiosk] { @tick(kiosk) }
+  }
 }
 
 fn Gallery.record(edit self, take what: Happening) { @log.push(Entry { at: @now, what }) }
@@ -140,12 +240,14 @@ fn Gallery.send(edit self, envelopes: [Envelope]) {
     is_truthful(envelope.promises(), board_of(@nodes), @now)
   }
 
+  claim identical(self, Gallery { ..old self, network: @network })
+
   for envelope in envelopes { @network.send(envelope, @now) }
 }
 
 fn Gallery.deliver(edit self, envelope: Envelope) {
   proved require is_truthful(envelope.promises(), board_of(@nodes), @now)
-  claim board_of(@nodes) == board_of(old @nodes) and @now == old @now
+  claim board_of(@nodes) == board_of(old @nodes)
 
   to = envelope.to
   if not @is_up[to] { return }
@@ -163,6 +265,11 @@ fn Gallery.time_out(edit self, kiosk: KioskId) {
 }
 
 fn Gallery.tick(edit self, kiosk: KioskId) {
+  proved require kiosk < @nodes.size, @is_up[kiosk]
+  claim @nodes[kiosk].screen.session is not none or @nodes[kiosk].is_current(@now)
+  claim @is_up == old @is_up
+  claim every other, node in @nodes { other == kiosk or identical(node, (old @nodes)[other]) }
+
   was_proposed = @nodes[kiosk].proposed
   was_adopted = @nodes[kiosk].adopted
   was_playing = @nodes[kiosk].screen.playlist()
@@ -215,7 +322,8 @@ fn Gallery.apply(edit self, action: Action) {
     }
   }
 
-  @record(if has_effect { :scripted(action) } else { :ignored(action) })
+  // This can't call `record`, since a crash breaks a claim until it's in the log.
+  @log.push(Entry { at: @now, what: if has_effect { :scripted(action) } else { :ignored(action) } })
 }
 
 fn Gallery.restart(edit self, node: NodeId) -> Bool {
@@ -230,6 +338,9 @@ fn Gallery.restart(edit self, node: NodeId) -> Bool {
 }
 
 fn Gallery.visit(edit self, kiosk: KioskId, visitor: Str) -> Bool {
+  proved require kiosk < @is_up.size, @is_up[kiosk]
+  claim if result { @has_prerequisites_first(kiosk) }
+
   was_playing = @nodes[kiosk].screen.playlist()
   has_started = @nodes[kiosk].visit(visitor, @now)
   proof still_adds_up(
@@ -241,5 +352,6 @@ fn Gallery.visit(edit self, kiosk: KioskId, visitor: Str) -> Bool {
     @now,
   )
   @record_switch(kiosk, was_playing)
+  proof promises_put_prerequisites_first(self)
   has_started
 }

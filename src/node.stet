@@ -29,6 +29,9 @@ pub type Node {
   pub readonly promise_length: Time,
 }
   claim @news.size == @screen.museum.kiosks.size + 1
+  // This is also how long a dead screen's chapters can go on counting as prerequisites.
+  claim @promise_length
+    <= @timing.silence + @screen.museum.kiosks.size * @timing.silence.ceil_div(4)
   // A kiosk adopts only a layout of its own museum, and only with the content for its part.
   claim if @adopted is some(plan) {
     identical(plan.layout.museum, @screen.museum)
