@@ -52,6 +52,10 @@ pub type Gallery {
     }
   }
   claim every method except [step, run_until_settled] { @now == old @now }
+  // Only the script takes a visitor away before their time is up.
+  claim every method except [apply, apply_due_events, run_second, step, run_until_settled] {
+    @keeps_sessions(old self, []) and @upcoming == old @upcoming
+  }
 
 spec fn crashed_since(log: [Entry], kiosk: KioskId, time: Int) -> Bool {
   any entry in log {
@@ -91,6 +95,24 @@ spec fn Gallery.is_fit_to_visit(self) -> Bool {
   every kiosk, node in @nodes {
     if @is_up[kiosk] and node.screen.session is none { @has_prerequisites_first(kiosk) }
   }
+}
+
+// Each visitor still has the session and the chapters that they had `before`, unless their time is
+// up or one of these actions is their leaving.
+spec fn Gallery.keeps_sessions(self, before: Gallery, actions: [Action]) -> Bool {
+  @nodes.size == before.nodes.size and every kiosk, was in before.nodes {
+    if was.screen.session is some(session) and @now < session.times_out_at {
+      screen = @nodes[kiosk].screen
+      (screen.session == session and screen.playlist() == was.screen.playlist())
+        or any action in actions {
+          action is :leave(place, visitor) and place == kiosk and visitor == session.visitor
+        }
+    }
+  }
+}
+
+spec fn actions_at(events: [Event], time: Time) -> [Action] {
+  events.filter(event => event.at == time).map(event => event.action)
 }
 
 // A chapter that's promised beyond now has prerequisites that are too, so they're still showing.
@@ -147,6 +169,7 @@ pub fn Gallery.new(
 
 pub fn Gallery.step(edit self) {
   claim @now == old @now + 1 and @is_fit_to_visit()
+  claim @keeps_sessions(old self, actions_at(old @upcoming, @now))
 
   @now += 1
   @run_second()
@@ -200,19 +223,33 @@ pub fn Gallery.playlists(self) -> List<Playlist> {
 }
 
 fn Gallery.run_second(edit self) {
-  claim @is_fit_to_visit()
+  claim @is_fit_to_visit() and @keeps_sessions(old self, actions_at(old @upcoming, @now))
 
-  for envelope in @network.deliver(@now) { @deliver(envelope) }
-  for kiosk in @working_kiosks() { @time_out(kiosk) }
+  @deliver_arrivals()
+  @time_out_sessions()
   @apply_due_events()
   @tick_working_kiosks()
   if @is_up[archive_id(@museum.value)] { @send(archive.tick(@museum.value, @now)) }
   proof promises_put_prerequisites_first(self)
 }
 
+fn Gallery.deliver_arrivals(edit self) {
+  for envelope in @network.deliver(@now) { @deliver(envelope) }
+}
+
+fn Gallery.time_out_sessions(edit self) {
+  for kiosk in @working_kiosks() { @time_out(kiosk) }
+}
+
 fn Gallery.apply_due_events(edit self) {
+  claim @keeps_sessions(old self, actions_at(old @upcoming, @now))
+
   while @upcoming.last() is some(event) and event.at == @now {
+    invariant @now == old @now and @upcoming.is_prefix_of(old @upcoming)
+    invariant @keeps_sessions(old self, actions_at(old @upcoming, @now))
+
     action = copy event.action
+    prove actions_at(old @upcoming, @now).has(action)
     _ = @upcoming.pop()
     @apply(action)
   }
@@ -303,6 +340,8 @@ fn Gallery.record_switch(edit self, kiosk: KioskId, was_playing: Playlist) {
 }
 
 fn Gallery.apply(edit self, action: Action) {
+  claim @keeps_sessions(old self, [action]) and @upcoming == old @upcoming
+
   has_effect = match action {
     :crash(node) => replace(edit @is_up[node], false)
     :restart(node) => @restart(node)

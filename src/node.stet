@@ -277,6 +277,15 @@ pub fn Node.visit(edit self, visitor: Str, now: Time) -> Bool {
   claim @has_promised_safely(old self, now)
   claim if result { @is_current(now) }
 
+  // Anyone may use a free screen that has something on it, for long enough to watch it all.
+  claim result == ((old @screen.session) is none and not @screen.playing.is_empty())
+  claim if result {
+    seconds = @screen.playlist().sum(id => @screen.museum.chapters[id].seconds)
+    @screen.session is some(session)
+      and session.visitor == visitor
+      and session.times_out_at == now + seconds + @timing.idle_limit
+  }
+
   @update_screen(now)
   @screen.visit(visitor, now, @timing.idle_limit)
 }
@@ -286,6 +295,9 @@ pub fn Node.leave(edit self, visitor: Str) -> Bool {
     @screen.session == session and @screen.playlist() == (old @screen).playlist()
   }
 
+  claim result == ((old @screen.session)?.visitor == visitor)
+  claim if result { @screen.session is none }
+
   @screen.leave(visitor)
 }
 
@@ -293,6 +305,8 @@ pub fn Node.time_out(edit self, now: Time) -> Session? {
   claim if (old @screen.session) is some(session) and now < session.times_out_at {
     @screen.session == session and @screen.playlist() == (old @screen).playlist()
   }
+
+  claim if @screen.session is some(session) { now < session.times_out_at }
 
   @screen.time_out(now)
 }

@@ -57,7 +57,11 @@ pub fn Screen.new(opening: Layout, kiosk: KioskId, until: Time) -> Screen {
   Screen { museum: opening.museum, kiosk, stored: Set.of(playlist), playing }
 }
 
-pub fn Screen.playlist(self) -> Playlist { @playing.map(slot => slot.chapter) }
+pub fn Screen.playlist(self) -> Playlist {
+  claim result.size == @playing.size and every at, slot in @playing { result[at] == slot.chapter }
+
+  @playing.map(slot => slot.chapter)
+}
 
 pub fn Screen.store(edit self, chapter: ChapterId) { @stored.add(chapter) }
 
