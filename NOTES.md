@@ -29,7 +29,8 @@
 - A chapter may be copied to several kiosks, such as one on each branch, and may be met by a route
   that didn't have it. A route's order goes by where it first meets each of its own chapters.
 - A chapter stays at its opening kiosk if it can, and otherwise goes as few stops away as it can.
-  When every kiosk is back, so is the opening layout.
+  Staying comes first, and where two can't both stay, the earlier in the story does. Then the
+  longest moves are avoided first. When every kiosk is back, so is the opening layout.
 - A museum is refused if its opening layout breaks a rule, a chapter is listed before one that it
   comes after or is on no route, a route passes a kiosk twice, or a name isn't one word.
 - A kiosk has one visitor at a time, and its whole playlist is in use. The session times out after

@@ -71,8 +71,8 @@ pub fn plan(
     if puzzle.solver.prefer(is_met, max_dead_ends) is :gave_up { undecided.push(wish) }
   }
 
-  for literal in puzzle.least_disruption(museum.value) {
-    _ = puzzle.solver.prefer(literal, max_dead_ends)
+  for literals in puzzle.least_disruption(museum.value) {
+    _ = puzzle.solver.prefer_all(literals, max_dead_ends)
   }
 
   layout = Layout(museum, puzzle.playlists(museum.kiosks.size)) catch _ {
@@ -206,22 +206,30 @@ fn Puzzle.keep_order(edit self, museum: Museum, at: Size) {
 }
 
 // Each chapter should stay at its homes, and shouldn't be anywhere else. The farthest places are
-// ruled out first, so a chapter that has to move ends up close to the room that it explains.
-fn Puzzle.least_disruption(self, museum: Museum) -> List<Literal> {
-  var stays = List<Literal>(), moves = List<(Int, Literal)>()
+// ruled out first, so a chapter that has to move ends up close to the room that it explains. Those
+// that are equally far are ruled out together, and a tie among them is settled only at the end,
+// since the choice could otherwise send another chapter farther away.
+fn Puzzle.least_disruption(self, museum: Museum) -> List<List<Literal>> {
+  var stays = List<List<Literal>>(), moves = List<(Int, List<Literal>)>()
   for id, chapter in museum.chapters {
+    var avoided_by_distance = Map<Int, List<Literal>>()
     for kiosk, placement in @plays[id] {
       plays = placement else continue
       if chapter.homes.has(kiosk) {
-        stays.push(plays)
+        stays.push([plays])
       } else {
-        moves.push((stops_between(museum, kiosk, chapter.homes), negate(plays)))
+        distance = stops_between(museum, kiosk, chapter.homes)
+        avoided_by_distance.get_or_insert(distance, []).push(negate(plays))
       }
     }
+
+    for distance, avoided in avoided_by_distance { moves.push((distance, avoided)) }
   }
 
   moves.sort_by_int(((distance, _)) => -distance)
-  stays + moves.map(((_, literal)) => literal)
+  together = moves.map(((_, avoided)) => copy avoided)
+  ties = together.filter(avoided => avoided.size > 1).flat_map(avoided => avoided)
+  stays + together + ties.map(literal => copy [literal][..])
 }
 
 // A kiosk that shares no route with a home is farther away than any that does.

@@ -1,4 +1,5 @@
 import random
+import ./museum { Chapter, Kiosk, ids_below }
 import ./samples
 
 fn harbor_without(down: [KioskId], unavailable: [ChapterId] = []) -> List<Text> {
@@ -136,4 +137,126 @@ test "a planner that gives up still follows the rules" (seed: u32) {
   museum = samples.random_museum(edit rng, 7, 12)
   chosen = plan(museum, Situation { down: [rng.below(7)] }, max_dead_ends: 0)
   expect follows_the_spec(museum.value, chosen.layout.playlists)
+}
+
+// Kiosks along one route, with a minute each. Those that are named have sound.
+fn corridor(kiosk_count: Size, with_sound: [KioskId], chapters: List<Chapter>) -> Frozen<Museum> {
+  kiosks = List.filled_by(kiosk_count, id => Kiosk {
+    name: "k{id}",
+    seconds: 60,
+    has: if with_sound.has(id) { ["sound"] } else { [] },
+  })
+
+  routes = [Route { name: "line", stops: ids_below(kiosk_count) }]
+  Frozen.of(Museum { kiosks, routes: copy routes[..], chapters })
+}
+
+test "a tie between two places doesn't send another chapter farther away" {
+  museum = corridor(5, with_sound: [0, 2, 4], [
+    Chapter { name: "song", seconds: 30, needs: ["sound"], homes: [2] },
+    Chapter { name: "lyrics", seconds: 30, homes: [2] },
+  ])
+
+  playlists = plan(museum, Situation { down: [2] }).layout.playlists
+  expect playlists[0] == [0] and playlists[1] + playlists[3] == [1]
+}
+
+test "a chapter goes farther away before it pushes another out of its home" {
+  museum = corridor(4, with_sound: [], [
+    Chapter { name: "short", seconds: 20, homes: [0] },
+    Chapter { name: "long", seconds: 60, homes: [1] },
+  ])
+
+  expect plan(museum, Situation { down: [1] }).layout.playlists == [[0], [], [1], []]
+}
+
+// Every layout that follows the spec, built up a chapter at a time.
+fn all_layouts(museum: Museum, situation: Situation) -> List<List<Playlist>> {
+  var layouts: List<List<Playlist>> = [List.filled(museum.kiosks.size, Playlist())]
+  for id in 0..museum.chapters.size {
+    if situation.unavailable.has(id) { continue }
+    for kiosk in 0..museum.kiosks.size {
+      if situation.down.has(kiosk) { continue }
+      for at in 0..layouts.size {
+        var playlists = copy layouts[at]
+        playlists[kiosk].push(id)
+        layouts.push(playlists)
+      }
+    }
+
+    layouts.retain(playlists => follows_the_spec(museum, playlists))
+  }
+
+  layouts
+}
+
+// Whether each chapter is at each of its homes, in story order.
+fn stays(museum: Museum, playlists: [Playlist]) -> List<Bool> {
+  ids_below(museum.chapters.size).flat_map(id => {
+    museum.chapters[id].homes.sorted().map(home => playlists[home].has(id))
+  })
+}
+
+// How many stops from a home each moved copy of the chapter is, with the farthest first and no
+// repeats. A kiosk that shares no route with a home is the farthest of all.
+fn distances(museum: Museum, playlists: [Playlist], id: ChapterId) -> List<Int> {
+  var found = List<Int>()
+  for kiosk, playlist in playlists {
+    homes = museum.chapters[id].homes
+    if not playlist.has(id) or homes.has(kiosk) { continue }
+    walks = museum.routes.flat_map(route => {
+      homes.filter_map(home => ((try route.stops.find(home)) - (try route.stops.find(kiosk))).abs())
+    })
+
+    found.push_unique(walks.min() else 1000)
+  }
+
+  found.sorted().reversed()
+}
+
+// Sets the plan beside every layout that keeps the same chapters on the same routes.
+fn expect_least_disruption(museum: Frozen<Museum>, situation: Situation) {
+  site = museum.value
+  chosen = plan(museum, situation).layout.playlists
+  kept = score(site, chosen)
+  layouts = all_layouts(site, situation)
+  expect layouts.has(chosen) and layouts.all(other => score(site, other) <= kept)
+
+  ids = ids_below(site.chapters.size)
+  ours = ids.map(id => distances(site, chosen, id))
+  for other in layouts.filter(other => score(site, other) == kept) {
+    expect stays(site, other) <= stays(site, chosen)
+    if stays(site, other) != stays(site, chosen) { continue }
+
+    // No chapter could be nearer unless another went farther, and the longest move can't be cut.
+    theirs = ids.map(id => distances(site, other, id))
+    expect theirs == ours or ids.any(id => theirs[id] > ours[id])
+    expect (theirs.max()?.first() else 0) >= (ours.max()?.first() else 0)
+
+    // No copy is needless.
+    expect other == chosen
+      or any kiosk, playlist in other { playlist.any(id => not chosen[kiosk].has(id)) }
+  }
+}
+
+test "chapters stay at home if they can, and otherwise move as little as they can" (seed: u32) {
+  var rng = random.new(seed)
+  museum = samples.random_museum(edit rng, 5, 4)
+  expect_least_disruption(museum, Situation {
+    down: rng.sample(ids_below(5), rng.between(1, 2)).sorted(),
+    unavailable: if rng.chance(0.2) { [rng.below(4)] } else { [] },
+  })
+}
+
+// Drawn museums seldom have two places that are equally good and more than a stop away.
+test "that holds in every corridor whose middle kiosk dies with two chapters" {
+  with_sound = ids_below(5).filter(kiosk => kiosk == 2 or each(false, true))
+  chapters = List.filled_by(2, id => Chapter {
+    name: "c{id}",
+    seconds: 30,
+    needs: if each(false, true) { ["sound"] } else { [] },
+    homes: [2],
+  })
+
+  expect_least_disruption(corridor(5, with_sound, chapters), Situation { down: [2] })
 }

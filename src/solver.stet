@@ -77,14 +77,23 @@ pub fn Solver.holds(self, literal: Literal) -> Bool { @solution[literal / 2] == 
 // Makes the literal hold from now on, if that's possible beside every preference granted so far.
 // It gives up after `max_dead_ends`.
 pub fn Solver.prefer(edit self, wanted: Literal, max_dead_ends: Int) -> Verdict {
-  verdict = if @holds(wanted) { Verdict.granted } else { @search(wanted, max_dead_ends) }
+  @prefer_all([wanted], max_dead_ends)
+}
+
+// The same for several literals, which are granted all together or not at all.
+pub fn Solver.prefer_all(edit self, wanted: [Literal], max_dead_ends: Int) -> Verdict {
+  is_met = wanted.all(literal => @holds(literal))
+  verdict = if is_met { Verdict.granted } else { @search(wanted, max_dead_ends) }
   @undo_to(0)
-  if verdict is :granted and not @is_true[wanted] { @set(wanted, :chosen) }
+  for literal in wanted {
+    if verdict is :granted and not @is_true[literal] { @set(literal, :chosen) }
+  }
+
   if @propagate() is not none { panic("a granted preference contradicts its own solution") }
   verdict
 }
 
-fn Solver.search(edit self, wanted: Literal, max_dead_ends: Int) -> Verdict {
+fn Solver.search(edit self, wanted: [Literal], max_dead_ends: Int) -> Verdict {
   var dead_ends = 0, next_variable = 0
   @contested.clear()
   loop {
@@ -96,8 +105,15 @@ fn Solver.search(edit self, wanted: Literal, max_dead_ends: Int) -> Verdict {
       continue
     }
 
-    if @is_true[negate(wanted)] { return :impossible }
-    choice = if @is_true[wanted] { @next_choice(edit next_variable) else break } else { wanted }
+    // The wanted literals are chosen first, so no other choice can be what rules one out.
+    unmet = wanted.find_where(literal => not @is_true[literal])
+    choice = if unmet is some(at) {
+      wanted[at]
+    } else {
+      @next_choice(edit next_variable) else break
+    }
+
+    if @is_true[negate(choice)] { return :impossible }
     @level_starts.push(@trail.size)
     @set(choice, :chosen)
   }

@@ -34,10 +34,19 @@ test "each preference is granted just when trying every assignment finds a way" 
   }
 
   for _ in 0..12 {
-    wanted = rng.below(2 * variable_count)
-    is_possible = allowed.any(assignment => is_true_in(assignment, wanted))
-    expect solver.prefer(wanted, 1000) == if is_possible { :granted } else { :impossible }
-    if is_possible { allowed.retain(assignment => is_true_in(assignment, wanted)) }
+    wanted = List.filled_by(
+      if rng.chance(0.7) { 1 } else { rng.below(4) },
+      _ => rng.below(2 * variable_count),
+    )
+    ways = allowed.filter(assignment => wanted.all(literal => is_true_in(assignment, literal)))
+    verdict = if wanted is [only] {
+      solver.prefer(only, 1000)
+    } else {
+      solver.prefer_all(wanted, 1000)
+    }
+
+    expect verdict == if ways.is_empty() { :impossible } else { :granted }
+    if not ways.is_empty() { allowed = ways }
     expect allowed.any(assignment => {
       literals.all(literal => is_true_in(assignment, literal) == solver.holds(literal))
     })
