@@ -1,4 +1,5 @@
 import random
+import ./network { Delay }
 import ./samples { harbor_after }
 
 const without_quay: List<Playlist> = [[0, 2], [], [3, 4], [3, 6], [7, 8], [9, 10]]
@@ -86,6 +87,7 @@ type Auditor {
   viewings: Map<KioskId, Viewing> = Map(),
   // When each kiosk last crashed, and what it was playing.
   crashes: Map<KioskId, (Time, Playlist)> = Map(),
+  fetched: Set<(KioskId, ChapterId)> = Set(),
   entries_read: Size = 0,
 }
 
@@ -100,6 +102,8 @@ fn Auditor.watch(edit self, gallery: Gallery) {
     chapters = playlist.map(id => museum.chapters[id])
     expect chapters.sum(chapter => chapter.seconds) <= museum.kiosks[kiosk].seconds
     expect chapters.all(chapter => chapter.needs.all(need => museum.kiosks[kiosk].has.has(need)))
+    expect playlist.is_sorted() and Set.of(playlist).size == playlist.size
+    expect playlist.all(id => museum.chapters[id].homes.has(kiosk) or @fetched.has((kiosk, id)))
     if @viewings.get(kiosk) is some(viewing) {
       expect playlist == viewing.playlist or not gallery.is_up[kiosk]
 
@@ -139,17 +143,22 @@ fn Auditor.read(edit self, gallery: Gallery, what: Happening) {
     :scripted(:leave(kiosk, visitor)) => if @viewings.get(kiosk)?.visitor == visitor {
       _ = @viewings.swap_remove(kiosk)
     }
+    :fetched(kiosk, id) => _ = @fetched.add((kiosk, id))
     else => {}
   }
 }
 
-test "whatever fails, the screens follow the rules each second, and settle afterward" (seed: u32) {
-  var rng = random.new(seed)
-  kiosk_count = rng.between(1, 6)
+// Runs random faults for 200 seconds and then `calm`, and audits each second until the kiosks
+// settle.
+fn audited_run(
+  edit rng: random.Rng,
+  kiosk_count: Size,
+  max_delay: Delay,
+  calm: [Action],
+) -> Gallery {
   museum = samples.random_museum(edit rng, kiosk_count, 2 * kiosk_count)
-  calm: List<Event> = [Event { at: 200, action: :heal }, Event { at: 200, action: :loss(10) }]
-  events = random_events(edit rng, kiosk_count) + calm
-  network = Network(kiosk_count + 1, seed, loss: 0, max_delay: rng.between(1, 3))
+  events = random_events(edit rng, kiosk_count) + calm.map(action => Event { at: 200, action })
+  network = Network(kiosk_count + 1, seed: rng.below(1 << 32), loss: 0, max_delay)
   var gallery = Gallery(layout.opening(museum), audit_timing, network, events), auditor = Auditor {}
   while gallery.now < 200 or not gallery.is_settled() {
     expect gallery.now < 400
@@ -157,6 +166,71 @@ test "whatever fails, the screens follow the rules each second, and settle after
     gallery.step()
   }
 
+  auditor.watch(gallery)
+  gallery
+}
+
+// The working kiosks in `island` play the plan for a museum in which only they are left.
+fn expect_island_plan(gallery: Gallery, island: [NodeId]) {
+  kiosks = ids_below(gallery.nodes.size)
+  working = kiosks.filter(kiosk => island.has(kiosk) and gallery.is_up[kiosk])
+  has_archive = island.has(kiosks.size) and gallery.is_up[kiosks.size]
+  plan = planner.plan(gallery.museum, Situation {
+    down: kiosks.filter(kiosk => not working.has(kiosk)),
+    unavailable: ids_below(gallery.museum.chapters.size).filter(id => {
+      not has_archive and working.all(kiosk => not gallery.nodes[kiosk].screen.stored.has(id))
+    }),
+  })
+
+  for kiosk in working {
+    expect gallery.playlists()[kiosk] == plan.layout.playlists[kiosk]
+  }
+}
+
+test "whatever fails, the screens follow the rules each second, and settle afterward" (seed: u32) {
+  var rng = random.new(seed)
+  kiosk_count = rng.between(1, 6)
+  max_delay = rng.between(1, 3)
+  gallery = audited_run(edit rng, kiosk_count, max_delay, [:heal, :loss(10)])
+  expect_island_plan(gallery, ids_below(kiosk_count + 1))
   plan = gallery.nodes.first_where(node => gallery.is_up[node.screen.kiosk])?.adopted else return
   expect gallery.playlists() == plan.layout.playlists
+}
+
+test "so do those of a larger museum" (seed: u32) {
+  var rng = random.new(seed)
+  kiosk_count = rng.between(7, 14)
+  gallery = audited_run(edit rng, kiosk_count, max_delay: 2, [:heal, :loss(10)])
+  expect_island_plan(gallery, ids_below(kiosk_count + 1))
+}
+
+test "each side of a lasting split settles on its own plan" (seed: u32) {
+  var rng = random.new(seed)
+  nodes = ids_below(6)
+  island = nodes.filter(_ => rng.chance(0.5))
+  gallery = audited_run(edit rng, 5, max_delay: 2, [:heal, :loss(0), :cut(island)])
+  expect_island_plan(gallery, island)
+  expect_island_plan(gallery, nodes.filter(node => not island.has(node)))
+}
+
+test "once every node is back, so is the opening layout, and it stays" (seed: u32) {
+  var rng = random.new(seed)
+  restarts = ids_below(6).map(node => Action.restart(node))
+  var gallery = audited_run(edit rng, 5, max_delay: 2, restarts + [:heal, :loss(0)])
+
+  // The last faults may still blank a chapter, until fresh promises have gone round.
+  for _ in 0..60 { gallery.step() }
+  for _ in 0..30 {
+    expect gallery.playlists() == gallery.museum.opening_playlists()
+    gallery.step()
+  }
+}
+
+test "a dead screen's chapters count as prerequisites for 24 seconds at most" {
+  // The visitor keeps founding from moving to the lobby, and every other prerequisite rests on it.
+  var gallery = harbor_after("1 visit lobby ada\n5 crash quay", loss: each(0, 30, 100), patience: 0)
+  expect gallery.nodes.all(node => node.promise_length == 24)
+  while gallery.now < 5 + 23 { gallery.step() }
+  playing = gallery.playlists().flat_map(playlist => playlist)
+  expect playing.all(id => gallery.museum.chapters[id].prerequisites.is_empty())
 }
