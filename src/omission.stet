@@ -30,22 +30,68 @@ pub type Obstacle =
 
 // In story order. Routes that lost a chapter for the same reason share an entry.
 pub fn find_all(gallery: Gallery) -> List<Omission> {
+  // A chapter is listed for a route just when the route had it at opening and has lost it.
+  claim every id in 0..gallery.museum.chapters.size {
+    every at in 0..gallery.museum.routes.size {
+      if is_lost(gallery, at, id) { is_listed(result, at, id) }
+    }
+  }
+
+  claim every omission in result {
+    every at in omission.routes { is_lost(gallery, at, omission.chapter) }
+  }
+
   playlists = gallery.playlists()
   var omissions = List<Omission>()
-  for id, chapter in gallery.museum.chapters {
-    var routes_by_reason = Map<Reason, List<Size>>()
-    for at, route in gallery.museum.routes {
-      if not route.tells(chapter) or is_on_route(playlists, route, id) { continue }
-      routes_by_reason.get_or_insert(reason_for(gallery, Wish { route: at, chapter: id }), [])
-        .push(at)
+  for id in 0..gallery.museum.chapters.size {
+    omissions.append(omissions_of(gallery, playlists, id))
+  }
+
+  omissions
+}
+
+fn omissions_of(gallery: Gallery, playlists: [Playlist], id: ChapterId) -> List<Omission> {
+  proved require id < gallery.museum.chapters.size, playlists == gallery.playlists()
+  claim every at in 0..gallery.museum.routes.size {
+    if is_lost(gallery, at, id) { is_listed(result, at, id) }
+  }
+
+  claim every omission in result {
+    omission.chapter == id and every at in omission.routes { is_lost(gallery, at, id) }
+  }
+
+  var omissions = List<Omission>()
+  for at, route in gallery.museum.routes {
+    if not route.tells(gallery.museum.chapters[id]) or is_on_route(playlists, route, id) {
+      continue
     }
 
-    for reason, routes in routes_by_reason {
-      omissions.push(Omission { chapter: id, routes, reason })
+    reason = reason_for(gallery, Wish { route: at, chapter: id })
+    if omissions.find_where(omission => omission.reason == reason) is some(same) {
+      omissions[same].routes.push(at)
+    } else {
+      omissions.push(Omission { chapter: id, routes: [at], reason })
     }
   }
 
   omissions
+}
+
+spec fn is_listed(omissions: [Omission], route: Int, id: Int) -> Bool {
+  any omission in omissions {
+    omission.chapter == id and any at in omission.routes { at == route }
+  }
+}
+
+// The route had the chapter at opening, and none of its working screens is playing it now.
+spec fn is_lost(gallery: Gallery, route: Int, id: Int) -> Bool {
+  0 <= route < gallery.museum.routes.size and 0 <= id < gallery.museum.chapters.size and {
+    stops = gallery.museum.routes[route].stops
+    (any home in gallery.museum.chapters[id].homes { stops.has(home) }) and every stop in stops {
+      not gallery.is_up[stop]
+        or every slot in gallery.nodes[stop].screen.playing { slot.chapter != id }
+    }
+  }
 }
 
 fn is_on_route(playlists: [Playlist], route: Route, id: ChapterId) -> Bool {
