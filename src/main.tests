@@ -123,3 +123,67 @@ test "an opening layout that breaks a rule is refused" with scenarios {
       == "route sea reaches credits before founding"
   })
 }
+
+// Whether the omissions at this second include this line.
+fn says(events: Str, until: Int, line: Str) -> Bool {
+  report = run_command("harbor.json - --quiet --until {until}", input: events).stdout
+  report.contains("\n    {line}\n")
+}
+
+test "each cause of an omission is put into its own words" with scenarios {
+  no_sound = "0 crash quay\n0 crash boathouse\n0 crash market\n0 crash lighthouse"
+  no_content = "The archive is out of reach, and no kiosk in reach has its content."
+  split = "The network is split, and no group of kiosks can fit it in by itself."
+  with_tool(() => {
+    expect says(no_sound, 60, "No working kiosk on the way can play it.")
+    expect says("0 crash archive\n0 crash exit", 60, no_content)
+    expect says("0 cut lighthouse exit archive", 60, split)
+    expect says("0 crash exit", 5, "The kiosks are still rearranging.")
+  })
+}
+
+test "so is what each kiosk is waiting for" with scenarios {
+  restart = "0 crash exit\n1 crash lighthouse\n20 restart lighthouse"
+  promises = "- lobby: will play it once its prerequisites are in place and there's room"
+  with_tool(() => {
+    expect says("0 crash exit", 13, "- lighthouse: fetching content")
+    expect says(
+      "0 crash exit",
+      13,
+      "- lobby, quay, boathouse, market: expecting lighthouse to play it",
+    )
+    expect says(
+      "0 crash exit\n12 crash lobby",
+      22,
+      "- lighthouse: ready, and waiting for the other kiosks",
+    )
+    expect says(restart, 25, "- lighthouse: restarted, and still listening for the others")
+    expect says("0 crash quay", 21, promises)
+    expect says(
+      "0 cut lighthouse exit archive",
+      60,
+      "- lobby, quay, boathouse, market: can't get its content",
+    )
+  })
+}
+
+test "a chapter that's longer than a kiosk allows is told from a full kiosk" with scenarios {
+  with_tool(() => {
+    write_file("small.json", concat([
+      `{"kiosks": [{"name": "a", "seconds": 60}, {"name": "b", "seconds": 59},`,
+      `  {"name": "c", "seconds": 60}],`,
+      `"routes": [{"name": "line", "stops": ["a", "b", "c"]}],`,
+      `"chapters": [{"name": "first", "seconds": 60, "at": ["a"]},`,
+      `  {"name": "second", "seconds": 60, "at": ["c"]}]}`,
+    ]))
+    run = run_command("small.json - --quiet", input: "0 crash c")
+    expect run.stdout.ends_with("    - a: too full\n    - b: too long for it\n    - c: down\n")
+  })
+}
+
+test "a bad option exits with 2" with scenarios {
+  with_tool(() => {
+    expect run_command("harbor.json --loss 101")
+      == CommandResult { exit_code: 2, stderr: "reshuffle: --loss must be 0 to 100 (see --help)\n" }
+  })
+}

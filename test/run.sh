@@ -12,4 +12,11 @@ printf '0 crash market\n0 crash lighthouse\n' | "$PROGRAM" "$examples/harbor.jso
 test "$code" = 1
 grep -q 'auction (REQUIRED' out
 
+# Output that can't be written exits with 3.
+if [ -w /dev/full ]; then
+  code=0
+  "$PROGRAM" "$examples/harbor.json" > /dev/full 2> errors || code=$?
+  test "$code" = 3
+fi
+
 "$PROGRAM" --help | grep -q usage
