@@ -98,21 +98,40 @@ pub fn install(opening: Layout, timing: Timing) -> List<Node> {
 
   museum = opening.museum
   promise_length = promise_length_for(museum.value, timing.silence)
-  screens = ids_below(museum.kiosks.size).map(kiosk => Screen(opening, kiosk, promise_length))
-  var news: News = screens.map(screen => some(status_of(screen, 0, Situation {})))
-  news.push(archive.status(museum.value, 0))
+  screens = opening_screens(opening, promise_length)
+  news = opening_news(museum.value, screens)
   plan = Frozen.of(planner.opening_plan(opening))
 
-  prove every kiosk, screen in screens { promises_in(news)[kiosk] == screen.playing }
+  var nodes = List<Node>()
+  for screen in screens {
+    nodes.push(Node { screen, proposed: plan, adopted: plan, news, timing, promise_length })
+  }
 
-  screens.map(screen => Node {
-    screen,
-    proposed: plan,
-    adopted: plan,
-    news,
-    timing,
-    promise_length,
-  })
+  nodes
+}
+
+fn opening_screens(opening: Layout, until: Time) -> List<Screen> {
+  claim result.size == opening.playlists.size
+  claim every kiosk, screen in result {
+    screen.kiosk == kiosk
+      and identical(screen.museum, opening.museum)
+      and screen.playlist() == opening.playlists[kiosk]
+      and every slot in screen.playing { slot.until == until }
+  }
+
+  var screens = List<Screen>()
+  for kiosk in 0..opening.playlists.size { screens.push(Screen(opening, kiosk, until)) }
+  screens
+}
+
+fn opening_news(museum: Museum, screens: [Screen]) -> News {
+  claim result.size == screens.size + 1
+  claim every kiosk, screen in screens { promises_in(result)[kiosk] == screen.playing }
+
+  var news = News()
+  for screen in screens { news.push(status_of(screen, 0, Situation {})) }
+  news.push(archive.status(museum, 0))
+  news
 }
 
 // A promise is a little older at each kiosk that builds on it, so it has to be long enough to reach
