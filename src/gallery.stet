@@ -249,7 +249,6 @@ fn Gallery.apply_due_events(edit self) {
     invariant @keeps_sessions(old self, actions_at(old @upcoming, @now))
 
     action = copy event.action
-    prove actions_at(old @upcoming, @now).has(action)
     _ = @upcoming.pop()
     @apply(action)
   }
@@ -262,9 +261,6 @@ fn Gallery.tick_working_kiosks(edit self) {
 
   for kiosk in 0..@nodes.size {
     invariant @is_up == old @is_up and @now == old @now
-    invariant every done, node in @nodes[..kiosk] {
-      if @is_up[done] and node.screen.session is none { node.is_current(@now) }
-    }
 
     if @is_up[kiosk] { @tick(kiosk) }
   }

@@ -83,9 +83,7 @@ pub spec fn adds_up(museum: Museum, board: Board, now: Time) -> Bool {
   }
 }
 
-// The promises still add up after one screen changes by the rules. A promise that it carries over
-// rests on the same ones as before, a new one rests on what it has heard, and the other screens
-// rest on promises that it has kept.
+// The promises still add up after one screen changes by the rules.
 pub proof fn still_adds_up(
   museum: Museum,
   before: Board,
@@ -106,6 +104,7 @@ pub proof fn still_adds_up(
   require is_in_story_order(after[kiosk].map(slot => slot.chapter))
   claim adds_up(museum, after, now)
 
+  // The other screens rest on promises that this one has kept.
   prove every other, playing in after {
     every at, slot in playing {
       if other != kiosk and slot.until > now {
@@ -114,12 +113,14 @@ pub proof fn still_adds_up(
     }
   }
 
+  // A new promise rests on what the kiosk has heard, which is true.
   prove every at, slot in after[kiosk] {
     if slot.until > now and is_backed(museum, kiosk, slot, after[kiosk][..at], heard) {
       is_backed(museum, kiosk, slot, after[kiosk][..at], after)
     }
   }
 
+  // One that it carries over rests on the same promises as before.
   prove every at, slot in after[kiosk] {
     if slot.until > now and is_promised(before[kiosk], slot.chapter, slot.until) {
       is_backed(museum, kiosk, slot, after[kiosk][..at], after)
