@@ -12,6 +12,9 @@
 - **Does the order have to hold between layouts?** While kiosks are switching, or the network is
   split, their screens follow different layouts. Prerequisites still come first, but two chapters
   with none between them may be met out of order.
+- **What about the seconds just after a crash?** No kiosk can know of one at once, so chapters whose
+  prerequisite was on the dead screen play on until its promises run out. Rule 1 below can't be
+  kept in that time.
 
 ## What must always hold
 1. On every route, I meet a chapter's prerequisites before I meet the chapter.
@@ -30,7 +33,8 @@
   that didn't have it. A route's order goes by where it first meets each of its own chapters.
 - A chapter stays at its opening kiosk if it can, and otherwise goes as few stops away as it can.
   Staying comes first, and where two can't both stay, the earlier in the story does. Then the
-  longest moves are avoided first. When every kiosk is back, so is the opening layout.
+  longest moves are avoided first, and of equally near kiosks, those listed later are used.
+  When every kiosk is back, so is the opening layout.
 - A museum is refused if its opening layout breaks a rule, a chapter is listed before one that it
   comes after or is on no route, a route passes a kiosk twice, or a name isn't one word.
 - A kiosk has one visitor at a time, and its whole playlist is in use. The session times out after

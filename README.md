@@ -41,26 +41,45 @@ instant, so each plays a chapter only while earlier kiosks have promised to keep
 prerequisites (src/screen.stet). A chapter can therefore go dark for a while during a reshuffle.
 
 Planning takes about half a second for 40 kiosks and 120 chapters, and 15 seconds for 100 kiosks and
-300 chapters. It has a fixed effort for each chapter, and the report says if that ran out.
+300 chapters. It has a fixed effort for each choice. The report says if that ran out on whether to
+keep a chapter, but not if it ran out on finding a nearer place for one.
 
 ## What's proved, and what's tested
-**Proved**
+**Proved,** for any museum, script and pattern of lost, late or repeated messages
 - No layout can exist in which a route reaches a chapter before its prerequisites or meets its own
   chapters out of order, or in which a kiosk lacks the time or equipment for its chapters. The
-  planner isn't proved: these rules are checked on every plan, and what's proved is that the check
-  is exact and can't be skipped.
-- A screen never holds more than its allowed seconds, or a chapter whose equipment or content it
-  lacks, even partway through a reshuffle. A kiosk adopts a layout only with its part's content.
-- A screen's chapters don't change during a session, whatever messages arrive and even across a
-  restart. Only that visitor's leaving or the timeout ends the session.
-- A screen never breaks a promise, and never makes one that outlasts the promises that it has heard
-  for the chapter's prerequisites.
+  planner's search isn't proved: these rules are checked on every plan, and what's proved is that
+  the check is exact and can't be skipped.
+- A plan puts nothing on a kiosk that it takes to be down, and uses no chapter whose content it takes
+  to be out of reach. So each prerequisite is on a kiosk that it takes to be working. A kiosk takes
+  another to be down just when it has been silent for longer than the limit.
+- A screen plays its chapters in story order. It never holds more than its allowed seconds, or a
+  chapter whose equipment or content it lacks, even partway through a reshuffle. A kiosk adopts a
+  layout only with its part's content.
+- A kiosk never breaks a promise, whatever messages arrive and even across a restart. Every promise
+  that a kiosk has heard, or that's in the network, has run out or is being kept by the screen that
+  it's about. No running promise outlasts those for its chapter's prerequisites.
+- So a new visitor is never offered a chapter without its prerequisites. At the end of each second
+  on every free, working screen, and whenever a session begins, each prerequisite is earlier on that
+  screen or at an earlier stop of every route that reaches it. That stop is working, or crashed less
+  than a promise's length ago. That length is at most `--silence`, plus a quarter of it (rounded up)
+  for each kiosk. This stops at what the screens show at one moment, and doesn't follow a visitor
+  who is walking.
+- A screen's chapters don't change during a session. Only that visitor's leaving or the timeout ends
+  it, and the timeout is the playlist's length and the idle limit after it began. A running kiosk
+  accepts a visitor whenever its screen is free and has something on it.
+- A chapter is listed as omitted from a route just when the route had it at opening and none of its
+  working screens is playing it.
+
+The proofs say nothing of a run that panics or never ends. They're about the simulation, in which the
+nodes share one clock and a crash never damages a disk.
 
 **Only tested**
-- That those promises add up across the network: under random crashes, cuts, loss and visitors, no
-  new visitor is offered a chapter whose prerequisites aren't playing earlier on each route. The
-  exception is just after a crash, until the dead screen's promises run out (24 seconds at most in
-  the example).
-- That the kiosks settle on one layout once the faults stop, and that it uses no dead kiosk.
-- That no layout keeps higher-ranked chapters than the plan, by trying all layouts of small museums.
-- The explanations, reading the files, and printing the report.
+- That the screens play anything at all after a fault, since dark ones would meet most of the rules
+  above. After random crashes, cuts, loss and visitors in museums of up to 14 kiosks, the kiosks
+  settle on the plan for those that really work. In smaller ones, so does each side of a lasting
+  split, and the opening layout returns with the last kiosk. Scripts run museums of up to 50.
+- That no layout keeps higher-ranked chapters than the plan, and that chapters stay at home if they
+  can and otherwise move as little as they can, by trying all layouts of small museums.
+- That a promise lasts 24 seconds in the example.
+- The reason that's given for each omission, reading the files and options, and printing the report.
