@@ -50,9 +50,9 @@ keep a chapter, but not if it ran out on finding a nearer place for one.
   chapters out of order, or in which a kiosk lacks the time or equipment for its chapters. The
   planner's search isn't proved: these rules are checked on every plan, and what's proved is that
   the check is exact and can't be skipped.
-- A plan puts nothing on a kiosk that it takes to be down, and uses no chapter whose content it takes
-  to be out of reach. So each prerequisite is on a kiosk that it takes to be working. A kiosk takes
-  another to be down just when it has been silent for longer than the limit.
+- A plan puts nothing on a kiosk that it takes to be down, and uses no chapter whose content it
+  takes to be out of reach. So each prerequisite is on a kiosk that it takes to be working. A kiosk
+  takes another to be down just when it has been silent for longer than the limit.
 - A screen plays its chapters in story order. It never holds more than its allowed seconds, or a
   chapter whose equipment or content it lacks, even partway through a reshuffle. A kiosk adopts a
   layout only with its part's content.
@@ -71,8 +71,8 @@ keep a chapter, but not if it ran out on finding a nearer place for one.
 - A chapter is listed as omitted from a route just when the route had it at opening and none of its
   working screens is playing it.
 
-The proofs say nothing of a run that panics or never ends. They're about the simulation, in which the
-nodes share one clock and a crash never damages a disk.
+The proofs say nothing of a run that panics or never ends. They're about the simulation, in which
+the nodes share one clock and a crash never damages a disk.
 
 **Only tested**
 - That the screens play anything at all after a fault, since dark ones would meet most of the rules
