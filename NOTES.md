@@ -1,30 +1,25 @@
 # Notes
 
 ## Open questions about the spec
-- **How strict is "preserving the order"?** I read it strictly: a route meets the chapters that it
-  had at opening in the same order as then, even where a swap would break no prerequisite and would
-  save a chapter.
-- **What if a chapter that isn't optional can't be kept?** The rules below win. It's omitted and
-  explained like any other.
-- **Does the order hold for a visitor who is walking while the layout changes?** The spec speaks of
-  layouts, and kiosks don't track visitors. Someone who is halfway along can miss a chapter that
-  moves to a kiosk behind them.
-- **Does the order have to hold between layouts?** While kiosks are switching, or the network is
-  split, their screens follow different layouts. Prerequisites still come first, but two chapters
-  with none between them may be met out of order.
-- **What about the seconds just after a crash?** No kiosk can know of one at once, so chapters whose
-  prerequisite was on the dead screen play on until its promises run out. Rule 1 below can't be
-  kept in that time.
+None.
 
 ## What must always hold
-1. On every route, I meet a chapter's prerequisites before I meet the chapter.
-2. I meet my route's chapters in the order that the curators chose.
+1. On every route, I meet a chapter's prerequisites before I meet the chapter. That holds in every
+   adopted layout, and on the screens offered to new visitors, except until a dead screen's promises
+   run out.
+2. I meet my route's chapters in the order that the curators chose. That holds in every adopted
+   layout, and needn't while kiosks are switching or the network is split.
 3. No kiosk holds more viewing seconds than it's allowed.
 4. What I'm watching isn't taken away until I leave or my session times out.
 5. A kiosk never offers me a chapter that it can't play, for lack of equipment or of content.
 6. No chapter is left out to keep less important ones, and I'm told why each is missing.
 
 ## Other rules
+- Story order is strict: a route meets the chapters that it had at opening in the same order as
+  then, even where a swap would break no prerequisite and would save a chapter.
+- A required chapter that can't be kept is omitted and explained like any other, with exit 1.
+- Neither order nor prerequisites are promised to a visitor who is walking while the layout changes.
+  Someone who is halfway along can miss a chapter that moves to a kiosk behind them.
 - Chapters rank by being required, then by importance, then by coming earlier in the story. One
   chapter outranks any number below it. An optional prerequisite is kept for what depends on it.
 - Each route tries to keep the chapters that it had at opening. If a chapter can be kept on only
