@@ -187,3 +187,126 @@ test "a bad option exits with 2" with scenarios {
       == CommandResult { exit_code: 2, stderr: "reshuffle: --loss must be 0 to 100 (see --help)\n" }
   })
 }
+
+// The run succeeds, and ends with this tour and no omissions.
+fn expect_tour(museum_json: Str, events: Str, tour: Str) {
+  write_file("museum.json", museum_json)
+  expect run_command("museum.json - -q --until 120", input: events)
+    == CommandResult { stdout: "Tour at 120s\n{tour}\n\nNothing is omitted.\n" }
+}
+
+test "a chapter doesn't go past an empty screen on the other branch" with scenarios {
+  museum_json = `{"kiosks": [{"name": "hall", "seconds": 60}, {"name": "nook", "seconds": 10},`
+    + `  {"name": "east", "seconds": 60}, {"name": "west", "seconds": 60},`
+    + `  {"name": "exit", "seconds": 60}],`
+    + `"routes": [{"name": "long", "stops": ["hall", "nook", "east", "exit"]},`
+    + `  {"name": "short", "stops": ["hall", "west", "exit"]}],`
+    + `"chapters": [{"name": "welcome", "seconds": 30, "at": ["hall"]},`
+    + `  {"name": "fleet", "seconds": 30, "at": ["east"]}]}`
+
+  tour = """
+      Route long
+        hall    down
+        nook   0/10s  nothing
+        east  60/60s  welcome (from hall), fleet
+        exit   0/60s  nothing
+      Route short
+        hall    down
+        west  30/60s  welcome (from hall)
+        exit   0/60s  nothing
+    """
+  with_tool(() => expect_tour(museum_json, "5 crash hall\n", tour))
+}
+
+test "a chapter follows its prerequisite to the nearer screen" with scenarios {
+  museum_json = `{"kiosks": [{"name": "hall", "seconds": 90, "has": ["sound"]},`
+    + `  {"name": "nook", "seconds": 90}, {"name": "east", "seconds": 90, "has": ["sound"]},`
+    + `  {"name": "west", "seconds": 90, "has": ["sound"]},`
+    + `  {"name": "exit", "seconds": 90, "has": ["sound"]}],`
+    + `"routes": [{"name": "long", "stops": ["hall", "nook", "east", "exit"]},`
+    + `  {"name": "short", "stops": ["hall", "west", "exit"]}],`
+    + `"chapters": [{"name": "welcome", "seconds": 30, "at": ["hall"], "needs": ["sound"]},`
+    + `  {"name": "founding", "seconds": 30, "at": ["hall"], "after": ["welcome"]},`
+    + `  {"name": "fleet", "seconds": 30, "at": ["east"], "after": ["founding"]}]}`
+
+  tour = """
+      Route long
+        hall    down
+        nook   0/90s  nothing
+        east  90/90s  welcome (from hall), founding (from hall), fleet
+        exit   0/90s  nothing
+      Route short
+        hall    down
+        west  60/90s  welcome (from hall), founding (from hall)
+        exit   0/90s  nothing
+    """
+  with_tool(() => expect_tour(museum_json, "5 crash hall\n", tour))
+}
+
+test "a chapter takes the nearest of several empty screens on the other branch" with scenarios {
+  museum_json = `{"kiosks": [{"name": "hall", "seconds": 60}, {"name": "nook", "seconds": 10},`
+    + `  {"name": "stair", "seconds": 10}, {"name": "east", "seconds": 60},`
+    + `  {"name": "west", "seconds": 60}, {"name": "cafe", "seconds": 60},`
+    + `  {"name": "exit", "seconds": 60}],`
+    + `"routes": [{"name": "long", "stops": ["hall", "nook", "stair", "east", "exit"]},`
+    + `  {"name": "short", "stops": ["hall", "west", "cafe", "exit"]}],`
+    + `"chapters": [{"name": "welcome", "seconds": 30, "at": ["hall"]},`
+    + `  {"name": "fleet", "seconds": 30, "at": ["east"]}]}`
+
+  tour = """
+      Route long
+        hall     down
+        nook    0/10s  nothing
+        stair   0/10s  nothing
+        east   60/60s  welcome (from hall), fleet
+        exit    0/60s  nothing
+      Route short
+        hall    down
+        west  30/60s  welcome (from hall)
+        cafe   0/60s  nothing
+        exit   0/60s  nothing
+    """
+  with_tool(() => expect_tour(museum_json, "5 crash hall\n", tour))
+}
+
+test "a chapter does go past a screen that's too small for it" with scenarios {
+  museum_json = `{"kiosks": [{"name": "hall", "seconds": 60}, {"name": "nook", "seconds": 10},`
+    + `  {"name": "east", "seconds": 60}, {"name": "west", "seconds": 10},`
+    + `  {"name": "exit", "seconds": 60}],`
+    + `"routes": [{"name": "long", "stops": ["hall", "nook", "east", "exit"]},`
+    + `  {"name": "short", "stops": ["hall", "west", "exit"]}],`
+    + `"chapters": [{"name": "welcome", "seconds": 30, "at": ["hall"]},`
+    + `  {"name": "fleet", "seconds": 30, "at": ["east"]}]}`
+
+  tour = """
+      Route long
+        hall    down
+        nook   0/10s  nothing
+        east  60/60s  welcome (from hall), fleet
+        exit  30/60s  welcome (from hall)
+      Route short
+        hall    down
+        west   0/10s  nothing
+        exit  30/60s  welcome (from hall)
+    """
+  with_tool(() => expect_tour(museum_json, "5 crash hall\n", tour))
+}
+
+test "a tie between two places leaves the nearer ones to other chapters" with scenarios {
+  museum_json = `{"kiosks": [{"name": "hall", "seconds": 60, "has": ["sound"]},`
+    + `  {"name": "nook", "seconds": 60}, {"name": "stage", "seconds": 60, "has": ["sound"]},`
+    + `  {"name": "cafe", "seconds": 60}, {"name": "exit", "seconds": 60, "has": ["sound"]}],`
+    + `"routes": [{"name": "line", "stops": ["hall", "nook", "stage", "cafe", "exit"]}],`
+    + `"chapters": [{"name": "song", "seconds": 30, "at": ["stage"], "needs": ["sound"]},`
+    + `  {"name": "lyrics", "seconds": 30, "at": ["stage"]}]}`
+
+  tour = """
+      Route line
+        hall   30/60s  song (from stage)
+        nook    0/60s  nothing
+        stage    down
+        cafe   30/60s  lyrics (from stage)
+        exit    0/60s  nothing
+    """
+  with_tool(() => expect_tour(museum_json, "5 crash stage\n", tour))
+}
