@@ -197,21 +197,74 @@ fn stays(museum: Museum, playlists: [Playlist]) -> List<Bool> {
   })
 }
 
-// How many stops from a home each moved copy of the chapter is, with the farthest first and no
-// repeats. A kiosk that shares no route with a home is the farthest of all.
+// How many stops the kiosk is from one of the chapter's homes. A kiosk that shares no route with a
+// home is the farthest of all.
+fn stops_from_home(museum: Museum, id: ChapterId, kiosk: KioskId) -> Int {
+  homes = museum.chapters[id].homes
+  if homes.has(kiosk) { return 0 }
+  walks = museum.routes.flat_map(route => {
+    homes.filter_map(home => ((try route.stops.find(home)) - (try route.stops.find(kiosk))).abs())
+  })
+
+  walks.min() else 1000
+}
+
+fn copies(playlists: [Playlist], id: ChapterId) -> List<KioskId> {
+  ids_below(playlists.size).filter(kiosk => playlists[kiosk].has(id))
+}
+
+// How far each moved copy of the chapter is, with the farthest first.
 fn distances(museum: Museum, playlists: [Playlist], id: ChapterId) -> List<Int> {
-  var found = List<Int>()
+  found = copies(playlists, id).map(kiosk => stops_from_home(museum, id, kiosk))
+  found.filter(distance => distance > 0).sorted().reversed()
+}
+
+fn without_repeats(take sorted: List<Int>) -> List<Int> {
+  sorted.dedup()
+  sorted
+}
+
+// No copy could play at a nearer working kiosk with everything else left where it is, unless that
+// broke a rule or cost a route a chapter.
+fn expect_no_copy_too_far(museum: Museum, situation: Situation, playlists: [Playlist]) {
+  kept = score(museum, playlists)
   for kiosk, playlist in playlists {
-    homes = museum.chapters[id].homes
-    if not playlist.has(id) or homes.has(kiosk) { continue }
-    walks = museum.routes.flat_map(route => {
-      homes.filter_map(home => ((try route.stops.find(home)) - (try route.stops.find(kiosk))).abs())
+    for id in playlist {
+      for nearer in ids_below(playlists.size).filter(other => not situation.down.has(other)) {
+        if stops_from_home(museum, id, nearer) >= stops_from_home(museum, id, kiosk) { continue }
+        var moved = copy playlists
+        moved[kiosk].retain(other => other != id)
+        moved[nearer].push_unique(id)
+        moved[nearer].sort()
+        still_kept = score(museum, moved)
+        expect not follows_the_spec(museum, moved)
+          or any at, was_kept in kept { was_kept and not still_kept[at] }
+      }
+    }
+  }
+}
+
+// How many copies of the chapter are this far from home, and how many times a route passes one.
+fn moves_of(museum: Museum, playlists: [Playlist], id: ChapterId, distance: Int) -> (Int, Int) {
+  kiosks = copies(playlists, id).filter(kiosk => stops_from_home(museum, id, kiosk) == distance)
+  (kiosks.size, museum.routes.sum(route => route.stops.count(stop => kiosks.has(stop))))
+}
+
+// Whether `theirs` does without a move that `ours` makes, and adds none that's as long. Moves of
+// one stop can't be made any shorter. One copy on a shared kiosk only ties with one on each branch.
+fn avoids_a_longer_move(museum: Museum, theirs: [Playlist], ours: [Playlist]) -> Bool {
+  ids = ids_below(museum.chapters.size)
+  used = ids.flat_map(id => distances(museum, theirs, id) + distances(museum, ours, id))
+  for distance in reverse without_repeats(used.filter(distance => distance > 1).sorted()) {
+    pairs = ids.map(id => {
+      (moves_of(museum, theirs, id, distance), moves_of(museum, ours, id, distance))
     })
 
-    found.push_unique(walks.min() else 1000)
+    if pairs.any(((their, our)) => their.0 > our.0 or their.1 > our.1) { return false }
+    if pairs.any(((their, our)) => their.0 < our.0 and their.1 < our.1) { return true }
   }
 
-  found.sorted().reversed()
+  false
 }
 
 // Sets the plan beside every layout that keeps the same chapters on the same routes.
@@ -221,17 +274,23 @@ fn expect_least_disruption(museum: Frozen<Museum>, situation: Situation) {
   kept = score(site, chosen)
   layouts = all_layouts(site, situation)
   expect layouts.has(chosen) and layouts.all(other => score(site, other) <= kept)
+  expect_no_copy_too_far(site, situation, chosen)
 
   ids = ids_below(site.chapters.size)
-  ours = ids.map(id => distances(site, chosen, id))
+  ours = ids.map(id => without_repeats(distances(site, chosen, id)))
   for other in layouts.filter(other => score(site, other) == kept) {
     expect stays(site, other) <= stays(site, chosen)
     if stays(site, other) != stays(site, chosen) { continue }
 
-    // No chapter could be nearer unless another went farther, and the longest move can't be cut.
+    // The longest move can't be cut, and nor can any other, except by adding one that's as long.
     theirs = ids.map(id => distances(site, other, id))
-    expect theirs == ours or ids.any(id => theirs[id] > ours[id])
     expect (theirs.max()?.first() else 0) >= (ours.max()?.first() else 0)
+    expect not avoids_a_longer_move(site, other, chosen)
+
+    // No chapter could be nearer unless another went farther, or a move was made twice.
+    if theirs.all(moves => moves == without_repeats(moves)) {
+      expect theirs == ours or ids.any(id => theirs[id] > ours[id])
+    }
 
     // No copy is needless.
     expect other == chosen
@@ -259,4 +318,17 @@ test "that holds in every corridor whose middle kiosk dies with two chapters" {
   })
 
   expect_least_disruption(corridor(5, with_sound, chapters), Situation { down: [2] })
+}
+
+test "that holds where the dead kiosk leads to branches of different lengths" (seed: u32) {
+  var rng = random.new(seed)
+  expect_least_disruption(samples.forked_museum(edit rng, 7, 3), Situation { down: [0] })
+}
+
+test "in larger museums, no copy could simply be moved nearer" (seed: u32) {
+  var rng = random.new(seed)
+  for museum in [samples.forked_museum(edit rng, 12, 6), samples.random_museum(edit rng, 10, 12)] {
+    situation = Situation { down: if rng.chance(0.5) { [0] } else { [0, rng.between(1, 9)] } }
+    expect_no_copy_too_far(museum.value, situation, plan(museum, situation).layout.playlists)
+  }
 }

@@ -72,3 +72,44 @@ pub fn random_museum(
 
   Frozen.of(Museum { kiosks, routes, chapters })
 }
+
+// Kiosk 0 is a hall, from which two or three branches lead to an exit. Some museums have a kiosk or
+// two before the hall. The story begins in the hall, and goes on at the ends of the branches.
+pub fn forked_museum(
+  edit rng: random.Rng,
+  kiosk_count: Size,
+  chapter_count: Size,
+) -> Frozen<Museum> {
+  exit = kiosk_count - 1
+  door_count = max(rng.between(-3, 2), 0)
+  var branches = List.filled(rng.between(2, 3), List<Size>())
+  for kiosk in door_count + 1..exit { branches[rng.below(branches.size)].push(kiosk) }
+  branches.retain(branch => not branch.is_empty())
+  routes = List.filled_by(branches.size, id => Route {
+    name: "r{id}",
+    stops: ids_below(door_count + 1).reversed() + branches[id] + [exit],
+  })
+
+  var kiosks = List.filled_by(kiosk_count, id => Kiosk {
+    name: "k{id}",
+    seconds: if id == 0 { 0 } else { 10 * rng.between(0, 3) },
+  })
+
+  in_hall = rng.between(1, chapter_count - 1)
+  var chapters = List<Chapter>()
+  for id in 0..chapter_count {
+    branch = branches[rng.below(branches.size)]
+    home = if id < in_hall { 0 } else { branch[branch.size - 1] }
+    seconds = 10 * rng.between(1, 2)
+    kiosks[home].seconds += seconds
+    chapters.push(Chapter {
+      name: "c{id}",
+      seconds,
+      importance: rng.below(3),
+      prerequisites: rng.sample(ids_below(min(id, in_hall)), rng.below(2)),
+      homes: [home],
+    })
+  }
+
+  Frozen.of(Museum { kiosks, routes, chapters })
+}
