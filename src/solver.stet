@@ -44,8 +44,8 @@ pub type Solver {
 
 pub fn Solver.new() -> Solver { Solver {} }
 
-// Returns a literal that starts out false. Every clause and limit has to hold while all of these
-// are false, so that there's a solution to begin from. Searches try a likely one as true first.
+// Returns a literal that starts out false. Every clause and limit has to hold in the current
+// solution, so that there's always one to go on from. Searches try a likely one as true first.
 pub fn Solver.add_variable(edit self, is_likely: Bool = false) -> Literal {
   literal = 2 * @variables.size
   @variables.push(Variable { last_value: negate(literal), is_likely })
@@ -55,15 +55,16 @@ pub fn Solver.add_variable(edit self, is_likely: Bool = false) -> Literal {
   literal
 }
 
-// At least one of these has to hold. Add all clauses and limits before the first preference.
+// At least one of these has to hold.
 pub fn Solver.add_clause(edit self, take literals: List<Literal>) {
   require literals.size >= 2
 
-  if not literals.any(literal => @holds(literal)) { panic("a clause rules out the first solution") }
+  if not literals.any(literal => @holds(literal)) { panic("a clause rules out the solution") }
   _ = @watch(literals)
 }
 
-// The items are variables, not their negations, and each may be in only one limit.
+// The items are variables, not their negations, and each may be in only one limit. Add all limits
+// before the first preference.
 pub fn Solver.add_limit(edit self, take items: List<Weighted>, capacity: Int) {
   require capacity >= 0, items.all(item => item.weight >= 0 and item.literal % 2 == 0)
 
@@ -91,6 +92,47 @@ pub fn Solver.prefer_all(edit self, wanted: [Literal], max_dead_ends: Int) -> Ve
 
   if @propagate() is not none { panic("a granted preference contradicts its own solution") }
   verdict
+}
+
+// The same for several literals, of which any one will do.
+pub fn Solver.prefer_any(edit self, wanted: [Literal], max_dead_ends: Int) -> Verdict {
+  is_met = @add_variable()
+  @add_clause([negate(is_met)] + wanted)
+  @prefer(is_met, max_dead_ends)
+}
+
+// Finds how little the true items can weigh beside every preference granted so far, and returns a
+// literal that holds them to that if it's preferred. Each try gives up after `max_dead_ends`.
+pub fn Solver.lightest(edit self, items: [Weighted], max_dead_ends: Int) -> Literal {
+  var weight = @weight_of(items)
+  at_most = @add_bounds(items, weight)
+  while weight > 0 and @search([at_most[weight - 1]], max_dead_ends) is :granted {
+    @undo_to(0)
+    weight = @weight_of(items)
+  }
+
+  @undo_to(0)
+  at_most[weight]
+}
+
+fn Solver.weight_of(self, items: [Weighted]) -> Int {
+  items.sum(item => if @holds(item.literal) { item.weight } else { 0 })
+}
+
+// For each weight up to `max_weight`, a literal that means the true items weigh no more than that.
+fn Solver.add_bounds(edit self, items: [Weighted], max_weight: Int) -> List<Literal> {
+  var at_most = List.filled_by(max_weight + 1, _ => @add_variable())
+  for item in items {
+    before = replace(edit at_most, List.filled_by(max_weight + 1, _ => @add_variable()))
+    for weight, bound in at_most {
+      @add_clause([negate(bound), before[weight]])
+      var leaves_room: List<Literal> = [negate(bound), negate(item.literal)]
+      if weight >= item.weight { leaves_room.push(before[weight - item.weight]) }
+      @add_clause(leaves_room)
+    }
+  }
+
+  at_most
 }
 
 fn Solver.search(edit self, wanted: [Literal], max_dead_ends: Int) -> Verdict {

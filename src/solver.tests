@@ -7,8 +7,13 @@ fn is_true_in(assignment: Int, literal: Literal) -> Bool {
   ((assignment >> (literal / 2)) & 1) != literal % 2
 }
 
-test "each preference is granted just when trying every assignment finds a way" (seed: u32) {
-  var rng = random.new(seed), solver = Solver()
+fn weight_in(assignment: Int, items: [Weighted]) -> Int {
+  items.filter(item => is_true_in(assignment, item.literal)).sum(item => item.weight)
+}
+
+// A solver with drawn clauses and limits, and every assignment that they allow.
+fn random_problem(edit rng: random.Rng) -> (Solver, List<Int>) {
+  var solver = Solver()
   literals = List.filled_by(variable_count, _ => solver.add_variable())
   var allowed = List.filled_by(1 << variable_count, assignment => assignment)
 
@@ -25,14 +30,24 @@ test "each preference is granted just when trying every assignment finds a way" 
   for group in literals.chunks(5) {
     items = group.map(literal => Weighted { literal, weight: rng.below(5) })
     capacity = rng.below(9)
-    allowed.retain(assignment => {
-      items.filter(item => is_true_in(assignment, item.literal)).sum(item => item.weight)
-        <= capacity
-    })
-
+    allowed.retain(assignment => weight_in(assignment, items) <= capacity)
     solver.add_limit(items, capacity)
   }
 
+  (solver, allowed)
+}
+
+fn expect_solution_among(solver: Solver, allowed: [Int]) {
+  expect allowed.any(assignment => {
+    every variable in 0..variable_count {
+      is_true_in(assignment, 2 * variable) == solver.holds(2 * variable)
+    }
+  })
+}
+
+test "each preference is granted just when trying every assignment finds a way" (seed: u32) {
+  var rng = random.new(seed)
+  var (solver, allowed) = random_problem(edit rng)
   for _ in 0..12 {
     wanted = List.filled_by(
       if rng.chance(0.7) { 1 } else { rng.below(4) },
@@ -47,9 +62,31 @@ test "each preference is granted just when trying every assignment finds a way" 
 
     expect verdict == if ways.is_empty() { :impossible } else { :granted }
     if not ways.is_empty() { allowed = ways }
-    expect allowed.any(assignment => {
-      literals.all(literal => is_true_in(assignment, literal) == solver.holds(literal))
+    expect_solution_among(solver, allowed)
+  }
+}
+
+test "preferring either of two least weights leaves just the assignments with one" (seed: u32) {
+  var rng = random.new(seed)
+  var (solver, allowed) = random_problem(edit rng)
+  for _ in 0..3 {
+    scales = List.filled_by(2, _ => List.filled_by(rng.below(7), _ => Weighted {
+      literal: rng.below(2 * variable_count),
+      weight: rng.below(4),
+    }))
+
+    expect solver.prefer_any(scales.map(items => solver.lightest(items, 1000)), 1000) == :granted
+    least = scales.map(items => allowed.map(assignment => weight_in(assignment, items)).min())
+    allowed.retain(assignment => any at, items in scales {
+      weight_in(assignment, items) == least[at]
     })
+
+    expect_solution_among(solver, allowed)
+
+    wanted = rng.below(2 * variable_count)
+    ways = allowed.filter(assignment => is_true_in(assignment, wanted))
+    expect solver.prefer(wanted, 1000) == if ways.is_empty() { :impossible } else { :granted }
+    if not ways.is_empty() { allowed = ways }
   }
 }
 
