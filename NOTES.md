@@ -1,7 +1,10 @@
 # Notes
 
 ## Open questions about the spec
-None.
+- **Should one far copy be split, to bring one branch's copy nearer?** Say that the exit is as far
+  from home as the long branch's nearest free kiosk, and a single copy there serves both routes. It
+  stays single if the exit is listed later, even if the short branch has an empty screen. It can't
+  move without costing a route the chapter, and splitting it would add a move and remove none.
 
 ## What must always hold
 1. On every route, I meet a chapter's prerequisites before I meet the chapter. That holds in every
@@ -13,6 +16,10 @@ None.
 4. What I'm watching isn't taken away until I leave or my session times out.
 5. A kiosk never offers me a chapter that it can't play, for lack of equipment or of content.
 6. No chapter is left out to keep less important ones, and I'm told why each is missing.
+7. No copy of a moved chapter is farther from home than it has to be. It's too far if it could play
+   at a nearer working kiosk, with everything else left where it is, no rule broken and no route
+   losing a chapter.
+8. Bringing a copy nearer never costs a route a chapter, or breaks its order or prerequisites.
 
 ## Other rules
 - Story order is strict: a route meets the chapters that it had at opening in the same order as
@@ -26,10 +33,11 @@ None.
   some of them, the route that's listed first wins.
 - A chapter may be copied to several kiosks, such as one on each branch, and may be met by a route
   that didn't have it. A route's order goes by where it first meets each of its own chapters.
-- A chapter stays at its opening kiosk if it can, and otherwise goes as few stops away as it can.
-  Staying comes first, and where two can't both stay, the earlier in the story does. Then the
-  longest moves are avoided first, and of equally near kiosks, those listed later are used.
-  When every kiosk is back, so is the opening layout.
+- A chapter stays at its opening kiosk if it can, and otherwise each of its copies goes as few stops
+  away as it can. Keeping chapters comes first, then staying, and where two can't both stay, the
+  earlier in the story does. Then the longest moves are avoided first, whichever copy makes them.
+  Of equally near kiosks, those listed later are used, but a tie never sends another chapter farther
+  away. When every kiosk is back, so is the opening layout.
 - A museum is refused if its opening layout breaks a rule, a chapter is listed before one that it
   comes after or is on no route, a route passes a kiosk twice, or a name isn't one word.
 - A kiosk has one visitor at a time, and its whole playlist is in use. The session times out after

@@ -71,9 +71,8 @@ pub fn plan(
     if puzzle.solver.prefer(is_met, max_dead_ends) is :gave_up { undecided.push(wish) }
   }
 
-  for literals in puzzle.least_disruption(museum.value) {
-    _ = puzzle.solver.prefer_all(literals, max_dead_ends)
-  }
+  puzzle.prefer_homes(museum.value, max_dead_ends)
+  prefer_short_moves(edit puzzle.solver, puzzle.rings(museum.value), max_dead_ends)
 
   layout = Layout(museum, puzzle.playlists(museum.kiosks.size)) catch _ {
     panic("the planner proposed a layout that breaks a rule")
@@ -205,31 +204,68 @@ fn Puzzle.keep_order(edit self, museum: Museum, at: Size) {
   }
 }
 
-// Each chapter should stay at its homes, and shouldn't be anywhere else. The farthest places are
-// ruled out first, so a chapter that has to move ends up close to the room that it explains. Those
-// that are equally far are ruled out together, and a tie among them is settled only at the end,
-// since the choice could otherwise send another chapter farther away.
-fn Puzzle.least_disruption(self, museum: Museum) -> List<List<Literal>> {
-  var stays = List<List<Literal>>(), moves = List<(Int, List<Literal>)>()
+fn Puzzle.prefer_homes(edit self, museum: Museum, max_dead_ends: Int) {
   for id, chapter in museum.chapters {
-    var avoided_by_distance = Map<Int, List<Literal>>()
+    for home in chapter.homes.sorted() {
+      if @plays[id][home] is some(plays) { _ = @solver.prefer(plays, max_dead_ends) }
+    }
+  }
+}
+
+// The places that one chapter could move to, at one distance from its homes. Each weighs as much as
+// the number of routes that pass it.
+data Ring { distance: Int, places: List<Weighted> }
+
+// The farthest come first, and of those that are equally far, the earlier in the story.
+fn Puzzle.rings(self, museum: Museum) -> List<Ring> {
+  var rings = List<Ring>()
+  for id, chapter in museum.chapters {
+    var places_by_distance = Map<Int, List<Weighted>>()
     for kiosk, placement in @plays[id] {
-      plays = placement else continue
-      if chapter.homes.has(kiosk) {
-        stays.push([plays])
-      } else {
-        distance = stops_between(museum, kiosk, chapter.homes)
-        avoided_by_distance.get_or_insert(distance, []).push(negate(plays))
-      }
+      literal = placement else continue
+      if chapter.homes.has(kiosk) { continue }
+      weight = museum.routes.count(route => route.stops.has(kiosk))
+      distance = stops_between(museum, kiosk, chapter.homes)
+      places_by_distance.get_or_insert(distance, []).push(Weighted { literal, weight })
     }
 
-    for distance, avoided in avoided_by_distance { moves.push((distance, avoided)) }
+    for distance, places in places_by_distance { rings.push(Ring { distance, places }) }
   }
 
-  moves.sort_by_int(((distance, _)) => -distance)
-  together = moves.map(((_, avoided)) => copy avoided)
-  ties = together.filter(avoided => avoided.size > 1).flat_map(avoided => avoided)
-  stays + together + ties.map(literal => copy [literal][..])
+  rings.sort_by_int(ring => -ring.distance)
+  rings
+}
+
+// The farthest places are ruled out first, so a chapter that has to move ends up close to the room
+// that it explains. A ring that can't be left empty is thinned before any nearer one is ruled out,
+// or its spare copies would stand in for nearer ones. Which of its places to use is settled only at
+// the end, since the choice could otherwise send another chapter farther away.
+fn prefer_short_moves(edit solver: Solver, rings: [Ring], max_dead_ends: Int) {
+  for equally_far in rings.chunks_by(ring => ring.distance) {
+    var needed = List<Ring>()
+    for ring in equally_far {
+      verdict = solver.prefer_all(ring.places.map(place => negate(place.literal)), max_dead_ends)
+      if verdict is not :granted { needed.push(ring) }
+    }
+
+    // A lone place leaves no choice, and a copy that's one stop away can't be any nearer.
+    for ring in needed {
+      if ring.places.size > 1 and ring.distance > 1 { thin(edit solver, ring, max_dead_ends) }
+    }
+  }
+
+  for ring in rings.filter(ring => ring.places.size > 1) {
+    for place in ring.places { _ = solver.prefer(negate(place.literal), max_dead_ends) }
+  }
+}
+
+// Leaves the ring as few copies as it can have, or else as few routes passing them. Either will do,
+// since one copy on a shared kiosk only ties with one on each branch.
+fn thin(edit solver: Solver, ring: Ring, max_dead_ends: Int) {
+  copies = ring.places.map(place => Weighted { ..place, weight: 1 })
+  fewest_copies = solver.lightest(copies, max_dead_ends)
+  fewest_routes = solver.lightest(ring.places, max_dead_ends)
+  _ = solver.prefer_any([fewest_copies, fewest_routes], max_dead_ends)
 }
 
 // A kiosk that shares no route with a home is farther away than any that does.

@@ -170,6 +170,60 @@ test "a chapter goes farther away before it pushes another out of its home" {
   expect plan(museum, Situation { down: [1] }).layout.playlists == [[0], [], [1], []]
 }
 
+// Where each chapter plays in a museum with these seconds and routes. Kiosk 0 is the dead hall.
+fn places_in(
+  seconds: [Int],
+  stops: [List<KioskId>],
+  chapters: List<Chapter>,
+  down: List<KioskId> = [0],
+) -> List<List<KioskId>> {
+  kiosks = List.filled_by(seconds.size, id => Kiosk { name: "k{id}", seconds: seconds[id] })
+  routes = List.filled_by(stops.size, id => Route { name: "r{id}", stops: stops[id] })
+  chosen = plan(Frozen.of(Museum { kiosks, routes, chapters }), Situation { down })
+  ids_below(chapters.size).map(id => copies(chosen.layout.playlists, id))
+}
+
+fn chapter_at(home: KioskId, seconds: Int = 30) -> Chapter {
+  Chapter { name: "c", seconds, homes: [home] }
+}
+
+test "one far copy gives way to a near one on each of two branches" {
+  expect places_in(
+    [30, 0, 60, 30, 30, 30],
+    [[0, 1, 2, 5], [0, 3, 5], [0, 4, 5]],
+    [chapter_at(0), chapter_at(2)],
+  ) == [[2, 3, 4], [2]]
+}
+
+test "a tie between two places doesn't send another chapter's second copy farther away" {
+  // Kiosks 3 and 5 are both next to the hall, on the short route. The second chapter fits only one.
+  expect places_in(
+    [50, 0, 80, 20, 50, 30],
+    [[0, 1, 2, 4], [3, 0, 5, 4]],
+    [chapter_at(0, seconds: 20), chapter_at(0), chapter_at(2)],
+  ) == [[2, 3], [2, 5], [2]]
+}
+
+test "a second copy's long move is avoided before another chapter's shorter one" {
+  // Both chapters want kiosk 4. The small one fits the next kiosk too, and the large one doesn't.
+  expect places_in(
+    [30, 0, 0, 60, 30, 20, 30, 20],
+    [[0, 1, 2, 3, 6], [0, 4, 5, 6], [7, 4, 5, 6]],
+    [chapter_at(0), chapter_at(3), chapter_at(7, seconds: 20)],
+    down: [0, 7],
+  ) == [[3, 4], [3], [5]]
+}
+
+test "one copy on a shared kiosk ties with one on each branch, and the later listed are used" {
+  seconds = [30, 0, 0, 0, 30, 30, 30]
+  expect places_in(seconds, [[4, 1, 0, 2, 5], [4, 1, 0, 3, 6]], [chapter_at(0)]) == [[5, 6]]
+  expect places_in(seconds, [[6, 1, 0, 2, 4], [6, 1, 0, 3, 5]], [chapter_at(0)]) == [[6]]
+}
+
+test "one far copy that serves every route isn't split into a far one and a near one" {
+  expect places_in([30, 0, 30, 30, 30], [[0, 1, 2, 4], [0, 3, 4]], [chapter_at(0)]) == [[4]]
+}
+
 // Every layout that follows the spec, built up a chapter at a time.
 fn all_layouts(museum: Museum, situation: Situation) -> List<List<Playlist>> {
   var layouts: List<List<Playlist>> = [List.filled(museum.kiosks.size, Playlist())]
