@@ -386,3 +386,13 @@ test "in larger museums, no copy could simply be moved nearer" (seed: u32) {
     expect_no_copy_too_far(museum.value, situation, plan(museum, situation).layout.playlists)
   }
 }
+
+test "no copy could simply be moved nearer, even after a search that gives up" (seed: u32) {
+  var rng = random.new(seed)
+  for museum in [samples.forked_museum(edit rng, 12, 6), samples.random_museum(edit rng, 10, 12)] {
+    situation = Situation { down: if rng.chance(0.5) { [0] } else { [0, rng.between(1, 9)] } }
+    chosen = plan(museum, situation, max_dead_ends: rng.below(3))
+    expect follows_the_spec(museum.value, chosen.layout.playlists)
+    expect_no_copy_too_far(museum.value, situation, chosen.layout.playlists)
+  }
+}
