@@ -42,7 +42,8 @@ prerequisites (src/screen.stet). A chapter can therefore go dark for a while dur
 
 Planning takes about half a second for 40 kiosks and 120 chapters, and 15 seconds for 100 kiosks and
 300 chapters. It has a fixed effort for each choice. The report says if that ran out on whether to
-keep a chapter, but not if it ran out on finding a nearer place for one.
+keep a chapter, but not if it ran out on finding a nearer place for one. Either way, a last pass
+moves any copy that fits a nearer kiosk as things stand (src/moves.stet).
 
 ## What's proved, and what's tested
 **Proved,** for any museum, script and pattern of lost, late or repeated messages
@@ -53,6 +54,9 @@ keep a chapter, but not if it ran out on finding a nearer place for one.
 - A plan puts nothing on a kiosk that it takes to be down, and uses no chapter whose content it
   takes to be out of reach. So each prerequisite is on a kiosk that it takes to be working. A kiosk
   takes another to be down just when it has been silent for longer than the limit.
+- No copy of a chapter in a plan could play at a nearer working kiosk, with everything else left
+  where it is, without breaking a rule or costing a route one of its own chapters. The last pass
+  that sees to this never does either. Counting the stops between two kiosks is only tested.
 - A screen plays its chapters in story order. It never holds more than its allowed seconds, or a
   chapter whose equipment or content it lacks, even partway through a reshuffle. A kiosk adopts a
   layout only with its part's content.
@@ -80,6 +84,7 @@ the nodes share one clock and a crash never damages a disk.
   settle on the plan for those that really work. In smaller ones, so does each side of a lasting
   split, and the opening layout returns with the last kiosk. Scripts run museums of up to 50.
 - That no layout keeps higher-ranked chapters than the plan, and that chapters stay at home if they
-  can and otherwise move as little as they can, by trying all layouts of small museums.
+  can and otherwise move as little as they can, even where that takes moving several copies at once,
+  by trying all layouts of small museums.
 - That a promise lasts 24 seconds in the example.
 - The reason that's given for each omission, reading the files and options, and printing the report.

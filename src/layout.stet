@@ -9,6 +9,15 @@ pub type Layout { pub readonly museum: Frozen<Museum>, pub readonly playlists: L
   claim every route in @museum.routes { has_prerequisites_first(@museum.value, @playlists, route) }
   claim every route in @museum.routes { keeps_order(@museum.value, @playlists, route) }
 
+// What Layout claims, for playlists that may not be one.
+pub spec fn follows_the_rules(museum: Museum, playlists: [Playlist]) -> Bool {
+  is_well_formed(museum, playlists)
+    and (every kiosk, playlist in playlists { suits(museum, kiosk, playlist) })
+    and every route in museum.routes {
+      has_prerequisites_first(museum, playlists, route) and keeps_order(museum, playlists, route)
+    }
+}
+
 // There's a playlist for each kiosk, and each is in story order.
 pub spec fn is_well_formed(museum: Museum, playlists: [Playlist]) -> Bool {
   playlists.size == museum.kiosks.size and every playlist in playlists {
@@ -33,7 +42,7 @@ pub spec fn suits(museum: Museum, kiosk: KioskId, playlist: [ChapterId]) -> Bool
     }
 }
 
-spec fn is_played_at(playlists: [Playlist], stops: [KioskId], id: Int) -> Bool {
+pub spec fn is_played_at(playlists: [Playlist], stops: [KioskId], id: Int) -> Bool {
   any stop in stops { stop < playlists.size and playlists[stop].has(id) }
 }
 
@@ -120,7 +129,7 @@ fn check_kiosk(museum: Museum, kiosk: KioskId, playlist: [ChapterId]) {
   }
 }
 
-fn meets(playlists: [Playlist], stops: [KioskId], id: ChapterId) -> Bool {
+pub fn meets(playlists: [Playlist], stops: [KioskId], id: ChapterId) -> Bool {
   claim result == is_played_at(playlists, stops, id)
 
   stops.any(stop => playlists[stop].has(id))

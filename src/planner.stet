@@ -1,6 +1,7 @@
 // Decides where the chapters go when kiosks are down. The answer depends only on the museum and the
 // situation, so kiosks that agree on the situation agree on the layout without electing a leader.
 import ./layout { Layout, Playlist }
+import ./moves
 import ./museum { ChapterId, KioskId, Museum, Route }
 import ./solver { Literal, Solver, Weighted, negate }
 
@@ -64,6 +65,7 @@ pub fn plan(
   max_dead_ends: Int = usual_max_dead_ends,
 ) -> Plan {
   claim result.situation == situation and identical(result.layout.museum, museum)
+  claim moves.no_copy_is_too_far(result.layout, situation.down)
 
   var puzzle = Puzzle(museum.value, situation), undecided = List<Wish>()
   for wish in ranked_wishes(museum.value) {
@@ -74,8 +76,13 @@ pub fn plan(
   puzzle.prefer_homes(museum.value, max_dead_ends)
   prefer_short_moves(edit puzzle.solver, puzzle.rings(museum.value), max_dead_ends)
 
-  layout = Layout(museum, puzzle.playlists(museum.kiosks.size)) catch _ {
+  found = Layout(museum, puzzle.playlists(museum.kiosks.size)) catch _ {
     panic("the planner proposed a layout that breaks a rule")
+  }
+
+  layout = moves.bring_nearer(found, situation.down)
+  prove every kiosk, playlist in layout.playlists {
+    every id in playlist { is_usable(situation, kiosk, id) }
   }
 
   Plan { situation, layout, undecided }
@@ -225,7 +232,7 @@ fn Puzzle.rings(self, museum: Museum) -> List<Ring> {
       literal = placement else continue
       if chapter.homes.has(kiosk) { continue }
       weight = museum.routes.count(route => route.stops.has(kiosk))
-      distance = stops_between(museum, kiosk, chapter.homes)
+      distance = moves.stops_from_home(museum, id, kiosk)
       places_by_distance.get_or_insert(distance, []).push(Weighted { literal, weight })
     }
 
@@ -266,19 +273,6 @@ fn thin(edit solver: Solver, ring: Ring, max_dead_ends: Int) {
   fewest_copies = solver.lightest(copies, max_dead_ends)
   fewest_routes = solver.lightest(ring.places, max_dead_ends)
   _ = solver.prefer_any([fewest_copies, fewest_routes], max_dead_ends)
-}
-
-// A kiosk that shares no route with a home is farther away than any that does.
-fn stops_between(museum: Museum, kiosk: KioskId, homes: [KioskId]) -> Int {
-  var nearest = museum.kiosks.size
-  for route in museum.routes {
-    here = route.stops.find(kiosk) else continue
-    for at, stop in route.stops {
-      if homes.has(stop) { nearest = min(nearest, (at - here).abs()) }
-    }
-  }
-
-  nearest
 }
 
 fn Puzzle.playlists(self, kiosk_count: Size) -> List<Playlist> {
