@@ -100,6 +100,19 @@ def pigeonholes():
     }
 
 
+def fan(pairs):
+    """A hall leads to the exit by many branches. The long ones begin with a nook that's no use."""
+    kiosks, routes = [{"name": "hall", "seconds": 30}, {"name": "exit", "seconds": 30}], []
+    chapters = [{"name": "welcome", "seconds": 30, "at": ["hall"]}]
+    for n in range(pairs):
+        for name, seconds in [("nook", 10), ("east", 60), ("west", 30)]:
+            kiosks.append({"name": f"{name}{n}", "seconds": seconds})
+        routes.append({"name": f"long{n}", "stops": ["hall", f"nook{n}", f"east{n}", "exit"]})
+        routes.append({"name": f"short{n}", "stops": ["hall", f"west{n}", "exit"]})
+        chapters.append({"name": f"fleet{n}", "seconds": 30, "at": [f"east{n}"]})
+    return {"kiosks": kiosks, "routes": routes, "chapters": chapters}
+
+
 output = run(branching_museum(), "0 loss 30\n5 crash hall0\n5 crash hall3\n40 crash west4a\n")
 assert "gave up" not in output
 
@@ -110,3 +123,8 @@ assert output.count("(from ") == 49 and "Nothing is omitted" in output
 
 output = run(pigeonholes(), "".join(f"0 crash door{n}\n" for n in range(13)))
 assert output.count("REQUIRED") == 1 and "The search for a place gave up" in output
+
+# Each of the 32 branches gets its own copy, at its nearest kiosk with room.
+output = run(fan(16), "5 crash hall\n")
+hosts = re.findall(r"^ +([a-z]+)\d* .*welcome \(from hall\)", output.split("Tour at")[1], re.M)
+assert hosts == ["east", "west"] * 16
