@@ -104,11 +104,13 @@ pub fn Solver.prefer_any(edit self, wanted: [Literal], max_dead_ends: Int) -> Ve
 // Finds how little the true items can weigh beside every preference granted so far, and returns a
 // literal that holds them to that if it's preferred. Each try gives up after `max_dead_ends`.
 pub fn Solver.lightest(edit self, items: [Weighted], max_dead_ends: Int) -> Literal {
-  var weight = @weight_of(items)
-  at_most = @add_bounds(items, weight)
+  // The others weigh the same in every solution, and would only slow the search.
+  open_items = items.filter(item => @is_open(item.literal / 2))
+  var weight = @weight_of(open_items)
+  at_most = @add_bounds(open_items, weight)
   while weight > 0 and @search([at_most[weight - 1]], max_dead_ends) is :granted {
     @undo_to(0)
-    weight = @weight_of(items)
+    weight = @weight_of(open_items)
   }
 
   @undo_to(0)
