@@ -3,8 +3,8 @@
 ## Open questions about the spec
 - **Should one far copy be split, to bring one branch's copy nearer?** Say that the exit is as far
   from home as the long branch's nearest free kiosk, and a single copy there serves both routes. It
-  stays single if the exit is listed later, even if the short branch has an empty screen. It can't
-  move without costing a route the chapter, and splitting it would add a move and remove none.
+  stays single, even if the short branch has an empty screen. It can't move without costing a route
+  the chapter, and splitting it would add a move and remove none.
 
 ## What must always hold
 1. On every route, I meet a chapter's prerequisites before I meet the chapter. That holds in every

@@ -112,16 +112,10 @@ fn try_move(current: Layout, id: ChapterId, from: KioskId, to: KioskId) -> Layou
 fn moved(playlists: [Playlist], id: ChapterId, from: KioskId, to: KioskId) -> List<Playlist> {
   claim result.size == playlists.size
   claim every kiosk, playlist in result {
-    every other: ChapterId {
-      playlist.has(other)
-        == if other == id and kiosk == to {
-          true
-        } else if other == id and kiosk == from {
-          false
-        } else {
-          playlists[kiosk].has(other)
-        }
-    }
+    playlist.has(id) == (kiosk == to or (kiosk != from and playlists[kiosk].has(id)))
+      and every other: ChapterId {
+        other == id or playlist.has(other) == playlists[kiosk].has(other)
+      }
   }
 
   var after = copy playlists
