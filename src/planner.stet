@@ -81,6 +81,8 @@ pub fn plan(
   }
 
   layout = moves.bring_nearer(found, situation.down)
+
+  // The plan's claim about prerequisites follows from this and the layout's own.
   prove every kiosk, playlist in layout.playlists {
     every id in playlist { is_usable(situation, kiosk, id) }
   }
