@@ -49,6 +49,26 @@ test "--until shows a tour that's still changing" with scenarios {
   })
 }
 
+test "a run doesn't end while the kiosks are changing their plans" with scenarios {
+  // The archive is up for just long enough to send what the dead exit played.
+  events = "0 crash archive\n0 crash exit\n60 restart archive\n64 crash archive"
+  with_tool(() => {
+    run = run_command("harbor.json - --quiet", input: events)
+    expect run.exit_code == 0 and run.stdout.contains("storm, rebuilding (from exit)\n")
+  })
+}
+
+fn omitted_after(events: Str) -> Text {
+  run_command("harbor.json - --quiet", input: events).stdout.cut_text("\nOmitted\n").1 else ""
+}
+
+test "a screen that flickers before it dies again doesn't change the explanations" with scenarios {
+  with_tool(() => {
+    omitted = omitted_after("0 crash exit\n60 restart exit\n62 crash exit")
+    expect omitted.starts_with("  credits") and omitted == omitted_after("0 crash exit")
+  })
+}
+
 test "a slow network gets a longer silence limit" with scenarios {
   with_tool(() => {
     run = run_command("harbor.json - --delay 20", input: "0 crash quay")
