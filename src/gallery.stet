@@ -184,6 +184,17 @@ pub fn Gallery.run_until_settled(edit self, patience: Time) {
 
 // Whether each working kiosk is playing its part of the plan for the situation that it's really in.
 pub fn Gallery.is_settled(self) -> Bool {
+  // No kiosk is on its way to another layout, so the report can take each one's plan as final.
+  claim if result {
+    every kiosk, node in @nodes {
+      if @is_up[kiosk] {
+        node.adopted is some(plan)
+          and node.proposed?.situation == plan.situation
+          and node.screen.playlist() == plan.layout.playlists[kiosk]
+      }
+    }
+  }
+
   @working_kiosks().all(kiosk => {
     plan = @nodes[kiosk].adopted else return false
     @nodes[kiosk].screen.playlist() == plan.layout.playlists[kiosk]

@@ -2,7 +2,7 @@ import random
 import ./network { Network }
 import ./node { Timing }
 import ./samples { harbor_after }
-import ./script { Event }
+import ./script { Action, Event }
 
 fn reasons_after(script_text: Str, patience: Size = 600) -> List<(ChapterId, Reason)> {
   find_all(harbor_after(script_text, patience: patience))
@@ -79,5 +79,36 @@ test "every lost chapter is explained, and no kiosk could simply have added it" 
   for omission in omissions {
     expect obstacles(gallery, omission)
       .all(((_, obstacle)) => { obstacle is :down | :no_content | :would_break(_) })
+  }
+}
+
+test "whenever the kiosks have settled, none is waiting for anything" (seed: u32) {
+  var rng = random.new(seed), events = List<Event>()
+  site = samples.random_museum(edit rng, 4, 8)
+
+  // Each fault lasts long enough to be planned for, and is then mended for just a few seconds.
+  for round in 0..4 {
+    node = rng.below(5)
+    (fault, cure): (Action, Action) = match rng.below(3) {
+      0 => (:crash(node), :restart(node))
+      1 => (:cut([node]), :heal)
+      else => (:loss(100), :loss(0))
+    }
+
+    events.push(Event { at: 60 * round, action: fault })
+    events.push(Event { at: 60 * round + 30, action: cure })
+    events.push(Event { at: 60 * round + rng.between(31, 36), action: fault })
+  }
+
+  timing = Timing { silence: 8, idle_limit: 0 }
+  var gallery = Gallery(layout.opening(site), timing, Network(5, seed, 0, 2), events)
+  while gallery.now < 240 {
+    gallery.step()
+    if not gallery.is_settled() { continue }
+    for omission in find_all(gallery) {
+      for (_, obstacle) in obstacles(gallery, omission) {
+        expect obstacle is :down | :no_content | :would_break(_)
+      }
+    }
   }
 }
