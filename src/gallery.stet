@@ -182,7 +182,8 @@ pub fn Gallery.run_until_settled(edit self, patience: Time) {
   while @now < deadline and not @is_settled() { @step() }
 }
 
-// Whether each working kiosk is playing its part of the plan for the situation that it's really in.
+// Whether each working kiosk knows the situation that it's really in, and is playing its part of
+// the plan for it.
 pub fn Gallery.is_settled(self) -> Bool {
   // No kiosk is on its way to another layout, so the report can take each one's plan as final.
   claim if result {
@@ -198,6 +199,7 @@ pub fn Gallery.is_settled(self) -> Bool {
   @working_kiosks().all(kiosk => {
     plan = @nodes[kiosk].adopted else return false
     @nodes[kiosk].screen.playlist() == plan.layout.playlists[kiosk]
+      and @nodes[kiosk].proposed?.situation == plan.situation
       and plan.situation == @real_situation(kiosk)
   })
 }
