@@ -91,6 +91,16 @@ test "events that change nothing are reported as such" with scenarios {
   })
 }
 
+test "a visitor who leaves a dead screen isn't said to have had no session" with scenarios {
+  events = "1 visit quay ada\n2 crash quay\n3 leave quay ada\n3 leave quay bo"
+  with_tool(() => {
+    expect run_command("harbor.json -", input: events).stdout.lines()[3..5] == [
+      "   3s  * ada left quay, but it's down, so the session goes on",
+      "   3s  * bo had no session to end at quay",
+    ]
+  })
+}
+
 test "the timeline follows a split, a restart and a timeout" with scenarios {
   events = "0 cut exit\n0 visit lobby ada\n50 heal\n60 crash quay\n130 restart quay"
   with_tool(() => {
