@@ -111,6 +111,20 @@ spec fn Gallery.keeps_sessions(self, before: Gallery, actions: [Action]) -> Bool
   }
 }
 
+// What the timeline gives as the reason for ignoring an action.
+spec fn Gallery.has_nothing_to_act_on(self, action: Action) -> Bool {
+  match action {
+    :crash(node) => @is_up.get(node) == false
+    :restart(node) => @is_up.get(node) == true
+    :visit(kiosk, _) => kiosk >= @nodes.size
+      or not @is_up[kiosk]
+      or @nodes[kiosk].screen.playing.is_empty()
+      or @nodes[kiosk].screen.session is not none
+    :leave(kiosk, visitor) => @nodes.get(kiosk)?.screen.session?.visitor != visitor
+    :cut(_) | :heal | :loss(_) => false
+  }
+}
+
 spec fn actions_at(events: [Event], time: Time) -> [Action] {
   events.filter(event => event.at == time).map(event => event.action)
 }
@@ -350,6 +364,7 @@ fn Gallery.record_switch(edit self, kiosk: KioskId, was_playing: Playlist) {
 
 fn Gallery.apply(edit self, action: Action) {
   claim @keeps_sessions(old self, [action]) and @upcoming == old @upcoming
+  claim if @log.last()?.what is some(:ignored(ignored)) { @has_nothing_to_act_on(ignored) }
 
   has_effect = match action {
     :crash(node) => replace(edit @is_up[node], false)
@@ -375,6 +390,8 @@ fn Gallery.apply(edit self, action: Action) {
 }
 
 fn Gallery.restart(edit self, node: NodeId) -> Bool {
+  claim result or @has_nothing_to_act_on(:restart(node))
+
   if @is_up[node] { return false }
   @is_up[node] = true
   if node < @nodes.size {
@@ -388,6 +405,7 @@ fn Gallery.restart(edit self, node: NodeId) -> Bool {
 fn Gallery.visit(edit self, kiosk: KioskId, visitor: Str) -> Bool {
   proved require kiosk < @is_up.size, @is_up[kiosk]
   claim if result { @has_prerequisites_first(kiosk) }
+  claim result or @has_nothing_to_act_on(:visit(kiosk, visitor))
 
   was_playing = @nodes[kiosk].screen.playlist()
   has_started = @nodes[kiosk].visit(visitor, @now)
