@@ -41,7 +41,8 @@
 - A museum is refused if its opening layout breaks a rule, a chapter is listed before one that it
   comes after or is on no route, a route passes a kiosk twice, or a name isn't one word.
 - A kiosk has one visitor at a time, and its whole playlist is in use. The session times out after
-  the playlist's length and `--idle` more seconds. It outlasts a restart of the kiosk.
+  the playlist's length and `--idle` more seconds. It outlasts a restart of the kiosk, even if the
+  visitor left while the kiosk was down.
 - A kiosk that's out of reach counts as down, so each side of a split tells what it can by itself.
 - Content comes from the archive or any kiosk that has it, and is never deleted. A chapter that no
   node in reach has is omitted until one does.

@@ -13,6 +13,7 @@ import ./script { Action, Event }
 pub type Happening =
   | scripted(Action)
   | ignored(Action)  // It had no effect, as when a visitor finds the screen in use.
+  | left_unseen(KioskId, visitor: Text)  // The kiosk is down, so the session goes on.
   | timed_out(KioskId, visitor: Text)
   | noticed(KioskId, Situation)
   | fetched(KioskId, ChapterId)
@@ -385,8 +386,15 @@ fn Gallery.apply(edit self, action: Action) {
     }
   }
 
+  what: Happening = match action {
+    _ if has_effect => :scripted(action)
+    :leave(kiosk, visitor) if @nodes[kiosk].screen.session?.visitor == visitor =>
+      :left_unseen(kiosk, visitor)
+    else => :ignored(action)
+  }
+
   // This can't call `record`, since a crash breaks a claim until it's in the log.
-  @log.push(Entry { at: @now, what: if has_effect { :scripted(action) } else { :ignored(action) } })
+  @log.push(Entry { at: @now, what })
 }
 
 fn Gallery.restart(edit self, node: NodeId) -> Bool {

@@ -58,6 +58,8 @@ fn describe_happening(museum: Museum, what: Happening) -> Remark {
   (kiosk, text): (KioskId?, Text) = match what {
     :scripted(action) => (none, "* {describe_action(museum, action)}")
     :ignored(action) => (none, "* {describe_ignored(museum, action)}")
+    :left_unseen(kiosk, visitor) =>
+      (none, "* {visitor} left {names(museum, [kiosk])}, but it's down, so the session goes on")
     :timed_out(kiosk, visitor) => (kiosk, "{visitor}'s session timed out")
     :noticed(kiosk, situation) =>
       (kiosk, "planned a layout {describe_situation(museum, situation)}")
