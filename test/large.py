@@ -7,11 +7,14 @@ import re
 import subprocess
 
 
-def run(museum, script):
+def run(museum, script, *options):
     with open("museum.json", "w") as file:
         json.dump(museum, file)
     done = subprocess.run(
-        [os.environ["PROGRAM"], "museum.json", "-"], input=script, capture_output=True, text=True
+        [os.environ["PROGRAM"], "museum.json", "-", *options],
+        input=script,
+        capture_output=True,
+        text=True,
     )
     assert done.returncode == (1 if "REQUIRED" in done.stdout else 0), done.stderr
     assert "haven't settled" not in done.stdout
@@ -120,6 +123,10 @@ assert "gave up" not in output
 output = run(corridor(), "0 loss 20\n600 crash k0\n")
 assert "now playing" not in output.split("k0 crashed")[0]
 assert output.count("(from ") == 49 and "Nothing is omitted" in output
+
+# They last even where the silence limit is little more than a message takes.
+output = run(corridor(), "", "--silence", "4", "--until", "300")
+assert "now playing" not in output
 
 output = run(pigeonholes(), "".join(f"0 crash door{n}\n" for n in range(13)))
 assert output.count("REQUIRED") == 1 and "The search for a place gave up" in output
