@@ -1,4 +1,5 @@
 import random
+import ./museum { Chapter, Kiosk, Route }
 import ./network { Delay }
 import ./samples { harbor_after }
 
@@ -7,6 +8,33 @@ const without_quay: List<Playlist> = [[0, 2], [], [3, 4], [3, 6], [7, 8], [9, 10
 test "a healthy gallery never changes, even when messages are lost" {
   gallery = harbor_after("500 heal", loss: each(0, 30))
   expect gallery.log == [Entry { at: 500, what: :scripted(:heal) }]
+}
+
+// Kiosks along one route, each with a chapter that comes after the one before.
+fn chain(count: Size) -> Frozen<Museum> {
+  Frozen.of(Museum {
+    kiosks: List.filled_by(count, id => Kiosk { name: "k{id}", seconds: 30 }),
+    routes: [Route { name: "line", stops: ids_below(count) }],
+    chapters: List.filled_by(count, id => Chapter {
+      name: "c{id}",
+      seconds: 30,
+      prerequisites: ids_below(id).last_items(1),
+      homes: [id],
+    }),
+  })
+}
+
+test "with no fault or loss, nothing changes at any silence limit that outlasts a message" (
+  seed: u32,
+) {
+  var rng = random.new(seed)
+  count = rng.between(1, 14)
+  museum = if rng.chance(0.5) { chain(count) } else { samples.random_museum(edit rng, count, 20) }
+  max_delay = rng.between(1, 5)
+  timing = Timing { silence: rng.between(max_delay, 6 * max_delay), idle_limit: 0 }
+  var gallery = Gallery(layout.opening(museum), timing, Network(count + 1, seed, 0, max_delay), [])
+  for _ in 0..120 { gallery.step() }
+  expect gallery.log == []
 }
 
 test "the survivors take over a dead kiosk's chapters" {
