@@ -67,8 +67,8 @@ moves any copy that fits a nearer kiosk as things stand (src/moves.stet).
   on every free, working screen, and whenever a session begins, each prerequisite is earlier on that
   screen or at an earlier stop of every route that reaches it. That stop is working, or crashed less
   than a promise's length ago. That length is at most `--silence`, plus a quarter of it (rounded up)
-  for each kiosk. This stops at what the screens show at one moment, and doesn't follow a visitor
-  who is walking.
+  or `--delay`, whichever is longer, for each kiosk. This stops at what the screens show at one
+  moment, and doesn't follow a visitor who is walking.
 - A screen's chapters don't change during a session. Only that visitor's leaving or the timeout ends
   it, and the timeout is the playlist's length and the idle limit after it began. A running kiosk
   accepts a visitor whenever its screen is free and has something on it.
@@ -86,5 +86,6 @@ the nodes share one clock and a crash never damages a disk.
 - That no layout keeps higher-ranked chapters than the plan, and that chapters stay at home if they
   can and otherwise move as little as they can, even where that takes moving several copies at once,
   by trying all layouts of small museums.
-- That a promise lasts 24 seconds in the example.
+- That a promise lasts 24 seconds in the example, and that with no fault or loss, no screen changes
+  as long as `--silence` is at least `--delay`.
 - The reason that's given for each omission, reading the files and options, and printing the report.

@@ -31,7 +31,7 @@ test "with no fault or loss, nothing changes at any silence limit that outlasts 
   count = rng.between(1, 14)
   museum = if rng.chance(0.5) { chain(count) } else { samples.random_museum(edit rng, count, 20) }
   max_delay = rng.between(1, 5)
-  timing = Timing { silence: rng.between(max_delay, 6 * max_delay), idle_limit: 0 }
+  timing = Timing { silence: rng.between(max_delay, 6 * max_delay), max_delay, idle_limit: 0 }
   var gallery = Gallery(layout.opening(museum), timing, Network(count + 1, seed, 0, max_delay), [])
   for _ in 0..120 { gallery.step() }
   expect gallery.log == []
@@ -106,12 +106,11 @@ fn random_events(edit rng: random.Rng, kiosk_count: Size) -> List<Event> {
   events.sorted_by(event => event.at)
 }
 
-const audit_timing = Timing { silence: 8, idle_limit: 5 }
-
 data Viewing { visitor: Text, playlist: Playlist, since: Time, until: Time }
 
 // Watches the screens from outside, with no knowledge of promises or plans.
 type Auditor {
+  timing: Timing,
   viewings: Map<KioskId, Viewing> = Map(),
   // When each kiosk last crashed, and what it was playing.
   crashes: Map<KioskId, (Time, Playlist)> = Map(),
@@ -154,7 +153,8 @@ fn Auditor.watch(edit self, gallery: Gallery) {
 fn Auditor.credited(self, gallery: Gallery, kiosk: KioskId) -> Playlist {
   if gallery.is_up[kiosk] { return gallery.playlists()[kiosk] }
   (crashed_at, playlist) = @crashes.get(kiosk) else panic("a kiosk is down without a crash")
-  if gallery.now - crashed_at < 8 + 2 * gallery.nodes.size { playlist } else { [] }
+  grace = 8 + max(2, @timing.max_delay) * gallery.nodes.size
+  if gallery.now - crashed_at < grace { playlist } else { [] }
 }
 
 fn Auditor.read(edit self, gallery: Gallery, what: Happening) {
@@ -165,7 +165,7 @@ fn Auditor.read(edit self, gallery: Gallery, what: Happening) {
     :scripted(:visit(kiosk, visitor)) => {
       playlist = gallery.nodes[kiosk].screen.playlist()
       seconds = playlist.sum(id => gallery.museum.chapters[id].seconds)
-      until = gallery.now + seconds + audit_timing.idle_limit
+      until = gallery.now + seconds + @timing.idle_limit
       @viewings[kiosk] = Viewing { visitor, playlist, since: gallery.now, until }
     }
     :scripted(:leave(kiosk, visitor)) => if @viewings.get(kiosk)?.visitor == visitor {
@@ -187,7 +187,9 @@ fn audited_run(
   museum = samples.random_museum(edit rng, kiosk_count, 2 * kiosk_count)
   events = random_events(edit rng, kiosk_count) + calm.map(action => Event { at: 200, action })
   network = Network(kiosk_count + 1, seed: rng.below(1 << 32), loss: 0, max_delay)
-  var gallery = Gallery(layout.opening(museum), audit_timing, network, events), auditor = Auditor {}
+  timing = Timing { silence: 8, max_delay, idle_limit: 5 }
+  var gallery = Gallery(layout.opening(museum), timing, network, events)
+  var auditor = Auditor { timing }
   while gallery.now < 200 or not gallery.is_settled() {
     expect gallery.now < 400
     auditor.watch(gallery)

@@ -50,7 +50,12 @@ fn read_script(site: Museum, file: cli.FileOrDash?) -> List<Event> {
 fn run_gallery(options: Options) -> Gallery {
   opening = read_opening(options.museum)
   events = read_script(opening.museum.value, options.script)
-  timing = Timing { silence: options.silence else (6 * options.delay), idle_limit: options.idle }
+  timing = Timing {
+    silence: options.silence else (6 * options.delay),
+    max_delay: options.delay,
+    idle_limit: options.idle,
+  }
+
   network = Network(opening.museum.kiosks.size + 1, options.seed, options.loss, options.delay)
   var run = Gallery(opening, timing, network, events)
   if options.until is some(end) {

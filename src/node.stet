@@ -6,6 +6,7 @@
 import ./archive
 import ./layout { Layout, Playlist }
 import ./museum { ChapterId, KioskId, Museum, Seconds, ids_below }
+import ./network { Delay }
 import ./planner { Plan, Situation }
 import ./promise { Board, Time, are_kept, are_new_ones_backed, is_promised }
 import ./protocol { Envelope, News, NodeId, Status, gossip_to_kiosks, promises_in }
@@ -15,6 +16,7 @@ pub type Silence = Int where 1 <= it <= 4_294_967_295
 
 pub data Timing {
   silence: Silence,     // A node that hasn't been heard of for longer than this counts as down.
+  max_delay: Delay,     // The longest that a message takes.
   idle_limit: Seconds,  // How long a session may outlast its chapters.
 }
 
@@ -31,7 +33,8 @@ pub type Node {
   claim @news.size == @screen.museum.kiosks.size + 1
   // This is also how long a dead screen's chapters can go on counting as prerequisites.
   claim @promise_length
-    <= @timing.silence + @screen.museum.kiosks.size * @timing.silence.ceil_div(4)
+    <= @timing.silence
+      + @screen.museum.kiosks.size * max(@timing.silence.ceil_div(4), @timing.max_delay)
   // A kiosk adopts only a layout of its own museum, and only with the content for its part.
   claim if @adopted is some(plan) {
     identical(plan.layout.museum, @screen.museum)
@@ -97,7 +100,7 @@ pub fn install(opening: Layout, timing: Timing) -> List<Node> {
   }
 
   museum = opening.museum
-  promise_length = promise_length_for(museum.value, timing.silence)
+  promise_length = promise_length_for(museum.value, timing)
   screens = opening_screens(opening, promise_length)
   news = opening_news(museum.value, screens)
   plan = Frozen.of(planner.opening_plan(opening))
@@ -135,15 +138,15 @@ fn opening_news(museum: Museum, screens: [Screen]) -> News {
 }
 
 // A promise is a little older at each kiosk that builds on it, so it has to be long enough to reach
-// the end of the longest chain of prerequisites.
-fn promise_length_for(museum: Museum, silence: Seconds) -> Time {
+// the end of the longest chain of prerequisites. Each hop is allowed at least a message's delay.
+fn promise_length_for(museum: Museum, timing: Timing) -> Time {
   var depths = List<Size>()
   for chapter in museum.chapters {
     depths.push(chapter.prerequisites.map(id => depths[id] + 1).max() else 0)
   }
 
   hops = min(depths.max() else 0, museum.kiosks.size)
-  silence + hops * silence.ceil_div(4)
+  timing.silence + hops * max(timing.silence.ceil_div(4), timing.max_delay)
 }
 
 fn status_of(screen: Screen, now: Time, ready_for: Situation?) -> Frozen<Status> {

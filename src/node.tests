@@ -7,7 +7,11 @@ const quay = 1
 const founding = 2
 
 fn installed_lobby() -> Node {
-  install(layout.opening(samples.harbor()), Timing { silence: 12, idle_limit: 30 })[lobby]
+  install(layout.opening(samples.harbor()), Timing {
+    silence: 12,
+    max_delay: 2,
+    idle_limit: 30,
+  })[lobby]
 }
 
 fn Node.run(edit self, now: Time) -> List<Envelope> {

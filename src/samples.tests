@@ -16,7 +16,7 @@ pub fn harbor_after(script_text: Str, loss: Percent = 0, patience: Size = 600) -
   site = harbor()
   var result = Gallery(
     layout.opening(site),
-    Timing { silence: 12, idle_limit: 30 },
+    Timing { silence: 12, max_delay: 2, idle_limit: 30 },
     Network(7, seed: 1, loss, max_delay: 2),
     script.parse(site.value, script_text),
   )
