@@ -119,6 +119,11 @@ def fan(pairs):
 output = run(branching_museum(), "0 loss 30\n5 crash hall0\n5 crash hall3\n40 crash west4a\n")
 assert "gave up" not in output
 
+# As the network fails and recovers, the kiosks hear from one another at different moments. Each
+# plan takes a search, so there's to be one for each kiosk alone, and one for them all.
+output = run(branching_museum(), "5 loss 100\n200 loss 0\n", "--delay", "10")
+assert len(set(re.findall("planned a layout .*", output))) == 40 + 1
+
 # Promises have to last down the whole chain, and then every chapter has to shift along by one.
 output = run(corridor(), "0 loss 20\n600 crash k0\n")
 assert "now playing" not in output.split("k0 crashed")[0]
