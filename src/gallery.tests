@@ -1,7 +1,7 @@
 import random
 import ./museum { Chapter, Kiosk, Route }
 import ./network { Delay }
-import ./samples { harbor_after }
+import ./samples { harbor_after, random_events }
 
 const without_quay: List<Playlist> = [[0, 2], [], [3, 4], [3, 6], [7, 8], [9, 10]]
 
@@ -81,29 +81,6 @@ test "a queue of visitors doesn't hold a switch off" {
 
   gallery = harbor_after(text)
   expect gallery.now == 190 and gallery.playlists() == without_quay
-}
-
-// Crashes, cuts, loss and visitors, all overlapping, in the first 200 seconds.
-fn random_events(edit rng: random.Rng, kiosk_count: Size) -> List<Event> {
-  var events = List<Event>()
-  for _ in 0..rng.below(60) {
-    node = rng.below(kiosk_count + 1)
-    kiosk = rng.below(kiosk_count)
-    visitor = "v{rng.below(2)}"
-    action: Action = match rng.below(12) {
-      0 | 1 => :crash(node)
-      2 | 3 | 4 => :restart(node)
-      5 => :cut(ids_below(kiosk_count + 1).filter(_ => rng.chance(0.4)))
-      6 => :heal
-      7 => :loss(10 * rng.below(11))
-      8 | 9 => :visit(kiosk, visitor)
-      else => :leave(kiosk, visitor)
-    }
-
-    events.push(Event { at: rng.below(200), action })
-  }
-
-  events.sorted_by(event => event.at)
 }
 
 data Viewing { visitor: Text, playlist: Playlist, since: Time, until: Time }

@@ -1,3 +1,6 @@
+import random
+import ./gallery { Gallery }
+import ./network { Network }
 import ./promise { Promise }
 import ./protocol { Message }
 import ./samples
@@ -98,4 +101,34 @@ test "a restarted kiosk plays what it promised until the promise runs out" {
   node.restart(28)
   expect node.announce(28) == promised and node.screen.playlist() == [0, 1]
   expect node.announce(29) == [] and node.screen.playlist() == []
+}
+
+// A search is costly, and is wasted on a view that's one kiosk's own, since it can't be adopted.
+test "a layout is planned only for a situation that all its kiosks have been in" (seed: u32) {
+  var rng = random.new(seed)
+  count = rng.between(2, 7)
+  max_delay = rng.between(1, 3)
+  var gallery = Gallery(
+    layout.opening(samples.random_museum(edit rng, count, count)),
+    Timing { silence: 8, max_delay, idle_limit: 5 },
+    Network(count + 1, seed, 0, max_delay),
+    samples.random_events(edit rng, count),
+  )
+
+  var views = Set.of(ids_below(count).map(kiosk => (kiosk, Situation {})))
+  while gallery.now < 220 {
+    for kiosk, node in gallery.nodes {
+      if gallery.is_up[kiosk] and node.situation(gallery.now) is some(seen) {
+        views.add((kiosk, seen))
+      }
+    }
+
+    for plan in gallery.nodes.filter_map(node => node.proposed) {
+      expect ids_below(count).all(kiosk => {
+        plan.situation.down.has(kiosk) or views.has((kiosk, plan.situation))
+      })
+    }
+
+    gallery.step()
+  }
 }

@@ -1,11 +1,11 @@
-// Museums that several modules' tests share.
+// Museums and scripts that several modules' tests share.
 import random
 import ./gallery { Gallery }
 import ./layout
 import ./museum { Chapter, Kiosk, Museum, Route, ids_below }
 import ./network { Network, Percent }
 import ./node { Timing }
-import ./script
+import ./script { Action, Event }
 
 pub const harbor_json: [u8] = embed "../examples/harbor.json"
 
@@ -112,4 +112,27 @@ pub fn forked_museum(
   }
 
   Frozen.of(Museum { kiosks, routes, chapters })
+}
+
+// Crashes, cuts, loss and visitors, all overlapping, in the first 200 seconds.
+pub fn random_events(edit rng: random.Rng, kiosk_count: Size) -> List<Event> {
+  var events = List<Event>()
+  for _ in 0..rng.below(60) {
+    node = rng.below(kiosk_count + 1)
+    kiosk = rng.below(kiosk_count)
+    visitor = "v{rng.below(2)}"
+    action: Action = match rng.below(12) {
+      0 | 1 => :crash(node)
+      2 | 3 | 4 => :restart(node)
+      5 => :cut(ids_below(kiosk_count + 1).filter(_ => rng.chance(0.4)))
+      6 => :heal
+      7 => :loss(10 * rng.below(11))
+      8 | 9 => :visit(kiosk, visitor)
+      else => :leave(kiosk, visitor)
+    }
+
+    events.push(Event { at: rng.below(200), action })
+  }
+
+  events.sorted_by(event => event.at)
 }
