@@ -34,11 +34,12 @@ or `archive`, the store that has every chapter's content.
 | `5 visit KIOSK VISITOR`, `9 leave KIOSK VISITOR` | A visitor's session |
 
 ## How it works
-There's no leader, so even one survivor can act. Kiosks gossip each second, and each works out the
-same plan from who has gone silent (src/planner.stet). A kiosk fetches its content, and adopts the
-plan when the other survivors are ready too (src/node.stet). Screens don't switch at the same
-instant, so each plays a chapter only while earlier kiosks have promised to keep playing its
-prerequisites (src/screen.stet). A chapter can therefore go dark for a while during a reshuffle.
+There's no leader, so even one survivor can act. Kiosks gossip each second, and once the survivors
+agree on who has gone silent, each works out the same plan (src/planner.stet). A kiosk fetches its
+content, and adopts the plan when the other survivors are ready too (src/node.stet). Screens don't
+switch at the same instant, so each plays a chapter only while earlier kiosks have promised to keep
+playing its prerequisites (src/screen.stet). A chapter can therefore go dark for a while during a
+reshuffle, or when messages are lost.
 
 Planning takes about half a second for 40 kiosks and 120 chapters, and 15 seconds for 100 kiosks and
 300 chapters. It has a fixed effort for each choice. The report says if that ran out on whether to

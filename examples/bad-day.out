@@ -2,24 +2,26 @@ Timeline
    0s  * the network now loses 30% of messages
    5s  * quay crashed
   10s  * ada began a session at lobby
-  17s  lobby, boathouse, market, lighthouse, exit: planned a layout without quay
-  20s  lighthouse: fetched recipes
-  21s  boathouse, market: fetched herring
-  23s  lobby: fetched founding
-  24s  lobby, boathouse, market, lighthouse, exit: adopted the layout without quay
-  24s  lighthouse: now playing recipes, storm
-  25s  boathouse: now playing nothing
-  25s  market, lighthouse: now playing recipes
+  19s  lobby, boathouse, lighthouse, exit: planned a layout without quay
+  20s  market: planned a layout without quay
+  22s  lobby: fetched founding
+  23s  lighthouse: fetched recipes
+  24s  boathouse, market: fetched herring
+  25s  boathouse, lighthouse: now playing nothing
+  25s  market: now playing recipes
   25s  exit: now playing credits
-  47s  market: now playing nothing
+  26s  boathouse, market: adopted the layout without quay
+  27s  lobby, lighthouse, exit: adopted the layout without quay
+  27s  lighthouse: now playing recipes
+  49s  market: now playing nothing
   70s  * ada left lobby
   70s  lobby: now playing welcome, founding
   71s  boathouse: now playing herring, fleet
-  71s  market: now playing herring, auction
-  73s  lighthouse: now playing recipes, storm
-  74s  exit: now playing rebuilding, credits
+  72s  market: now playing herring, auction
+  74s  lighthouse: now playing recipes, storm
+  77s  exit: now playing rebuilding, credits
 
-Tour at 74s
+Tour at 77s
   Route sea
     lobby       100/120s  welcome, founding (from quay)
     quay            down

@@ -174,16 +174,18 @@ test "each cause of an omission is put into its own words" with scenarios {
 
 test "so is what each kiosk is waiting for" with scenarios {
   restart = "0 crash exit\n1 crash lighthouse\n20 restart lighthouse"
+  comparing = "waiting for the other kiosks to agree on what's down"
   promises = "- lobby: will play it once its prerequisites are in place and there's room"
   with_tool(() => {
-    expect says("0 crash exit", 13, "- lighthouse: fetching content")
+    expect says("0 crash exit", 13, "- lobby, quay, boathouse, market, lighthouse: {comparing}")
+    expect says("0 crash exit", 15, "- lighthouse: fetching content")
     expect says(
       "0 crash exit",
-      13,
+      15,
       "- lobby, quay, boathouse, market: expecting lighthouse to play it",
     )
     expect says(
-      "0 crash exit\n12 crash lobby",
+      "0 crash exit\n14 crash lobby",
       22,
       "- lighthouse: ready, and waiting for the other kiosks",
     )

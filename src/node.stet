@@ -1,8 +1,9 @@
 // The rules that every kiosk follows. There's no leader, and any number of survivors can act.
 //
-// Each second a kiosk works out who has gone silent, plans for that situation, and fetches the
-// content for its own part. It adopts the plan once all the survivors say that they're ready for
-// the same situation. Its screen then moves to the new playlist as promises and visitors allow.
+// Each second a kiosk works out who has gone silent. Once all the survivors say that they see the
+// same, it plans for that situation and fetches the content for its own part. It adopts the plan
+// once they all say that they're ready. Its screen then moves to the new playlist as promises and
+// visitors allow.
 import ./archive
 import ./layout { Layout, Playlist }
 import ./museum { ChapterId, KioskId, Museum, Seconds, ids_below }
@@ -132,7 +133,10 @@ fn opening_news(museum: Museum, screens: [Screen]) -> News {
   claim every kiosk, screen in screens { promises_in(result)[kiosk] == screen.playing }
 
   var news = News()
-  for screen in screens { news.push(status_of(screen, 0, Situation {})) }
+  for screen in screens {
+    news.push(status_of(screen, 0, Situation {}, is_ready: true))
+  }
+
   news.push(archive.status(museum, 0))
   news
 }
@@ -149,8 +153,14 @@ fn promise_length_for(museum: Museum, timing: Timing) -> Time {
   timing.silence + hops * max(timing.silence.ceil_div(4), timing.max_delay)
 }
 
-fn status_of(screen: Screen, now: Time, ready_for: Situation?) -> Frozen<Status> {
-  Frozen.of(Status { made_at: now, stored: screen.stored, promises: screen.playing, ready_for })
+fn status_of(screen: Screen, now: Time, sees: Situation?, is_ready: Bool) -> Frozen<Status> {
+  Frozen.of(Status {
+    made_at: now,
+    stored: screen.stored,
+    promises: screen.playing,
+    sees,
+    is_ready,
+  })
 }
 
 pub fn Node.restart(edit self, now: Time) {
@@ -207,14 +217,21 @@ pub fn Node.tick(edit self, now: Time, plan_for: fn(Situation) -> Frozen<Plan>) 
   }
 
   me = @screen.kiosk
-  @news[me] = status_of(@screen, now, none)
-  @proposed = @situation(now).map(situation => plan_for(situation))
+  @news[me] = status_of(@screen, now, sees: none, is_ready: false)
+  sees = @situation(now)
+  if @proposed?.situation != sees { @proposed = none }
+
+  // Planning is slow, and a view that the others don't share could never be adopted.
+  if @proposed is none and sees is some(situation) and @do_others_see(situation) {
+    @proposed = plan_for(situation)
+  }
+
   missing = @missing_content()
-  ready_for = if missing.is_empty() { @proposed?.situation } else { none }
-  if ready_for is some(situation) and @are_others_ready_for(situation) { @adopt() }
+  is_ready = @proposed is not none and missing.is_empty()
+  if is_ready and sees is some(situation) and @are_others_ready_for(situation) { @adopt() }
 
   @update_screen(now)
-  @news[me] = status_of(@screen, now, ready_for)
+  @news[me] = status_of(@screen, now, sees, is_ready)
   gossip_to_kiosks(@screen.museum.value, me, @news) + missing.map(id => @request(id, now))
 }
 
@@ -265,9 +282,18 @@ fn Node.request(self, chapter: ChapterId, now: Time) -> Envelope {
   Envelope { from: @screen.kiosk, to: holders[now % holders.size], message: :fetch(chapter) }
 }
 
+fn Node.other_survivors(self, situation: Situation) -> List<KioskId> {
+  ids_below(@screen.museum.kiosks.size)
+    .filter(kiosk => { kiosk != @screen.kiosk and not situation.down.has(kiosk) })
+}
+
+fn Node.do_others_see(self, situation: Situation) -> Bool {
+  @other_survivors(situation).all(kiosk => @news[kiosk]?.sees == situation)
+}
+
 fn Node.are_others_ready_for(self, situation: Situation) -> Bool {
-  ids_below(@screen.museum.kiosks.size).all(kiosk => {
-    kiosk == @screen.kiosk or situation.down.has(kiosk) or @news[kiosk]?.ready_for == situation
+  @other_survivors(situation).all(kiosk => {
+    @news[kiosk] is some(status) and status.is_ready and status.sees == situation
   })
 }
 

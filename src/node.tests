@@ -21,9 +21,11 @@ fn Node.run(edit self, now: Time) -> List<Envelope> {
   @tick(now, situation => Frozen.of(planner.plan(samples.harbor(), situation)))
 }
 
+const without_quay = Situation { down: [quay] }
+
 // Gives the node a status from everyone but the quay.
-fn Node.hear_survivors(edit self, now: Time, ready_for: Situation?) {
-  status = Frozen.of(Status { made_at: now, stored: Set(), ready_for })
+fn Node.hear_survivors(edit self, now: Time, sees: Situation, is_ready: Bool = false) {
+  status = Frozen.of(Status { made_at: now, stored: Set(), sees, is_ready })
   news: News = [
     none,
     none,
@@ -38,37 +40,50 @@ fn Node.hear_survivors(edit self, now: Time, ready_for: Situation?) {
 
 test "a silent kiosk counts as down once the limit has passed" {
   var node = installed_lobby()
-  node.hear_survivors(12, none)
+  node.hear_survivors(12, without_quay)
   _ = node.run(12)
   expect node.proposed?.situation == Situation {}
   _ = node.run(13)
-  expect node.proposed?.situation == Situation { down: [quay] }
+  expect node.proposed?.situation == without_quay
+}
+
+test "a kiosk plans only once the other survivors see what it does" {
+  var node = installed_lobby()
+  node.hear_survivors(13, Situation {})
+  _ = node.run(13)
+  expect node.proposed is none and node.screen.playlist() == [0, 1]
+  node.hear_survivors(14, without_quay)
+  _ = node.run(14)
+  expect node.proposed?.situation == without_quay
 }
 
 test "a plan is adopted only when the content is here and the others are ready" {
-  situation = Situation { down: [quay] }
   var node = installed_lobby()
-  node.hear_survivors(13, situation)
+  node.hear_survivors(13, without_quay, is_ready: true)
   request = node.run(13).last() else panic("nothing was sent")
   expect request == Envelope { from: lobby, to: 6, message: :fetch(founding) }
   expect node.adopted?.situation == Situation {}
 
   _ = node.receive(archive.receive(request) else panic("the archive didn't answer"))
-  node.hear_survivors(14, none)
+  node.hear_survivors(14, without_quay)
   _ = node.run(14)
   expect node.adopted?.situation == Situation {}
 
-  node.hear_survivors(15, situation)
+  node.hear_survivors(15, Situation {}, is_ready: true)
   _ = node.run(15)
-  expect node.adopted?.situation == situation
+  expect node.adopted?.situation == Situation {}
+
+  node.hear_survivors(16, without_quay, is_ready: true)
+  _ = node.run(16)
+  expect node.adopted?.situation == without_quay
 }
 
 test "an overtaken status is ignored" {
   var node = installed_lobby()
-  node.hear_survivors(20, none)
-  node.hear_survivors(3, none)
+  node.hear_survivors(20, without_quay)
+  node.hear_survivors(3, Situation {})
   _ = node.run(21)
-  expect node.proposed?.situation == Situation { down: [quay] }
+  expect node.proposed?.situation == without_quay
 }
 
 test "a restarted kiosk listens before it decides that it's alone" {

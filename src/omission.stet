@@ -19,6 +19,7 @@ pub type Reason =
 pub type Obstacle =
   | down
   | rejoining
+  | comparing_news
   | in_use(visitor: Text)
   | waiting_for_promises
   | fetching
@@ -140,7 +141,7 @@ fn obstacle_at(gallery: Gallery, kiosk: KioskId, id: ChapterId, stops: [KioskId]
     }
   }
 
-  plan = node.proposed else return :rejoining
+  plan = node.proposed else return if node.adopted is none { :rejoining } else { :comparing_news }
   if plan.layout.playlists[kiosk].has(id) {
     return if node.missing_content().is_empty() { :waiting_for_others } else { :fetching }
   }

@@ -53,8 +53,9 @@ fn lighthouse_obstacle(script_text: Str, patience: Size) -> Obstacle {
 
 test lighthouse_obstacle {
   "", 5                        => :left_to(5)
-  "", 13                       => :fetching
-  "12 crash lobby", 10         => :waiting_for_others
+  "", 13                       => :comparing_news
+  "", 15                       => :fetching
+  "14 crash lobby", 10         => :waiting_for_others
   "1 visit lighthouse ada", 50 => :in_use("ada")
   "1 crash lighthouse\n20 restart lighthouse", 5 => :rejoining
 }

@@ -13,7 +13,8 @@ pub data Status {
   made_at: Time,
   stored: Set<ChapterId>,
   promises: List<Promise> = [],
-  ready_for: Situation? = none,  // It has all the content for its part of this situation's plan.
+  sees: Situation? = none,  // What it takes to be down or out of reach.
+  is_ready: Bool = false,   // It has all the content for its part of that situation's plan.
 }
 
 // The newest status that a node has of each node.

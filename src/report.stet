@@ -181,6 +181,7 @@ fn describe_obstacle(museum: Museum, id: ChapterId, obstacle: Obstacle) -> Text 
   match obstacle {
     :down => "down"
     :rejoining => "restarted, and still listening for the others"
+    :comparing_news => "waiting for the other kiosks to agree on what's down"
     :in_use(visitor) => "will play it once {visitor}'s session ends"
     :waiting_for_promises => "will play it once its prerequisites are in place and there's room"
     :fetching => "fetching content"

@@ -7,15 +7,19 @@ import re
 import subprocess
 
 
-def run(museum, script, *options):
+def run_unchecked(museum, script, *options):
     with open("museum.json", "w") as file:
         json.dump(museum, file)
-    done = subprocess.run(
+    return subprocess.run(
         [os.environ["PROGRAM"], "museum.json", "-", *options],
         input=script,
         capture_output=True,
         text=True,
     )
+
+
+def run(museum, script, *options):
+    done = run_unchecked(museum, script, *options)
     assert done.returncode == (1 if "REQUIRED" in done.stdout else 0), done.stderr
     assert "haven't settled" not in done.stdout
     check_printed_tour(museum, done.stdout)
@@ -123,6 +127,10 @@ assert "gave up" not in output
 # plan takes a search, so there's to be one for each kiosk alone, and one for them all.
 output = run(branching_museum(), "5 loss 100\n200 loss 0\n", "--delay", "10")
 assert len(set(re.findall("planned a layout .*", output))) == 40 + 1
+
+# Nor does a network so poor that they never settle have them search for each passing view.
+output = run_unchecked(branching_museum(), "5 crash hall3\n", "--loss", "97").stdout
+assert "haven't settled" in output and len(set(re.findall("planned a layout .*", output))) <= 2
 
 # Promises have to last down the whole chain, and then every chapter has to shift along by one.
 output = run(corridor(), "0 loss 20\n600 crash k0\n")
