@@ -165,6 +165,7 @@ fn status_of(screen: Screen, now: Time, sees: Situation?, is_ready: Bool) -> Fro
 
 pub fn Node.restart(edit self, now: Time) {
   claim every promises in @heard() { promises.is_empty() }
+  claim @awake_since == now
 
   @news = List.filled(@news.size, none)
   @proposed = none
@@ -248,6 +249,11 @@ fn Node.situation(self, now: Time) -> Situation? {
       situation.down.has(kiosk)
         == not (@news.get(kiosk) is some(some(status)) and now - status.made_at <= @timing.silence)
     }
+  }
+
+  // Having no news of a kiosk is silence only once this one has listened for that long.
+  claim if result is some(situation) {
+    situation.down.is_empty() or now - @awake_since > @timing.silence
   }
 
   claim now - @awake_since <= @timing.silence or result is not none
