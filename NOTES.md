@@ -1,6 +1,15 @@
 # Notes
 
 ## Open questions about the spec
+- **Should the search try harder to keep a chapter?** Its effort is limited, so in a large museum it
+  can break rule 6. With 70 kiosks in a line and two of them down, it left out two chapters that
+  had a place, and kept less important ones. That can happen to required chapters too. The report
+  says that the search gave up. Ten times the effort, on keeping alone, mended all four such cases
+  among 24 drawn lines of 70 and 100 kiosks, but no limit mends every museum.
+- **Should an explanation give every obstacle at a kiosk?** It gives the first that it finds:
+  equipment, then time, then prerequisites, then order. In the example without `market` and
+  `lighthouse`, the exit is "too full" for `fleet`, but more seconds there wouldn't help, since it
+  comes after `storm`.
 - **Should one far copy be split, to bring one branch's copy nearer?** Say that the exit is as far
   from home as the long branch's nearest free kiosk, and a single copy there serves both routes. It
   stays single, even if the short branch has an empty screen. It can't move without costing a route
@@ -44,6 +53,9 @@
   the playlist's length and `--idle` more seconds. It outlasts a restart of the kiosk, even if the
   visitor left while the kiosk was down.
 - A kiosk that's out of reach counts as down, so each side of a split tells what it can by itself.
+  A node that's named in a second `cut` leaves the group that the first one put it in.
+- The kiosks have settled when each working one knows what's really in reach, and is playing its
+  part of the plan for that.
 - Content comes from the archive or any kiosk that has it, and is never deleted. A chapter that no
   node in reach has is omitted until one does.
 - The nodes share one clock, which ticks in seconds. The network repeats 5% of messages.

@@ -41,10 +41,10 @@ switch at the same instant, so each plays a chapter only while earlier kiosks ha
 playing its prerequisites (src/screen.stet). A chapter can therefore go dark for a while during a
 reshuffle, or when messages are lost.
 
-Planning takes about half a second for 40 kiosks and 120 chapters, and 15 seconds for 100 kiosks and
+A plan takes under a second for 40 kiosks and 120 chapters, and up to 30 seconds for 100 kiosks and
 300 chapters. It has a fixed effort for each choice. The report says if that ran out on whether to
-keep a chapter, but not if it ran out on finding a nearer place for one. Either way, a last pass
-moves any copy that fits a nearer kiosk as things stand (src/moves.stet).
+keep a chapter, but not if it ran out on leaving one at home or finding it a nearer place. Either
+way, a last pass moves any copy that fits a nearer kiosk as things stand (src/moves.stet).
 
 ## What's proved, and what's tested
 **Proved,** for any museum, script and pattern of lost, late or repeated messages
@@ -75,6 +75,9 @@ moves any copy that fits a nearer kiosk as things stand (src/moves.stet).
   accepts a visitor whenever its screen is free and has something on it.
 - A chapter is listed as omitted from a route just when the route had it at opening and none of its
   working screens is playing it.
+- When the kiosks count as settled, each working one is playing its part of the layout that it
+  adopted, and isn't planning another. An event is ignored only when there's nothing for it to do,
+  or it's a visit to a screen that's dark or in use.
 
 The proofs say nothing of a run that panics or never ends. They're about the simulation, in which
 the nodes share one clock and a crash never damages a disk.
@@ -84,6 +87,8 @@ the nodes share one clock and a crash never damages a disk.
   above. After random crashes, cuts, loss and visitors in museums of up to 14 kiosks, the kiosks
   settle on the plan for those that really work. In smaller ones, so does each side of a lasting
   split, and the opening layout returns with the last kiosk. Scripts run museums of up to 50.
+- That a layout is planned only for a situation that all of its kiosks have seen, and that the
+  kiosks count as settled only on the plan for what's really in reach.
 - That no layout keeps higher-ranked chapters than the plan, and that chapters stay at home if they
   can and otherwise move as little as they can, even where that takes moving several copies at once,
   by trying all layouts of small museums.
