@@ -76,8 +76,9 @@ way, a last pass moves any copy that fits a nearer kiosk as things stand (src/mo
 - A chapter is listed as omitted from a route just when the route had it at opening and none of its
   working screens is playing it.
 - When the kiosks count as settled, each working one is playing its part of the layout that it
-  adopted, and isn't planning another. An event is ignored only when there's nothing for it to do,
-  or it's a visit to a screen that's dark or in use.
+  adopted, and isn't planning another.
+- When the timeline says that a node was already down or running, that a screen was dark or in use,
+  or that a visitor had no session, that's so.
 
 The proofs say nothing of a run that panics or never ends. They're about the simulation, in which
 the nodes share one clock and a crash never damages a disk.
