@@ -10,15 +10,11 @@
   equipment, then time, then prerequisites, then order. In the example without `market` and
   `lighthouse`, the exit is "too full" for `fleet`, but more seconds there wouldn't help, since it
   comes after `storm`.
-- **Should one far copy be split, to bring one branch's copy nearer?** Say that the exit is as far
-  from home as the long branch's nearest free kiosk, and a single copy there serves both routes. It
-  stays single, even if the short branch has an empty screen. It can't move without costing a route
-  the chapter, and splitting it would add a move and remove none.
 
 ## What must always hold
 1. On every route, I meet a chapter's prerequisites before I meet the chapter. That holds in every
    adopted layout, and on the screens offered to new visitors, except until a dead screen's promises
-   run out.
+   run out, however long a chain of prerequisites makes them.
 2. I meet my route's chapters in the order that the curators chose. That holds in every adopted
    layout, and needn't while kiosks are switching or the network is split.
 3. No kiosk holds more viewing seconds than it's allowed.
@@ -47,6 +43,7 @@
   earlier in the story does. Then the longest moves are avoided first, whichever copy makes them.
   Of equally near kiosks, those listed later are used, but a tie never sends another chapter farther
   away. When every kiosk is back, so is the opening layout.
+- One far copy that serves every route stays single, even if a branch has an empty screen nearer.
 - A museum is refused if its opening layout breaks a rule, a chapter is listed before one that it
   comes after or is on no route, a route passes a kiosk twice, or a name isn't one word.
 - A kiosk has one visitor at a time, and its whole playlist is in use. The session times out after
