@@ -96,6 +96,40 @@ def corridor():
     }
 
 
+def tight_line(kiosk_count, seed):
+    """Kiosks in a line, with three chapters each and little time to spare, and two to crash."""
+    rng = random.Random(seed)
+    kiosks, chapters = [], []
+    for n in range(kiosk_count):
+        lengths = [rng.randint(20, 60) for _ in range(3)]
+        kiosks.append({"name": f"k{n}", "seconds": sum(lengths) + rng.randint(0, 30)})
+        for number, seconds in enumerate(lengths):
+            chapters.append({
+                "name": f"c{n}-{number}",
+                "seconds": seconds,
+                "importance": rng.randint(1, 9),
+                "optional": rng.random() < 0.35,
+                "at": [f"k{n}"],
+            })
+
+    stops = [kiosk["name"] for kiosk in kiosks]
+    museum = {"kiosks": kiosks, "routes": [{"name": "line", "stops": stops}], "chapters": chapters}
+    return museum, rng.sample(stops, 2)
+
+
+def require_all_but(museum, optional):
+    for chapter in museum["chapters"]:
+        chapter["optional"] = chapter["name"] in optional
+
+
+def crashes(kiosks):
+    return "".join(f"5 crash {kiosk}\n" for kiosk in kiosks)
+
+
+def omitted(output):
+    return re.findall(r"^  (\S+) \((?:optional|REQUIRED),", output, re.M)
+
+
 def pigeonholes():
     """13 entrances lead to 12 kiosks that hold one chapter each. It's too hard to rule out."""
     shared = [f"shared{n}" for n in range(12)]
@@ -148,3 +182,18 @@ assert output.count("REQUIRED") == 1 and "The search for a place gave up" in out
 output = run(fan(16), "5 crash hall\n")
 hosts = re.findall(r"^ +([a-z]+)\d* .*welcome \(from hall\)", output.split("Tour at")[1], re.M)
 assert hosts == ["east", "west"] * 16
+
+# Every required chapter fits, though it takes a long search to find room for the last of them.
+museum, down = tight_line(40, seed=182)
+optional = ["c1-2", "c13-2", "c14-1", "c21-0", "c21-2", "c28-0", "c39-0", "c39-1", "c39-2"]
+require_all_but(museum, optional)
+output = run(museum, crashes(down))
+assert omitted(output) == optional and "gave up" not in output, omitted(output)
+assert "k2   131/136s  c1-0 (from k1), c1-1 (from k1), c2-0\n" in output
+
+museum, down = tight_line(60, seed=76)
+optional = ["c10-1", "c23-2", "c53-1", "c53-2", "c54-2"]
+require_all_but(museum, optional)
+output = run(museum, crashes(down))
+assert omitted(output) == optional and "gave up" not in output, omitted(output)
+assert "k7   140/143s  c6-1 (from k6), c6-2 (from k6), c7-0\n" in output
