@@ -244,6 +244,21 @@ fn all_layouts(museum: Museum, situation: Situation) -> List<List<Playlist>> {
   layouts
 }
 
+test "a chapter gives way to less important ones only if its search gave up" (seed: u32) {
+  var rng = random.new(seed)
+  museum = samples.random_museum(edit rng, 5, 5)
+  situation = Situation { down: [rng.below(5)] }
+  chosen = plan(museum, situation, max_dead_ends: rng.below(2))
+  ours = score(museum.value, chosen.layout.playlists)
+  others = all_layouts(museum.value, situation).map(other => score(museum.value, other))
+  for rank, wish in ranked_wishes(museum.value) {
+    if ours[rank] or chosen.undecided.has(wish) { continue }
+    expect not others.any(theirs => {
+      theirs[rank] and every higher in 0..rank { theirs[higher] or not ours[higher] }
+    })
+  }
+}
+
 // Whether each chapter is at each of its homes, in story order.
 fn stays(museum: Museum, playlists: [Playlist]) -> List<Bool> {
   ids_below(museum.chapters.size).flat_map(id => {

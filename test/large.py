@@ -122,6 +122,28 @@ def require_all_but(museum, optional):
         chapter["optional"] = chapter["name"] in optional
 
 
+def rightly_omitted(line, down):
+    """The exact answer for a tight_line, where filling each kiosk in turn packs the most in."""
+    chapters = line["chapters"]
+
+    def fit(kept):
+        waiting = [chapters[n]["seconds"] for n in sorted(kept)]
+        for kiosk in line["kiosks"]:
+            room = kiosk["seconds"]
+            while kiosk["name"] not in down and waiting and waiting[0] <= room:
+                room -= waiting.pop(0)
+        return not waiting
+
+    def rank(n):
+        return chapters[n]["optional"], -chapters[n]["importance"], n
+
+    kept = []
+    for n in sorted(range(len(chapters)), key=rank):
+        if fit(kept + [n]):
+            kept.append(n)
+    return [chapter["name"] for n, chapter in enumerate(chapters) if n not in kept]
+
+
 def crashes(kiosks):
     return "".join(f"5 crash {kiosk}\n" for kiosk in kiosks)
 
@@ -197,3 +219,9 @@ require_all_but(museum, optional)
 output = run(museum, crashes(down))
 assert omitted(output) == optional and "gave up" not in output, omitted(output)
 assert "k7   140/143s  c6-1 (from k6), c6-2 (from k6), c7-0\n" in output
+
+# Long lines lose just the chapters that they have to.
+for seed in range(10):
+    museum, down = tight_line(80, seed)
+    output = run(museum, crashes(down))
+    assert omitted(output) == rightly_omitted(museum, down) and "gave up" not in output, seed
