@@ -1,11 +1,6 @@
 # Notes
 
 ## Open questions about the spec
-- **Should the search try harder to keep a chapter?** Its effort is limited, so in a large museum it
-  can break rule 6. With 70 kiosks in a line and two of them down, it left out two chapters that
-  had a place, and kept less important ones. That can happen to required chapters too. The report
-  says that the search gave up. Ten times the effort, on keeping alone, mended all four such cases
-  among 24 drawn lines of 70 and 100 kiosks, but no limit mends every museum.
 - **Should an explanation give every obstacle at a kiosk?** It gives the first that it finds:
   equipment, then time, then prerequisites, then order. In the example without `market` and
   `lighthouse`, the exit is "too full" for `fleet`, but more seconds there wouldn't help, since it
@@ -20,7 +15,8 @@
 3. No kiosk holds more viewing seconds than it's allowed.
 4. What I'm watching isn't taken away until I leave or my session times out.
 5. A kiosk never offers me a chapter that it can't play, for lack of equipment or of content.
-6. No chapter is left out to keep less important ones, and I'm told why each is missing.
+6. No chapter is left out to keep less important ones, unless the report says that the search for
+   its place gave up. I'm told why each is missing.
 7. No copy of a moved chapter is farther from home than it has to be. It's too far if it could play
    at a nearer working kiosk, with everything else left where it is, no rule broken and no route
    losing a chapter.

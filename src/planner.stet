@@ -57,6 +57,10 @@ pub fn opening_plan(opening: Layout) -> Plan {
 // not in time, so that every kiosk stops at the same point.
 const usual_max_dead_ends = 2000
 
+// The questions of whether to keep a chapter also have a reserve, of this many times that effort.
+// They share it, so that a museum with many hopeless questions is still quick to plan.
+const reserve_factor = 10
+
 // Keeps each wish, from the highest rank down, if any layout can keep it beside those above it.
 // Then leaves chapters at their homes where it can, and otherwise near them.
 pub fn plan(
@@ -68,9 +72,11 @@ pub fn plan(
   claim moves.no_copy_is_too_far(result.layout, situation.down)
 
   var puzzle = Puzzle(museum.value, situation), undecided = List<Wish>()
+  var reserve = reserve_factor * max_dead_ends
   for wish in ranked_wishes(museum.value) {
     is_met = puzzle.is_met(wish.route, wish.chapter) else continue
-    if puzzle.solver.prefer(is_met, max_dead_ends) is :gave_up { undecided.push(wish) }
+    verdict = puzzle.solver.insist(is_met, max_dead_ends, edit reserve)
+    if verdict is :gave_up { undecided.push(wish) }
   }
 
   puzzle.prefer_homes(museum.value, max_dead_ends)

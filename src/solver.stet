@@ -40,6 +40,8 @@ pub type Solver {
   solution: List<Literal> = [],
   // The variables from recent dead ends, which are chosen before any others.
   contested: List<Size> = [],
+  // How many dead ends all the searches have met.
+  dead_ends: Int = 0,
 }
 
 pub fn Solver.new() -> Solver { Solver {} }
@@ -81,7 +83,22 @@ pub fn Solver.prefer(edit self, wanted: Literal, max_dead_ends: Int) -> Verdict 
   @prefer_all([wanted], max_dead_ends)
 }
 
-// The same for several literals, which are granted all together or not at all.
+// The same, but it may meet more dead ends by spending them from `reserve`.
+pub fn Solver.insist(edit self, wanted: Literal, max_dead_ends: Int, edit reserve: Int) -> Verdict {
+  clause_count = @clauses.size
+  limit = @dead_ends + max_dead_ends
+  verdict = @prefer(wanted, max_dead_ends + reserve)
+  if @dead_ends >= limit {
+    reserve -= @dead_ends - limit
+
+    // What a long search learned in vain would slow every later one.
+    if verdict is not :granted { @forget_clauses_from(clause_count) }
+  }
+
+  verdict
+}
+
+// Like `prefer`, for several literals, which are granted all together or not at all.
 pub fn Solver.prefer_all(edit self, wanted: [Literal], max_dead_ends: Int) -> Verdict {
   is_met = wanted.all(literal => @holds(literal))
   verdict = if is_met { Verdict.granted } else { @search(wanted, max_dead_ends) }
@@ -138,12 +155,13 @@ fn Solver.add_bounds(edit self, items: [Weighted], max_weight: Int) -> List<Lite
 }
 
 fn Solver.search(edit self, wanted: [Literal], max_dead_ends: Int) -> Verdict {
-  var dead_ends = 0, next_variable = 0
+  limit = @dead_ends + max_dead_ends
+  var next_variable = 0
   @contested.clear()
   loop {
     if @propagate() is some(conflict) {
-      if dead_ends == max_dead_ends { return :gave_up }
-      dead_ends += 1
+      if @dead_ends == limit { return :gave_up }
+      @dead_ends += 1
       @learn_from(conflict)
       next_variable = 0
       continue
@@ -212,6 +230,14 @@ fn Solver.watch(edit self, take literals: List<Literal>) -> Size {
   @watchers[literals[1]].push(id)
   @clauses.push(literals)
   id
+}
+
+// This is safe between searches, since nothing asks for the causes of a literal at level 0.
+fn Solver.forget_clauses_from(edit self, first: Size) {
+  require @level_starts.is_empty()
+
+  @clauses.truncate(first)
+  for edit ids in @watchers { ids.retain(id => id < first) }
 }
 
 // Sets every literal that's forced. At a dead end, returns a clause whose literals are all false.

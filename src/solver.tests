@@ -112,3 +112,38 @@ test "a search that gives up leaves the solver fit for more" {
   expect solver.prefer(crowded, 100_000) == :impossible
   expect solver.holds(snug)
 }
+
+test "a search takes from the reserve just what it needs beyond its own effort" {
+  var solver = Solver(), reserve = 100_000
+  snug = add_pigeons(edit solver, 5, 5)
+  crowded = add_pigeons(edit solver, 6, 5)
+  expect solver.insist(snug, 1000, edit reserve) == :granted and reserve == 100_000
+  before = solver.dead_ends
+  expect solver.insist(crowded, 3, edit reserve) == :impossible
+  expect reserve < 100_000 and 100_000 - reserve == solver.dead_ends - before - 3
+}
+
+test "hopeless searches spend the reserve once, and leave nothing behind to slow the next" {
+  var solver = Solver(), reserve = 50
+  hopeless = List.filled_by(3, _ => add_pigeons(edit solver, 9, 8))
+  clause_count = solver.clauses.size
+  for wanted in hopeless { expect solver.insist(wanted, 5, edit reserve) == :gave_up }
+  expect reserve == 0 and solver.dead_ends == 50 + 3 * 5 and solver.clauses.size == clause_count
+}
+
+test "answers stay right after searches that gave up and forgot" (seed: u32) {
+  var rng = random.new(seed)
+  var (solver, allowed) = random_problem(edit rng)
+  for _ in 0..12 {
+    wanted = rng.below(2 * variable_count)
+    ways = allowed.filter(assignment => is_true_in(assignment, wanted))
+    var reserve = rng.below(4)
+    match solver.insist(wanted, 0, edit reserve) {
+      :granted => allowed = ways
+      :impossible => expect ways.is_empty()
+      :gave_up => expect reserve == 0
+    }
+
+    expect_solution_among(solver, allowed)
+  }
+}

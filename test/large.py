@@ -152,10 +152,10 @@ def omitted(output):
     return re.findall(r"^  (\S+) \((?:optional|REQUIRED),", output, re.M)
 
 
-def pigeonholes():
-    """13 entrances lead to 12 kiosks that hold one chapter each. It's too hard to rule out."""
+def pigeonholes(door_count=13):
+    """The entrances lead to 12 kiosks that hold one chapter each. It's too hard to rule out."""
     shared = [f"shared{n}" for n in range(12)]
-    doors = [f"door{n}" for n in range(13)]
+    doors = [f"door{n}" for n in range(door_count)]
     return {
         "kiosks": [{"name": name, "seconds": 30} for name in doors + shared],
         "routes": [{"name": f"from-{door}", "stops": [door] + shared} for door in doors],
@@ -199,6 +199,11 @@ assert "now playing" not in output
 
 output = run(pigeonholes(), "".join(f"0 crash door{n}\n" for n in range(13)))
 assert output.count("REQUIRED") == 1 and "The search for a place gave up" in output
+
+# Sixteen hopeless searches among 40 kiosks take about a second, and not a long search each.
+started = os.times().children_user
+output = run(pigeonholes(28), crashes(f"door{n}" for n in range(28)))
+assert output.count("REQUIRED") == 16 and os.times().children_user - started < 10
 
 # Each of the 32 branches gets its own copy, at its nearest kiosk with room.
 output = run(fan(16), "5 crash hall\n")
