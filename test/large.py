@@ -200,6 +200,13 @@ assert "now playing" not in output
 output = run(pigeonholes(), "".join(f"0 crash door{n}\n" for n in range(13)))
 assert output.count("REQUIRED") == 1 and "The search for a place gave up" in output
 
+# The report says so too of a chapter whose optional prerequisite was left out with it.
+museum = pigeonholes()
+museum["chapters"][-1]["optional"] = True
+museum["chapters"].append({"name": "key", "seconds": 0, "after": ["door12-intro"], "at": ["door12"]})
+output = run(museum, crashes(f"door{n}" for n in range(13)))
+assert re.search(r"^  key \(REQUIRED.*\n    The search for a place gave up", output, re.M), output
+
 # Sixteen hopeless searches among 40 kiosks take about a second, and not a long search each.
 started = os.times().children_user
 output = run(pigeonholes(28), crashes(f"door{n}" for n in range(28)))
