@@ -42,6 +42,10 @@ pub fn find_all(gallery: Gallery) -> List<Omission> {
     every at in omission.routes { is_lost(gallery, at, omission.chapter) }
   }
 
+  // Only a search that gave up can lose a chapter to less important ones, so no other reason may
+  // hide that.
+  claim every omission in result { admits_giving_up(gallery, omission) }
+
   playlists = gallery.playlists()
   var omissions = List<Omission>()
   for id in 0..gallery.museum.chapters.size {
@@ -60,6 +64,8 @@ fn omissions_of(gallery: Gallery, playlists: [Playlist], id: ChapterId) -> List<
   claim every omission in result {
     omission.chapter == id and every at in omission.routes { is_lost(gallery, at, id) }
   }
+
+  claim every omission in result { admits_giving_up(gallery, omission) }
 
   var omissions = List<Omission>()
   for at, route in gallery.museum.routes {
@@ -95,11 +101,29 @@ spec fn is_lost(gallery: Gallery, route: Int, id: Int) -> Bool {
   }
 }
 
+spec fn admits_giving_up(gallery: Gallery, omission: Omission) -> Bool {
+  every route in omission.routes {
+    (omission.reason is :search_gave_up)
+      == was_given_up(gallery, Wish { route, chapter: omission.chapter })
+  }
+}
+
+// The kiosks have settled, and one on the route has a plan whose search gave up on the chapter.
+spec fn was_given_up(gallery: Gallery, wish: Wish) -> Bool {
+  wish.route < gallery.museum.routes.size
+    and gallery.is_settled()
+    and any stop in gallery.museum.routes[wish.route].stops {
+      gallery.is_up[stop] and gallery.nodes[stop].adopted is some(plan) and plan.undecided.has(wish)
+    }
+}
+
 fn is_on_route(playlists: [Playlist], route: Route, id: ChapterId) -> Bool {
   route.stops.any(stop => playlists[stop].has(id))
 }
 
 fn reason_for(gallery: Gallery, wish: Wish) -> Reason {
+  claim (result is :search_gave_up) == was_given_up(gallery, wish)
+
   route = gallery.museum.routes[wish.route]
   chapter = gallery.museum.chapters[wish.chapter]
   working = route.stops.filter(stop => gallery.is_up[stop])
