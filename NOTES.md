@@ -26,6 +26,8 @@
 - Story order is strict: a route meets the chapters that it had at opening in the same order as
   then, even where a swap would break no prerequisite and would save a chapter.
 - A required chapter that can't be kept is omitted and explained like any other, with exit 1.
+- If the search for a chapter's place gave up, that's the reason given once the kiosks have settled,
+  even where a prerequisite is omitted too.
 - Neither order nor prerequisites are promised to a visitor who is walking while the layout changes.
   Someone who is halfway along can miss a chapter that moves to a kiosk behind them.
 - Chapters rank by being required, then by importance, then by coming earlier in the story. One

@@ -127,6 +127,8 @@ fn reason_for(gallery: Gallery, wish: Wish) -> Reason {
   route = gallery.museum.routes[wish.route]
   chapter = gallery.museum.chapters[wish.chapter]
   working = route.stops.filter(stop => gallery.is_up[stop])
+  plans = working.filter_map(stop => gallery.nodes[stop].adopted)
+  if plans.any(plan => plan.undecided.has(wish)) and gallery.is_settled() { return :search_gave_up }
   if not working.any(stop => gallery.museum.kiosks[stop].can_play(chapter)) {
     return :no_suitable_kiosk
   }
@@ -137,9 +139,7 @@ fn reason_for(gallery: Gallery, wish: Wish) -> Reason {
   }
 
   if not gallery.is_settled() { return :unsettled }
-  plans = working.filter_map(stop => gallery.nodes[stop].adopted)
   if plans.all(plan => plan.situation.unavailable.has(wish.chapter)) { return :no_content }
-  if plans.any(plan => plan.undecided.has(wish)) { return :search_gave_up }
   if plans.any(plan => plan.situation.down.any(kiosk => gallery.is_up[kiosk])) {
     return :out_of_touch
   }
