@@ -342,3 +342,141 @@ test "a tie between two places leaves the nearer ones to other chapters" with sc
     """
   with_tool(() => expect_tour(museum_json, "5 crash stage\n", tour))
 }
+
+// The run exits with this code, and ends with these omissions.
+fn expect_omitted(museum_json: [u8], events: Str, exit_code: u8, omitted: Str) {
+  write_file("museum.json", museum_json)
+  run = run_command("museum.json - -q --until 120", input: events)
+  expect run.exit_code == exit_code and run.stdout.cut_text("\nOmitted\n").1 == "{omitted}\n"
+}
+
+test "a kiosk that's too full also says what more seconds wouldn't mend" with scenarios {
+  omitted = """
+      old-maps (optional, importance 2, 50s) from sea, town
+        No layout has a place for it beside the chapters that rank higher.
+        - lobby: too full
+        - quay: too full; if it were here, route sea reaches founding before old-maps
+        - boathouse: no touch; if it were here, route sea reaches founding before old-maps
+        - market, lighthouse: down
+        - exit: no touch; too full; if it were here, route sea reaches founding before old-maps
+      fleet (REQUIRED, importance 6, 60s) from sea
+        No layout has a place for it beside the chapters that rank higher.
+        - lobby: too full; if it were here, route sea reaches fleet without herring before it
+        - quay: too full
+        - boathouse: if it were here, route sea reaches storm before fleet
+        - lighthouse: down
+        - exit: too full; if it were here, route sea reaches storm before fleet
+      shanties (optional, importance 3, 45s) from sea
+        It comes after fleet, which is omitted.
+      auction (REQUIRED, importance 6, 60s) from town
+        No layout has a place for it beside the chapters that rank higher.
+        - lobby: too full; if it were here, route sea reaches auction without herring before it
+        - quay: too full
+        - market, lighthouse: down
+        - exit: no touch; too full; if it were here, route town reaches storm before auction
+      recipes (optional, importance 1, 40s) from town
+        No layout has a place for it beside the chapters that rank higher.
+        - lobby: too full; if it were here, route town reaches recipes before herring
+        - quay: too full
+        - market, lighthouse: down
+        - exit: too full; if it were here, route town reaches storm before recipes
+    """
+  with_tool(() => expect_omitted(harbor_json, "5 crash market\n5 crash lighthouse\n", 1, omitted))
+}
+
+test "a kiosk names all that it lacks, and given that, it plays the chapter" with scenarios {
+  museum_json = `{"kiosks": [{"name": "hall", "seconds": 60},`
+    + `  {"name": "stage", "seconds": 60, "has": ["sound", "touch"]},`
+    + `  {"name": "nook", "seconds": 20, "has": ["touch"]}, {"name": "exit", "seconds": 60}],`
+    + `"routes": [{"name": "line", "stops": ["hall", "stage", "nook", "exit"]}],`
+    + `"chapters": [{"name": "welcome", "seconds": 40, "at": ["hall"]},`
+    + `  {"name": "organ", "seconds": 30, "at": ["stage"], "needs": ["touch", "sound"]}]}`
+  needing_twice = museum_json.replace(`["touch", "sound"]`, `["touch", "sound", "touch"]`)
+  mended =
+    museum_json.replace(`"hall", "seconds": 60`, `"hall", "seconds": 70, "has": ["sound", "touch"]`)
+
+  omitted = """
+      organ (REQUIRED, importance 0, 30s) from line
+        No working kiosk on the way can play it.
+        - hall: no touch; no sound; too full
+        - stage: down
+        - nook: no sound; too long for it
+        - exit: no touch; no sound
+    """
+  tour = """
+      Route line
+        hall   70/70s  welcome, organ (from stage)
+        stage    down
+        nook    0/20s  nothing
+        exit    0/60s  nothing
+    """
+  with_tool(() => {
+    expect_omitted(museum_json, "5 crash stage\n", 1, omitted)
+    expect_omitted(needing_twice, "5 crash stage\n", 1, omitted)
+    expect_tour(mended, "5 crash stage\n", tour)
+  })
+}
+
+test "broken order names the chapter's neighbor, after any missing prerequisite" with scenarios {
+  museum_json = `{"kiosks": [{"name": "a", "seconds": 30}, {"name": "b", "seconds": 30},`
+    + `  {"name": "c", "seconds": 30}, {"name": "d", "seconds": 30}, {"name": "e", "seconds": 30},`
+    + `  {"name": "f", "seconds": 30}, {"name": "g", "seconds": 30}],`
+    + `"routes": [{"name": "line", "stops": ["a", "b", "c", "d", "e", "f", "g"]}],`
+    + `"chapters": [{"name": "one", "seconds": 30, "at": ["a"]},`
+    + `  {"name": "two", "seconds": 30, "at": ["b"]}, {"name": "three", "seconds": 30, "at": ["c"]},`
+    + `  {"name": "four", "seconds": 30, "at": ["d"]},`
+    + `  {"name": "aside", "seconds": 30, "at": ["e"], "optional": true, "after": ["two"]},`
+    + `  {"name": "five", "seconds": 30, "at": ["f"]}, {"name": "six", "seconds": 30, "at": ["g"]}]}`
+
+  omitted = """
+      aside (optional, importance 0, 30s) from line
+        No layout has a place for it beside the chapters that rank higher.
+        - a: too full; if it were here, route line reaches aside without two before it
+        - b, c: too full; if it were here, route line reaches aside before four
+        - d, f: too full
+        - e: down
+        - g: too full; if it were here, route line reaches five before aside
+    """
+  with_tool(() => expect_omitted(museum_json, "5 crash e\n", 0, omitted))
+}
+
+test "kiosks that are all too early share a line" with scenarios {
+  museum_json = `{"kiosks": [{"name": "a", "seconds": 30}, {"name": "b", "seconds": 30},`
+    + `  {"name": "c", "seconds": 30}, {"name": "d", "seconds": 30}, {"name": "e", "seconds": 30}],`
+    + `"routes": [{"name": "line", "stops": ["a", "b", "c", "d", "e"]}],`
+    + `"chapters": [{"name": "one", "seconds": 30, "at": ["a"]},`
+    + `  {"name": "two", "seconds": 30, "at": ["b"]}, {"name": "three", "seconds": 30, "at": ["c"]},`
+    + `  {"name": "four", "seconds": 30, "at": ["d"]},`
+    + `  {"name": "aside", "seconds": 30, "at": ["e"], "optional": true}]}`
+
+  omitted = """
+      aside (optional, importance 0, 30s) from line
+        No layout has a place for it beside the chapters that rank higher.
+        - a, b, c: too full; if it were here, route line reaches aside before four
+        - d: too full
+        - e: down
+    """
+  with_tool(() => expect_omitted(museum_json, "5 crash e\n", 0, omitted))
+}
+
+test "one far copy that serves every route stays single" with scenarios {
+  museum_json = `{"kiosks": [{"name": "hall", "seconds": 60}, {"name": "nook", "seconds": 10},`
+    + `  {"name": "east", "seconds": 60}, {"name": "west", "seconds": 60},`
+    + `  {"name": "exit", "seconds": 60}],`
+    + `"routes": [{"name": "long", "stops": ["hall", "nook", "east", "exit"]},`
+    + `  {"name": "short", "stops": ["hall", "west", "exit"]}],`
+    + `"chapters": [{"name": "welcome", "seconds": 30, "at": ["hall"]}]}`
+
+  tour = """
+      Route long
+        hall    down
+        nook   0/10s  nothing
+        east   0/60s  nothing
+        exit  30/60s  welcome (from hall)
+      Route short
+        hall    down
+        west   0/60s  nothing
+        exit  30/60s  welcome (from hall)
+    """
+  with_tool(() => expect_tour(museum_json, "5 crash hall\n", tour))
+}
