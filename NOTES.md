@@ -1,10 +1,7 @@
 # Notes
 
 ## Open questions about the spec
-- **Should an explanation give every obstacle at a kiosk?** It gives the first that it finds:
-  equipment, then time, then prerequisites, then order. In the example without `market` and
-  `lighthouse`, the exit is "too full" for `fleet`, but more seconds there wouldn't help, since it
-  comes after `storm`.
+None.
 
 ## What must always hold
 1. On every route, I meet a chapter's prerequisites before I meet the chapter. That holds in every
@@ -21,6 +18,9 @@
    at a nearer working kiosk, with everything else left where it is, no rule broken and no route
    losing a chapter.
 8. Bringing a copy nearer never costs a route a chapter, or breaks its order or prerequisites.
+9. Every obstacle that's named at a kiosk is real.
+10. If a kiosk's line names only equipment and time, then giving it those lets the chapter play
+    there, with everything else left where it is.
 
 ## Other rules
 - Story order is strict: a route meets the chapters that it had at opening in the same order as
@@ -28,6 +28,9 @@
 - A required chapter that can't be kept is omitted and explained like any other, with exit 1.
 - If the search for a chapter's place gave up, that's the reason given once the kiosks have settled,
   even where a prerequisite is omitted too.
+- A kiosk's obstacles are judged in the layout that it plans, which is the tour once the kiosks have
+  settled. In a split network, that has nothing on the kiosks that it can't reach. They cover every
+  route that passes it, even one that hasn't lost the chapter.
 - Neither order nor prerequisites are promised to a visitor who is walking while the layout changes.
   Someone who is halfway along can miss a chapter that moves to a kiosk behind them.
 - Chapters rank by being required, then by importance, then by coming earlier in the story. One

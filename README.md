@@ -33,6 +33,17 @@ or `archive`, the store that has every chapter's content.
 | `5 loss PERCENT` | This share of messages is lost from now on |
 | `5 visit KIOSK VISITOR`, `9 leave KIOSK VISITOR` | A visitor's session |
 
+## The omissions
+Under an omitted chapter, each kiosk's line gives all that's in the way there, and kiosks with the
+same text share a line:
+
+    - exit: no touch; too full; if it were here, route town reaches storm before auction
+
+First comes each missing piece of equipment, in the order of the chapter's `needs`, and then time.
+Last is at most one rule about a route: a missing prerequisite before broken order, and the first
+listed route. Broken order names the chapter's neighbor in the story, among the route's own chapters
+that it still meets: the one before if the kiosk is too early, and the one after if it's too late.
+
 ## How it works
 There's no leader, so even one survivor can act. Kiosks gossip each second, and once the survivors
 agree on who has gone silent, each works out the same plan (src/planner.stet). A kiosk fetches its

@@ -38,11 +38,14 @@ Tour at 77s
 Omitted
   old-maps (optional, importance 2, 50s) from sea, town
     No layout has a place for it beside the chapters that rank higher.
-    - lobby, market: too full
+    - lobby: too full
     - quay: down
-    - boathouse, lighthouse, exit: no touch
+    - boathouse, lighthouse, exit: no touch; too full; if it were here, route sea reaches founding before old-maps
+    - market: too full; if it were here, route town reaches founding before old-maps
   shanties (optional, importance 3, 45s) from sea
     No layout has a place for it beside the chapters that rank higher.
-    - lobby, exit: no sound
+    - lobby: no sound; too full; if it were here, route sea reaches shanties without fleet before it
     - quay: down
-    - boathouse, lighthouse: too full
+    - boathouse: too full
+    - lighthouse: too full; if it were here, route town reaches shanties without fleet before it
+    - exit: no sound; too full; if it were here, route town reaches shanties without fleet before it

@@ -1,6 +1,7 @@
 // Works out which chapters each route has lost, and why.
+import ./fit
 import ./gallery { Gallery }
-import ./layout { Flaw, Layout, Playlist }
+import ./layout { Flaw, Playlist }
 import ./museum { ChapterId, KioskId, Route }
 import ./planner { Wish }
 
@@ -26,7 +27,7 @@ pub type Obstacle =
   | waiting_for_others
   | left_to(KioskId)
   | no_content
-  | would_break(Flaw)
+  | would_break(List<Flaw>)
   | not_chosen
 
 // In story order. Routes that lost a chapter for the same reason share an entry.
@@ -176,9 +177,6 @@ fn obstacle_at(gallery: Gallery, kiosk: KioskId, id: ChapterId, stops: [KioskId]
 
   if plan.situation.unavailable.has(id) { return :no_content }
 
-  var playlists = copy plan.layout.playlists
-  playlists[kiosk].push(id)
-  playlists[kiosk].sort()
-  _ = Layout(gallery.museum, playlists) catch flaw { return :would_break(flaw) }
-  :not_chosen
+  flaws = fit.flaws_if_added(plan.layout, kiosk, id)
+  if flaws.is_empty() { :not_chosen } else { :would_break(flaws) }
 }

@@ -19,11 +19,11 @@ test "a chapter that's crowded out says what's in the way at each kiosk" {
     Omission { chapter: 5, routes: [0], reason: :outranked },
   ]
   expect obstacles(gallery, omissions[1]) == [
-    (0, :would_break(:lacks(0, 5, "sound"))),
+    (0, :would_break([:lacks(0, 5, "sound"), :overfull(0), :prerequisite_missing("sea", 5, 4)])),
     (1, :down),
-    (2, :would_break(:overfull(2))),
-    (4, :would_break(:overfull(4))),
-    (5, :would_break(:lacks(5, 5, "sound"))),
+    (2, :would_break([:overfull(2)])),
+    (4, :would_break([:overfull(4), :prerequisite_missing("town", 5, 4)])),
+    (5, :would_break([:lacks(5, 5, "sound"), :overfull(5), :prerequisite_missing("town", 5, 4)])),
   ]
 }
 

@@ -189,14 +189,19 @@ fn describe_obstacle(museum: Museum, id: ChapterId, obstacle: Obstacle) -> Text 
     :left_to(host) => "expecting {names(museum, [host])} to play it"
     :no_content => "can't get its content"
     :not_chosen => "could play it, but the search didn't find that"
-    :would_break(:lacks(_, _, need)) => "no {need}"
-    :would_break(:overfull(kiosk)) => if museum.chapters[id].seconds
-        > museum.kiosks[kiosk].seconds {
+    :would_break(flaws) => flaws.map(flaw => describe_misfit(museum, id, flaw)).join("; ")
+  }
+}
+
+// A rule that the chapter would break at a kiosk.
+fn describe_misfit(museum: Museum, id: ChapterId, flaw: Flaw) -> Text {
+  match flaw {
+    :lacks(_, _, need) => "no {need}"
+    :overfull(kiosk) if museum.chapters[id].seconds > museum.kiosks[kiosk].seconds =>
       "too long for it"
-    } else {
-      "too full"
-    }
-    :would_break(flaw) => "if it were here, {describe_flaw(museum, flaw)}"
+    :overfull(_) => "too full"
+    :prerequisite_missing(..) | :out_of_order(..) =>
+      "if it were here, {describe_flaw(museum, flaw)}"
   }
 }
 

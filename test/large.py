@@ -224,6 +224,7 @@ require_all_but(museum, optional)
 output = run(museum, crashes(down))
 assert omitted(output) == optional and "gave up" not in output, omitted(output)
 assert "k2   131/136s  c1-0 (from k1), c1-1 (from k1), c2-0\n" in output
+assert "- k5, k8, k9, k16, k26, k38: if it were here, route line reaches c2-0 before c1-2" in output
 
 museum, down = tight_line(60, seed=76)
 optional = ["c10-1", "c23-2", "c53-1", "c53-2", "c54-2"]
