@@ -88,6 +88,11 @@ Either way, a last pass moves any copy that fits a nearer kiosk as things stand 
   accepts a visitor whenever its screen is free and has something on it.
 - A chapter is listed as omitted from a route just when the route had it at opening and none of its
   working screens is playing it.
+- Once the kiosks have settled, an omission's reason is that the search gave up just when the plan of
+  a working kiosk on that route records that it did.
+- Each obstacle that's found for a chapter at a kiosk is real, and no missing equipment or lack of
+  time is left out. If those are all that's found, a copy there would break no route's prerequisites
+  or order. Choosing the layout to judge this in, and putting it into words, are only tested.
 - When the kiosks count as settled, each working one is playing its part of the layout that it
   adopted, and isn't planning another.
 - When the timeline says that a node was already down or running, that a screen was dark or in use,
@@ -105,7 +110,11 @@ the nodes share one clock and a crash never damages a disk.
   kiosks count as settled only on the plan for what's really in reach.
 - That no layout keeps higher-ranked chapters than the plan, and that chapters stay at home if they
   can and otherwise move as little as they can, even where that takes moving several copies at once,
-  by trying all layouts of small museums.
+  by trying all layouts of small museums. There, a search that's cut short loses a chapter to lower
+  ranked ones only if the plan records that it gave up. Lines of 80 kiosks keep just what an exact
+  answer does.
 - That a promise lasts 24 seconds in the example, and that with no fault or loss, no screen changes
   as long as `--silence` is at least `--delay`.
-- The reason that's given for each omission, reading the files and options, and printing the report.
+- The other reasons that are given for an omission, the order of a kiosk's obstacles, and which route
+  and chapter they name.
+- Reading the files and options, and printing the report.

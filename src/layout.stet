@@ -48,7 +48,7 @@ pub spec fn is_played_at(playlists: [Playlist], stops: [KioskId], id: Int) -> Bo
 
 // Wherever the route reaches a chapter, each prerequisite was at an earlier stop, or earlier in the
 // same playlist.
-spec fn has_prerequisites_first(museum: Museum, playlists: [Playlist], route: Route) -> Bool {
+pub spec fn has_prerequisites_first(museum: Museum, playlists: [Playlist], route: Route) -> Bool {
   require is_well_formed(museum, playlists), every stop in route.stops { stop < playlists.size }
 
   every at, stop in route.stops {
@@ -63,7 +63,7 @@ spec fn has_prerequisites_first(museum: Museum, playlists: [Playlist], route: Ro
 
 // Take two chapters that the route had at opening. By the time that it reaches the later one, it
 // has met the earlier one, unless that's left out of the route altogether.
-spec fn keeps_order(museum: Museum, playlists: [Playlist], route: Route) -> Bool {
+pub spec fn keeps_order(museum: Museum, playlists: [Playlist], route: Route) -> Bool {
   require is_well_formed(museum, playlists), every stop in route.stops { stop < playlists.size }
 
   every at, stop in route.stops {
