@@ -177,7 +177,6 @@ fn broken_order(current: Layout, route: Route, kiosk: KioskId, id: ChapterId) ->
   }
 
   proof earlier_are_met_first(current, route, at)
-  proof earlier_are_met_first(current, route, at + 1)
   if neighbor_before(current, route, id) is some(before) {
     is_too_early = not meets(current.playlists, route.stops[..at + 1], before)
     if is_too_early { return :out_of_order(route.name, before, id) }
