@@ -52,12 +52,15 @@ switch at the same instant, so each plays a chapter only while earlier kiosks ha
 playing its prerequisites (src/screen.stet). A chapter can therefore go dark for a while during a
 reshuffle, or when messages are lost.
 
-A plan takes up to about a second for 40 kiosks and 120 chapters, and up to 30 seconds for 100 kiosks
-and 300 chapters. Its search is limited by counting dead ends, so every kiosk stops at the same
-point. Each choice may meet 2,000. The choices of whether to keep a chapter also share a reserve of
-20,000 more for the plan, on which the higher ranked draw first. The report says if the effort ran
-out on keeping a chapter, but not if it ran out on leaving one at home or finding it a nearer place.
-Either way, a last pass moves any copy that fits a nearer kiosk as things stand (src/moves.stet).
+The search is limited by counting dead ends, so every kiosk stops at the same point. Each choice may
+meet 2,000. The choices of whether to keep a chapter also share a reserve of 20,000 more for the
+plan, on which the higher ranked draw first. The report says if the effort ran out on keeping a
+chapter, but not if it ran out on leaving one at home or finding it a nearer place. Either way, a
+last pass moves any copy that fits a nearer kiosk as things stand (src/moves.stet).
+
+A plan takes up to about a second for 40 kiosks and 120 chapters, and about 30 seconds at most for
+100 kiosks and 300 chapters. Forty can take five seconds where many dead entrances, each on its own
+route, leave their chapters to be packed into barely enough shared screens.
 
 ## What's proved, and what's tested
 **Proved,** for any museum, script and pattern of lost, late or repeated messages
