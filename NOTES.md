@@ -21,6 +21,11 @@ None.
 9. Every obstacle that's named at a kiosk is real.
 10. If a kiosk's line names only equipment and time, then giving it those lets the chapter play
     there, with everything else left where it is.
+11. Whatever crashes or is lost, a walker is never shown a chapter before they know all its
+    prerequisites.
+12. A showing never exceeds its kiosk's allowed seconds, and only a crash ends it early.
+13. With no fault or loss and the default timing, every walker watches their route's whole story,
+    once and in order.
 
 ## Other rules
 - Story order is strict: a route meets the chapters that it had at opening in the same order as
@@ -31,8 +36,17 @@ None.
 - A kiosk's obstacles are judged in the layout that it plans, which is the tour once the kiosks have
   settled. In a split network, that has nothing on the kiosks that it can't reach. They cover every
   route that passes it, even one that hasn't lost the chapter.
-- Neither order nor prerequisites are promised to a visitor who is walking while the layout changes.
-  Someone who is halfway along can miss a chapter that moves to a kiosk behind them.
+- A walker who is halfway along can miss a chapter that dies or moves to a kiosk behind them. Someone
+  who goes round by `visit` lines isn't followed, and gets each kiosk's whole playlist.
+- Walkers who set out in the same second do so in the order of their lines. No two share a name. On
+  a route with no stops, they finish as they set out.
+- A showing of no seconds ends as it begins, and the next in the queue has their turn in that second.
+- A chapter or recap that ends in the second of a crash has finished. The crash sends the walker and
+  the queue on even if the kiosk restarts in that second, but not someone who only arrives then.
+- A chapter that's too late, or has no time, can still be recapped. One that's known only from its
+  recap can still be played in full.
+- The timeline has only a walker's sessions, and not their setting out, queuing or passing by. With
+  `--idle 0`, the session times out just as the showing ends, and they've watched it all.
 - Chapters rank by being required, then by importance, then by coming earlier in the story. One
   chapter outranks any number below it. An optional prerequisite is kept for what depends on it.
 - Each route tries to keep the chapters that it had at opening. If a chapter can be kept on only
@@ -48,8 +62,8 @@ None.
 - A museum is refused if its opening layout breaks a rule, a chapter is listed before one that it
   comes after or is on no route, a route passes a kiosk twice, or a name isn't one word.
 - A kiosk has one visitor at a time, and its whole playlist is in use. The session times out after
-  the playlist's length and `--idle` more seconds. It outlasts a restart of the kiosk, even if the
-  visitor left while the kiosk was down.
+  the playlist's length, or for a walker the showing's, and `--idle` more seconds. It outlasts a
+  restart of the kiosk, even if the visitor left while the kiosk was down.
 - A kiosk that's out of reach counts as down, so each side of a split tells what it can by itself.
   A node that's named in a second `cut` leaves the group that the first one put it in.
 - The kiosks have settled when each working one knows what's really in reach, and is playing its
@@ -57,5 +71,6 @@ None.
 - Content comes from the archive or any kiosk that has it, and is never deleted. A chapter that no
   node in reach has is omitted until one does.
 - The nodes share one clock, which ticks in seconds. The network repeats 5% of messages.
-- Events in the same second happen in the order of their lines. One that can't take effect, such as
-  a visit to a dark screen, is noted in the timeline and isn't an error.
+- Events in the same second happen in the order of their lines, and before any walker moves. One
+  that can't take effect, such as a visit to a dark screen, is noted in the timeline and isn't an
+  error.
