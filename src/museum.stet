@@ -32,8 +32,9 @@ pub data Chapter {
   is_optional: Bool = false,
   needs: List<Name> = [],
   prerequisites: List<ChapterId> = [],
-  homes: List<KioskId>,  // The kiosks that play it at opening.
-}
+  homes: List<KioskId>,    // The kiosks that play it at opening.
+  recap: Seconds? = none,  // The length of a summary, which any kiosk can play.
+} where (recap else 0) <= seconds
 
 // The chapters are in story order, so a chapter's prerequisites have smaller ids than it does.
 pub data Museum { kiosks: List<Kiosk>, routes: List<Route>, chapters: List<Chapter> }
@@ -61,6 +62,7 @@ data ChapterEntry is Json {
   needs: List<Name> = [],
   after: List<Name> = [],
   at: List<Name>,
+  recap: Seconds? = none,
 }
 
 pub data Mistake { message: Text }
@@ -92,6 +94,10 @@ pub fn parse(source: [u8]) -> Museum {
       fail Mistake { message: "{owner} isn't at a kiosk on any route" }
     }
 
+    if entry.recap is some(recap) and recap > entry.seconds {
+      fail Mistake { message: "{owner} has a recap that's longer than its {entry.seconds}s" }
+    }
+
     chapters.push(Chapter {
       name: entry.name,
       seconds: entry.seconds,
@@ -100,6 +106,7 @@ pub fn parse(source: [u8]) -> Museum {
       needs: entry.needs,
       prerequisites,
       homes,
+      recap: entry.recap,
     })
   }
 

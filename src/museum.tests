@@ -32,3 +32,12 @@ test "a bad name, number or field is refused" {
   expect mistake_after_edit(`"seconds": 40`, `"seconds": -1`).contains("chapters[0].seconds")
   expect mistake_after_edit(`"optional"`, `"optionl"`).contains("optionl")
 }
+
+test "a recap may be as long as its chapter, and no longer" {
+  expect parse(harbor_json).chapters[..2].map(chapter => chapter.recap) == [10, none]
+  welcome = `"seconds": 40, "recap": 10`
+  expect mistake_after_edit(welcome, `"seconds": 40, "recap": ` + each("0", "40")) == "accepted"
+  expect mistake_after_edit(welcome, `"seconds": 40, "recap": 41`)
+    == "chapter welcome has a recap that's longer than its 40s"
+  expect mistake_after_edit(welcome, `"seconds": 40, "recap": -1`).contains("chapters[0].recap")
+}
