@@ -145,6 +145,9 @@ pub fn Kiosk.can_play(self, chapter: Chapter) -> Bool {
   chapter.seconds <= @seconds and chapter.needs.all(need => @has.has(need))
 }
 
+// A stable sort by this puts required chapters first, and then the more important.
+pub fn Chapter.rank(self) -> (Bool, i128) { (@is_optional, -i128(@importance)) }
+
 // Whether visitors on this route meet the chapter at opening.
 pub fn Route.tells(self, chapter: Chapter) -> Bool {
   claim result == any home in chapter.homes { @stops.has(home) }

@@ -105,11 +105,7 @@ fn ranked_wishes(museum: Museum) -> List<Wish> {
     }
   }
 
-  wishes.sort_by(wish => {
-    chapter = museum.chapters[wish.chapter]
-    (chapter.is_optional, -i128(chapter.importance))
-  })
-
+  wishes.sort_by(wish => museum.chapters[wish.chapter].rank())
   wishes
 }
 
