@@ -1,0 +1,104 @@
+// One visitor who walks a route, and what they've seen on the way.
+import ./layout { Playlist }
+import ./museum { KioskId, Museum, Route }
+import ./promise { Time }
+import ./showing { HeldBack, Part, Showing, length_of }
+
+// The seconds from leaving one stop to reaching the next.
+pub type Stride = Int where 1 <= it <= 4_294_967_295
+
+pub const usual_stride = 20
+
+// How it went at a stop that the walker has left.
+pub data Stop {
+  kiosk: KioskId,
+  was_down: Bool = false,
+  watched: List<Part> = [],  // Only what played to its end.
+  held_back: List<HeldBack> = [],
+  was_cut_short: Bool = false,
+}
+
+pub type Walker {
+  pub readonly museum: Frozen<Museum>,
+  pub readonly route: Route,
+  pub readonly name: Text,
+  pub readonly number: Size,  // How many set out before this one.
+  pub readonly set_out_at: Time,
+  pub readonly left_at: Time,  // When they left their latest stop, or else set out.
+  pub readonly waited: Time = 0,
+  pub readonly stops: List<Stop> = [],
+  stride: Stride,
+}
+
+// A walker at a screen, and the showing that they began.
+pub type Viewing { pub readonly walker: Walker, pub readonly showing: Showing, began_at: Time }
+
+pub fn Walker.new(
+  museum: Frozen<Museum>,
+  route: Size,
+  name: Str,
+  number: Size,
+  stride: Stride,
+  now: Time,
+) -> Walker {
+  Walker {
+    museum,
+    route: museum.routes[route],
+    name,
+    number,
+    set_out_at: now,
+    left_at: now,
+    stride,
+  }
+}
+
+// This is none once they've finished.
+pub fn Walker.next_stop(self) -> KioskId? { @route.stops.get(@stops.size) }
+
+// When they reach their next stop, or reached it.
+pub fn Walker.arrives_at(self) -> Time {
+  if @stops.is_empty() { @set_out_at } else { @left_at + @stride }
+}
+
+pub fn Walker.seen(self) -> List<Part> { @stops.flat_map(stop => stop.watched) }
+
+// Goes past the next stop, which is down.
+pub fn Walker.pass(edit self, now: Time) {
+  require now >= @arrives_at()
+
+  @waited += now - @arrives_at()
+  @stops.push(Stop { kiosk: @route.stops[@stops.size], was_down: true })
+  @left_at = now
+}
+
+// Begins a showing from the playlist of the next stop. It may be empty.
+pub fn Walker.take_turn(take self, playlist: Playlist, now: Time) -> Viewing {
+  require now >= @arrives_at()
+
+  @waited += now - @arrives_at()
+  picked = showing.pick(@museum.value, @route, @route.stops[@stops.size], playlist, @seen())
+  Viewing { walker: self, showing: picked, began_at: now }
+}
+
+pub fn Viewing.ends_at(self) -> Time { @began_at + length_of(@showing.parts) }
+
+// The walker leaves, having seen the parts that have finished by now.
+pub fn Viewing.end(take self, now: Time) -> Walker {
+  parts = @showing.parts
+  var count: Size = 0, time = @began_at
+  while count < parts.size and time + parts[count].seconds <= now {
+    time += parts[count].seconds
+    count += 1
+  }
+
+  var walker = take @walker
+  walker.stops.push(Stop {
+    kiosk: walker.route.stops[walker.stops.size],
+    watched: parts[..count],
+    held_back: @showing.held_back,
+    was_cut_short: count < parts.size,
+  })
+
+  walker.left_at = now
+  walker
+}
