@@ -1,0 +1,81 @@
+// Where all the walkers are, and whose turn it is at each kiosk.
+import ./layout { Playlist }
+import ./museum { KioskId, Museum }
+import ./promise { Time }
+import ./walker { Stride, Viewing, Walker }
+
+pub type Crowd {
+  museum: Frozen<Museum>,
+  stride: Stride,
+  // By kiosk, those whose next stop it is, in the order of their turns. The last of them may still
+  // be on their way.
+  queues: List<Deque<Walker>>,
+  pub readonly viewings: List<Viewing?>,  // By kiosk.
+  finished: List<Walker> = [],
+  count: Size = 0,
+}
+
+pub fn Crowd.new(museum: Frozen<Museum>, stride: Stride) -> Crowd {
+  Crowd {
+    museum,
+    stride,
+    queues: List.filled_by(museum.kiosks.size, _ => Deque<Walker>()),
+    viewings: List.filled(museum.kiosks.size, none),
+  }
+}
+
+// Everyone who has set out, in that order.
+pub fn Crowd.walkers(self) -> List<Walker> {
+  waiting = @queues.flat_map(queue => queue.map(walker => copy walker))
+  watching = @viewings.filter_map(viewing => viewing?.walker)
+  (@finished + waiting + watching).sorted_by(walker => walker.number)
+}
+
+pub fn Crowd.has_finished(self) -> Bool { @finished.size == @count }
+
+pub fn Crowd.set_out(edit self, route: Size, name: Str, now: Time) {
+  walker = Walker(@museum, route, name, @count, @stride, now)
+  @count += 1
+  @send_on(walker)
+}
+
+fn Crowd.send_on(edit self, take walker: Walker) {
+  kiosk = walker.next_stop() else return @finished.push(walker)
+  edit queue = @queues[kiosk]
+  var place = queue.size
+  while place > 0 and goes_before(walker, queue[place - 1]) { place -= 1 }
+  queue.insert(place, walker)
+}
+
+fn goes_before(walker: Walker, other: Walker) -> Bool {
+  (walker.arrives_at(), walker.number) < (other.arrives_at(), other.number)
+}
+
+// Whether someone has reached the kiosk, and no walker there is ahead of them.
+pub fn Crowd.is_anyone_next(self, kiosk: KioskId, now: Time) -> Bool {
+  @viewings[kiosk] is none and @queues[kiosk].first() is some(walker) and walker.arrives_at() <= now
+}
+
+// The first in the queue begins a showing from this playlist.
+pub fn Crowd.take_turn(edit self, kiosk: KioskId, playlist: Playlist, now: Time) {
+  require @is_anyone_next(kiosk, now)
+
+  @viewings[kiosk] = @queues[kiosk].remove(0).take_turn(playlist, now)
+}
+
+// Whoever is watching at the kiosk walks on. Returns their name.
+pub fn Crowd.end_viewing(edit self, kiosk: KioskId, now: Time) -> Text? {
+  walker = (try @viewings[kiosk].take()).end(now)
+  name = copy walker.name
+  @send_on(walker)
+  name
+}
+
+// The kiosk is down, so those who reached it before `cutoff` walk on.
+pub fn Crowd.send_past(edit self, kiosk: KioskId, cutoff: Time, now: Time) {
+  while @queues[kiosk].first() is some(first) and first.arrives_at() < cutoff {
+    var walker = @queues[kiosk].remove(0)
+    walker.pass(now)
+    @send_on(walker)
+  }
+}
