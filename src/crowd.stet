@@ -57,10 +57,17 @@ pub fn Crowd.is_anyone_next(self, kiosk: KioskId, now: Time) -> Bool {
 }
 
 // The first in the queue begins a showing from this playlist.
-pub fn Crowd.take_turn(edit self, kiosk: KioskId, playlist: Playlist, now: Time) {
+pub fn Crowd.take_turn(
+  edit self,
+  kiosk: KioskId,
+  playlist: Playlist,
+  now: Time,
+) -> ignorable Viewing {
   require @is_anyone_next(kiosk, now)
 
-  @viewings[kiosk] = @queues[kiosk].remove(0).take_turn(playlist, now)
+  viewing = @queues[kiosk].remove(0).take_turn(playlist, now)
+  @viewings[kiosk] = viewing
+  viewing
 }
 
 // Whoever is watching at the kiosk walks on. Returns their name.

@@ -1,6 +1,7 @@
 // Runs the nodes on the simulated network a second at a time, and records what they do. Only this
 // module knows which nodes are really down.
 import ./archive
+import ./crowd { Crowd }
 import ./layout { Layout, Playlist }
 import ./museum { ChapterId, KioskId, Museum, ids_below }
 import ./network { Network }
@@ -9,9 +10,10 @@ import ./planner { Plan, Situation }
 import ./promise { Board, Time, adds_up, is_backed, is_truthful, opening_adds_up, still_adds_up }
 import ./protocol { Envelope, NodeId, archive_id }
 import ./script { Action, Event }
+import ./walker { Stride, usual_stride }
 
 pub type Happening =
-  | scripted(Action)
+  | scripted(Action)  // This includes the visiting and leaving that a walk leads to.
   | ignored(Action)  // It had no effect, as when a visitor finds the screen in use.
   | left_unseen(KioskId, visitor: Text)  // The kiosk is down, so the session goes on.
   | timed_out(KioskId, visitor: Text)
@@ -28,6 +30,7 @@ pub type Gallery {
   pub readonly is_up: List<Bool>,  // By node, including the archive.
   pub readonly now: Time = 0,      // The latest second that has run.
   pub readonly log: List<Entry> = [],
+  pub readonly crowd: Crowd,
   network: Network,
   // The events that are still to come, with the next one last.
   upcoming: List<Event>,
@@ -122,7 +125,7 @@ spec fn Gallery.has_nothing_to_act_on(self, action: Action) -> Bool {
       or @nodes[kiosk].screen.playing.is_empty()
       or @nodes[kiosk].screen.session is not none
     :leave(kiosk, visitor) => @nodes.get(kiosk)?.screen.session?.visitor != visitor
-    :cut(_) | :heal | :loss(_) => false
+    :cut(_) | :heal | :loss(_) | :walk(..) => false
   }
 }
 
@@ -160,6 +163,7 @@ pub fn Gallery.new(
   timing: Timing,
   take network: Network,
   events: [Event],
+  stride: Stride = usual_stride,
 ) -> Gallery {
   proved require every envelope: Envelope { not network.carries(envelope) }
   claim result.is_fit_to_visit()
@@ -173,6 +177,7 @@ pub fn Gallery.new(
     museum: opening.museum,
     nodes,
     is_up: List.filled(opening.museum.kiosks.size + 1, true),
+    crowd: Crowd(opening.museum, stride),
     network,
     upcoming: events.reversed(),
     plans: Map.of_pairs([(Situation {}, Frozen.of(planner.opening_plan(opening)))]),
@@ -190,9 +195,10 @@ pub fn Gallery.step(edit self) {
   @run_second()
 }
 
-// Runs the rest of the script, and then until the kiosks settle or `patience` more seconds pass.
+// Runs until the script and the walkers have finished, and then until the kiosks settle or
+// `patience` more seconds pass.
 pub fn Gallery.run_until_settled(edit self, patience: Time) {
-  while not @upcoming.is_empty() { @step() }
+  while not @upcoming.is_empty() or not @crowd.has_finished() { @step() }
   deadline = @now + patience
   while @now < deadline and not @is_settled() { @step() }
 }
@@ -256,6 +262,7 @@ fn Gallery.run_second(edit self) {
   @deliver_arrivals()
   @time_out_sessions()
   @apply_due_events()
+  @move_walkers()
   @tick_working_kiosks()
   if @is_up[archive_id(@museum.value)] { @send(archive.tick(@museum.value, @now)) }
   proof promises_put_prerequisites_first(self)
@@ -279,7 +286,50 @@ fn Gallery.apply_due_events(edit self) {
     action = copy event.action
     _ = @upcoming.pop()
     @apply(action)
+    if action is :crash(node) and node < @nodes.size { @clear_walkers_from(node) }
   }
+}
+
+// This can't wait for `move_walkers`, since the kiosk may have restarted by then. Those who arrive
+// in this second aren't in its queue yet.
+fn Gallery.clear_walkers_from(edit self, kiosk: KioskId) {
+  @end_viewing(kiosk)
+  @crowd.send_past(kiosk, cutoff: @now, @now)
+}
+
+fn Gallery.move_walkers(edit self) {
+  for kiosk in 0..@nodes.size { @leave_if_over(kiosk) }
+  for kiosk in 0..@nodes.size { @serve_queue(kiosk) }
+}
+
+fn Gallery.leave_if_over(edit self, kiosk: KioskId) {
+  if @crowd.viewings[kiosk] is some(viewing) and viewing.ends_at() <= @now { @end_viewing(kiosk) }
+}
+
+// There's no session to leave if the showing was empty, or it timed out as the showing ended.
+fn Gallery.end_viewing(edit self, kiosk: KioskId) {
+  visitor = @crowd.end_viewing(kiosk, @now) else return
+  if @nodes[kiosk].screen.session?.visitor == visitor { @apply(:leave(kiosk, visitor)) }
+}
+
+fn Gallery.serve_queue(edit self, kiosk: KioskId) {
+  if not @is_up[kiosk] { return @crowd.send_past(kiosk, cutoff: @now + 1, @now) }
+
+  while @nodes[kiosk].screen.session is none and @crowd.is_anyone_next(kiosk, @now) {
+    @take_turn(kiosk)
+    @leave_if_over(kiosk)  // A showing may take no time at all.
+  }
+}
+
+fn Gallery.take_turn(edit self, kiosk: KioskId) {
+  was_playing = @nodes[kiosk].screen.playlist()
+  @nodes[kiosk].update_screen(@now)
+  @record_switch(kiosk, was_playing)
+
+  viewing = @crowd.take_turn(kiosk, @nodes[kiosk].screen.playlist(), @now)
+  if viewing.showing.parts.is_empty() { return }
+  @nodes[kiosk].begin_showing(viewing.walker.name, @now, viewing.ends_at() - @now)
+  @record(:scripted(:visit(kiosk, viewing.walker.name)))
 }
 
 fn Gallery.tick_working_kiosks(edit self) {
@@ -382,6 +432,10 @@ fn Gallery.apply(edit self, action: Action) {
     }
     :loss(percent) => {
       @network.set_loss(percent)
+      true
+    }
+    :walk(route, visitor) => {
+      @crowd.set_out(route, visitor, @now)
       true
     }
   }

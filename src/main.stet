@@ -10,18 +10,20 @@ import ./node { Silence, Timing }
 import ./omission
 import ./report
 import ./script { Event }
+import ./walker { Stride, usual_stride }
 
 // Simulates a museum's kiosks through a script of faults and visits, and shows the resulting tour.
 data Options {
   museum: cli.File,
   script: cli.FileOrDash?,
-  loss: Percent = 0,   // percentage of messages that are lost
-  delay: Delay = 2,    // most seconds that a message takes
-  seed: Int = 1,       // decides which messages are lost or late
-  silence: Silence?,   // seconds without news before a node counts as down (by default, 6 delays)
+  loss: Percent = 0,  // percentage of messages that are lost
+  delay: Delay = 2,  // most seconds that a message takes
+  seed: Int = 1,  // decides which messages are lost or late
+  silence: Silence?,  // seconds without news before a node counts as down (by default, 6 delays)
   idle: Seconds = 30,  // seconds that a session may outlast its chapters
-  until: Seconds?,     // stop at this second, and not when the kiosks settle
-  quiet: Bool,         // leave out the timeline
+  stride: Stride = usual_stride,  // seconds that a walker takes from one stop to the next
+  until: Seconds?,  // stop at this second, and not when the kiosks settle
+  quiet: Bool,  // leave out the timeline
 }
 
 Options is cli.Cli {
@@ -57,7 +59,7 @@ fn run_gallery(options: Options) -> Gallery {
   }
 
   network = Network(opening.museum.kiosks.size + 1, options.seed, options.loss, options.delay)
-  var run = Gallery(opening, timing, network, events)
+  var run = Gallery(opening, timing, network, events, options.stride)
   if options.until is some(end) {
     while run.now < end { run.step() }
   } else {

@@ -480,3 +480,47 @@ test "one far copy that serves every route stays single" with scenarios {
     """
   with_tool(() => expect_tour(museum_json, "5 crash hall\n", tour))
 }
+
+// The timeline's lines, without their indentation.
+fn timeline_of(arguments: Str, events: Str) -> List<Text> {
+  timeline = run_command(arguments, input: events).stdout.cut_text("\n\n").0
+  timeline.lines()[1..].map(line => copy line.trim())
+}
+
+test "the timeline shows walkers' sessions like any visitor's" with scenarios {
+  with_tool(() => {
+    expect timeline_of("harbor.json - --until 100 --stride 7", "0 walk sea ann\n1 walk town bo")
+      == [
+        "0s  * ann began a session at lobby",
+        "90s  * ann left lobby",
+        "90s  * bo began a session at lobby",
+        "97s  * ann began a session at quay",
+      ]
+
+    expect timeline_of("harbor.json - --until 90 --idle 0", "0 walk sea ann")
+      == ["0s  * ann began a session at lobby", "90s  lobby: ann's session timed out"]
+  })
+}
+
+test "a walker's session lingers after a crash, even if the kiosk restarts at once" with scenarios {
+  events = "0 walk sea ann\n5 crash lobby\n5 restart lobby\n5 walk sea bo"
+  with_tool(() => {
+    expect timeline_of("harbor.json - --until 120", events)
+        .filter(line => line.contains("lobby") and not line.contains("layout"))
+      == [
+        "0s  * ann began a session at lobby",
+        "5s  * lobby crashed",
+        "5s  * ann left lobby, but it's down, so the session goes on",
+        "5s  * lobby restarted",
+        "120s  lobby: ann's session timed out",
+        "120s  * bo began a session at lobby",
+      ]
+  })
+}
+
+test "a stride takes at least a second" with scenarios {
+  with_tool(() => {
+    run = run_command("harbor.json --stride 0")
+    expect run.exit_code == 2 and run.stderr.contains("--stride must be")
+  })
+}

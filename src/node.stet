@@ -312,7 +312,7 @@ fn Node.adopt(edit self) {
   @adopted = plan
 }
 
-fn Node.update_screen(edit self, now: Time) {
+pub fn Node.update_screen(edit self, now: Time) {
   claim @has_promised_safely(old self, now)
   claim @screen.session is not none or @is_current(now)
   claim @screen.session == old @screen.session
@@ -342,6 +342,13 @@ pub fn Node.visit(edit self, visitor: Str, now: Time) -> Bool {
 
   @update_screen(now)
   @screen.visit(visitor, now, @timing.idle_limit)
+}
+
+// A walker's session goes by the length of their showing, which may be more than the playlist's.
+pub fn Node.begin_showing(edit self, visitor: Str, now: Time, seconds: Size) {
+  require @screen.session is none
+
+  @screen.begin(Session { visitor, times_out_at: now + seconds + @timing.idle_limit })
 }
 
 pub fn Node.leave(edit self, visitor: Str) -> Bool {

@@ -12,7 +12,8 @@ import ./script { Action }
 pub fn timeline(gallery: Gallery) -> Text {
   museum = gallery.museum.value
   var rows = List<List<Text>>()
-  for second in gallery.log.chunks_by(entry => entry.at) {
+  entries = gallery.log.filter(entry => entry.what is not :scripted(:walk(..)))
+  for second in entries.chunks_by(entry => entry.at) {
     for line in group(museum, second.map(entry => describe_happening(museum, entry.what))) {
       rows.push(["  {second[0].at}s", line])
     }
@@ -81,6 +82,7 @@ fn describe_action(museum: Museum, action: Action) -> Text {
     :loss(percent) => "the network now loses {percent}% of messages"
     :visit(kiosk, visitor) => "{visitor} began a session at {names(museum, [kiosk])}"
     :leave(kiosk, visitor) => "{visitor} left {names(museum, [kiosk])}"
+    :walk(..) => panic("the timeline has only a walker's sessions")
   }
 }
 
@@ -91,6 +93,7 @@ fn describe_ignored(museum: Museum, action: Action) -> Text {
     :visit(kiosk, visitor) => "{visitor} found {names(museum, [kiosk])} dark or in use"
     :leave(kiosk, visitor) => "{visitor} had no session to end at {names(museum, [kiosk])}"
     :cut(_) | :heal | :loss(_) => panic("a change to the network always has an effect")
+    :walk(..) => panic("a walker always sets out")
   }
 }
 

@@ -78,8 +78,14 @@ pub fn Screen.visit(edit self, visitor: Str, now: Time, idle_limit: Seconds) -> 
 
   if @session is not none or @playing.is_empty() { return false }
   seconds = @playing.sum(slot => @museum.chapters[slot.chapter].seconds)
-  @session = Session { visitor, times_out_at: now + seconds + idle_limit }
+  @begin(Session { visitor, times_out_at: now + seconds + idle_limit })
   true
+}
+
+pub fn Screen.begin(edit self, take session: Session) {
+  require @session is none
+
+  @session = session
 }
 
 // Returns false if this visitor has no session here.

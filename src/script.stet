@@ -11,18 +11,28 @@ pub type Action =
   | loss(Percent)
   | visit(KioskId, visitor: Text)
   | leave(KioskId, visitor: Text)
+  | walk(route: Size, visitor: Text)
 
 pub data Event { at: Seconds, action: Action }
 
 // Returns the events in order of time. Those in the same second keep the order of their lines.
 pub fn parse(museum: Museum, source: [u8]) -> List<Event> {
   text = source.utf8() else fail Mistake { message: "it isn't UTF-8" }
-  var events = List<Event>()
+  var events = List<Event>(), is_walker = Map<Text, Bool>()
   for index, line in text.trim_prefix("\u{feff}").lines() {
     words = line.words().list()
     if words.is_empty() or words[0].starts_with("#") { continue }
     event = parse_event(museum, words) catch e {
       fail Mistake { message: "line {index + 1}: {e.message}" }
+    }
+
+    if event.action is :visit(_, visitor) | :leave(_, visitor) | :walk(_, visitor) {
+      walks = event.action is :walk(..)
+      if is_walker.get(visitor) is some(walked) and (walks or walked) {
+        fail Mistake { message: "line {index + 1}: the walker {visitor} is named in another line" }
+      }
+
+      is_walker[visitor] = walks
     }
 
     events.push(event)
@@ -44,9 +54,10 @@ fn parse_event(museum: Museum, words: [Str]) -> Event {
     ["loss", percent] => :loss(parse_percent(percent))
     ["visit", name, visitor] => :visit(find_kiosk(museum, name), parse_visitor(visitor))
     ["leave", name, visitor] => :leave(find_kiosk(museum, name), parse_visitor(visitor))
+    ["walk", name, visitor] => :walk(find_route(museum, name), parse_visitor(visitor))
     else => fail Mistake {
       message: "expected crash NODE, restart NODE, cut NODE..., heal, loss PERCENT, "
-        + "visit KIOSK VISITOR or leave KIOSK VISITOR",
+        + "visit KIOSK VISITOR, leave KIOSK VISITOR or walk ROUTE VISITOR",
     }
   }
 
@@ -77,6 +88,11 @@ fn parse_visitor(word: Str) -> Text {
 fn find_kiosk(museum: Museum, name: Str) -> KioskId {
   museum.kiosks.find_where(kiosk => kiosk.name == name)
     else fail Mistake { message: "there's no kiosk named {name}" }
+}
+
+fn find_route(museum: Museum, name: Str) -> Size {
+  museum.routes.find_where(route => route.name == name)
+    else fail Mistake { message: "there's no route named {name}" }
 }
 
 fn find_node(museum: Museum, name: Str) -> NodeId {

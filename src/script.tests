@@ -11,6 +11,7 @@ test "every kind of line is read, in order of time" {
     7 loss 100
     8 visit market ada
     8 leave market ada
+    8 walk town bo
     """
   expect parse(samples.harbor().value, source) == [
     Event { at: 5, action: :crash(6) },
@@ -19,6 +20,7 @@ test "every kind of line is read, in order of time" {
     Event { at: 7, action: :loss(100) },
     Event { at: 8, action: :visit(3, "ada") },
     Event { at: 8, action: :leave(3, "ada") },
+    Event { at: 8, action: :walk(1, "bo") },
     Event { at: 9, action: :restart(1) },
   ]
 }
@@ -35,6 +37,13 @@ test mistake_in {
   "1 visit archive ada"   => "line 1: there's no kiosk named archive"
   "1 visit quay a\u{1b}a" => "line 1: a visitor's name must be one word"
   "1 loss 101"            => "line 1: 101 isn't a number from 0 to 100"
+  "1 walk moon ada"       => "line 1: there's no route named moon"
+}
+
+test "a walker's name can't be in another line, before or after" {
+  other = each("1 visit quay ada", "9 leave quay ada", "900 walk town ada")
+  expect mistake_in(each("5 walk sea ada\n{other}", "{other}\n5 walk sea ada"))
+    == "line 2: the walker ada is named in another line"
 }
 
 test "a line of the wrong shape lists the right ones" {

@@ -39,9 +39,10 @@ pub fn pick(
     if length_of(longer) <= museum.kiosks[kiosk].seconds { parts = longer }
   }
 
+  known = seen + parts
   held_back = unwatched.filter(id => not has_in_full(parts, id)).map(id => HeldBack {
     chapter: id,
-    reason: if offered.has(id) { holdup(museum, id, seen + parts) } else { :too_late },
+    reason: if offered.has(id) { holdup(museum, id, known) } else { :too_late },
   })
 
   Showing { parts, held_back }
