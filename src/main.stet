@@ -84,7 +84,7 @@ fn main() -> u8 {
 
   omissions = omission.find_all(run)
   timeline = if options.quiet { "" } else { report.timeline(run) }
-  text = "{timeline}{report.tour(run)}\n{report.omissions(run, omissions)}"
+  text = "{timeline}{report.tour(run)}\n{report.omissions(run, omissions)}" + report.walkers(run)
   io.with_stdout(print => print(text)) catch e {
     return report_error(3, "the output is incomplete: {e}")
   }

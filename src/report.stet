@@ -7,6 +7,8 @@ import ./omission { Obstacle, Omission, Reason }
 import ./planner { Situation }
 import ./protocol { NodeId }
 import ./script { Action }
+import ./showing { Holdup, Part }
+import ./walker { Stop, Walker }
 
 // One line for each thing that happened. Kiosks that did the same thing in a second share a line.
 pub fn timeline(gallery: Gallery) -> Text {
@@ -219,5 +221,71 @@ pub fn describe_flaw(museum: Museum, flaw: Flaw) -> Text {
       "route {route} reaches {chapters[id].name} without {chapters[prerequisite].name} before it"
     :out_of_order(route, earlier, later) =>
       "route {route} reaches {chapters[later].name} before {chapters[earlier].name}"
+  }
+}
+
+// What each walker saw, after a blank line. It's empty if nobody has set out.
+pub fn walkers(gallery: Gallery) -> Text {
+  everyone = gallery.crowd.walkers()
+  if everyone.is_empty() { return "" }
+
+  finished = everyone.filter(walker => walker.next_stop() is none)
+  let_down = finished.count(walker => {
+    walker.missed().any(id => not gallery.museum.chapters[id].is_optional)
+  })
+
+  "\nWalkers\n{everyone.map(walker => describe_walker(walker)).join("")}"
+    + "  Of {finished.size} who finished, {let_down} missed a required chapter.\n"
+}
+
+fn describe_walker(walker: Walker) -> Text {
+  museum = walker.museum.value
+  has_finished = walker.next_stop() is none
+  var text = "  {walker.name} on {walker.route.name}, {walker.set_out_at}s"
+  text.add(
+    if has_finished {
+      " to {walker.left_at}s, waited {walker.waited}s\n"
+    } else {
+      ", still walking\n"
+    }
+  )
+
+  for stop in walker.stops {
+    text.add("    {museum.kiosks[stop.kiosk].name}: {describe_stop(museum, stop)}\n")
+  }
+
+  missed = walker.missed()
+  if has_finished and not missed.is_empty() {
+    text.add("    Missed {museum.chapter_names(missed)}\n")
+  }
+
+  text
+}
+
+fn describe_stop(museum: Museum, stop: Stop) -> Text {
+  if stop.was_down { return "down" }
+
+  titles = stop.watched.map(part => describe_part(museum, part))
+  var text = if titles.is_empty() { "nothing" } else { titles.join(", ") }
+  for held in stop.held_back {
+    text.add(
+      "; held back {museum.chapters[held.chapter].name} ({describe_holdup(museum, held.reason)})"
+    )
+  }
+
+  if stop.was_cut_short { text.add("; cut short") }
+  text
+}
+
+fn describe_part(museum: Museum, part: Part) -> Text {
+  name = museum.chapters[part.chapter].name
+  if part.is_recap { "recap of {name}" } else { name }
+}
+
+fn describe_holdup(museum: Museum, holdup: Holdup) -> Text {
+  match holdup {
+    :too_late => "too late"
+    :needs(id) => "needs {museum.chapters[id].name}"
+    :no_time => "no time"
   }
 }

@@ -1,6 +1,6 @@
 // One visitor who walks a route, and what they've seen on the way.
 import ./layout { Playlist }
-import ./museum { KioskId, Museum, Route }
+import ./museum { ChapterId, KioskId, Museum, Route }
 import ./promise { Time }
 import ./showing { HeldBack, Part, Showing, length_of }
 
@@ -61,6 +61,12 @@ pub fn Walker.arrives_at(self) -> Time {
 }
 
 pub fn Walker.seen(self) -> List<Part> { @stops.flat_map(stop => stop.watched) }
+
+// The route's own chapters that they've seen in neither form.
+pub fn Walker.missed(self) -> List<ChapterId> {
+  seen = @seen()
+  @museum.story_of(@route).filter(id => not showing.covers(seen, id))
+}
 
 // Goes past the next stop, which is down.
 pub fn Walker.pass(edit self, now: Time) {
