@@ -1,4 +1,13 @@
-import ./museum { Kiosk, Route }
+import random
+import ./gallery { Gallery, Happening }
+import ./layout
+import ./museum { Chapter, Kiosk, Route, ids_below }
+import ./network { Network }
+import ./node { Timing }
+import ./samples
+import ./script { Event }
+import ./showing { length_of }
+import ./walker { Stop }
 
 // The route "long" passes the hall and then the mill, "short" only the mill, and "none" nothing.
 fn two_kiosks() -> Crowd {
@@ -38,4 +47,186 @@ test "a route with no stops is finished at once" {
   var crowd = two_kiosks()
   crowd.set_out(2, "ann", now: 7)
   expect crowd.has_finished() and crowd.walkers()[0].left_at == 7
+}
+
+// A drawn museum with recaps, once up to a dozen walkers have gone round it among these events.
+fn after_walks(
+  edit rng: random.Rng,
+  kiosk_count: Size,
+  stride: Stride,
+  events: [Event],
+) -> Gallery {
+  site = samples.random_museum(edit rng, kiosk_count, 2 * kiosk_count)
+  chapters = site.chapters.map(chapter => Chapter {
+    ..chapter,
+    recap: if rng.chance(0.6) { rng.between(0, chapter.seconds) } else { none },
+  })
+
+  // Round times make for ties.
+  walks = List.filled_by(rng.between(1, 12), number => Event {
+    at: 10 * rng.below(15),
+    action: :walk(rng.below(site.routes.size), "w{number}"),
+  })
+
+  var script = walks + events
+  rng.shuffle(edit script)
+  var gallery = Gallery(
+    layout.opening(Frozen.of(Museum { ..site.value, chapters })),
+    Timing { silence: 12, max_delay: 2, idle_limit: 30 * rng.below(2) },
+    Network(kiosk_count + 1, seed: rng.below(1 << 32), loss: 0, max_delay: 2),
+    script.sorted_by(event => event.at),
+    stride,
+  )
+
+  gallery.run_until_settled(patience: 0)
+  expect gallery.crowd.walkers().size == walks.size
+  gallery
+}
+
+test "with no fault, each walker watches their route's whole story, once and in order" (seed: u32) {
+  var rng = random.new(seed)
+  kiosk_count = rng.between(1, 9)
+  stride = rng.between(1, 30)
+  visits = samples.random_events(edit rng, kiosk_count)
+    .filter(event => event.action is :visit(..) | :leave(..))
+  gallery = after_walks(edit rng, kiosk_count, stride, visits)
+  for walker in gallery.crowd.walkers() {
+    expect walker.seen().map(part => part.chapter) == gallery.museum.story_of(walker.route)
+    expect walker.seen().all(part => not part.is_recap)
+    expect walker.stops.all(stop => stop.held_back.is_empty() and not stop.was_cut_short)
+  }
+}
+
+// A walker in the model below, which takes from the real one only what they watched at each stop.
+data Figure {
+  real: Walker,
+  stop: Size = 0,
+  arrives_at: Time,
+  began_at: Time? = none,
+  waited: Int = 0,
+  left_at: Time,
+}
+
+fn Figure.is_at(self, kiosk: KioskId) -> Bool { @real.route.stops.get(@stop) == kiosk }
+
+// Whether their whole showing ends in this second.
+fn Figure.is_done(self, now: Time) -> Bool {
+  began_at = @began_at else return false
+  stop = @real.stops[@stop]
+  not stop.was_cut_short and began_at + length_of(stop.watched) == now
+}
+
+fn Figure.walk_on(edit self, now: Time, stride: Stride) {
+  stop = @real.stops[@stop]
+  expect @is_at(stop.kiosk) and stop.was_down == (@began_at is none)
+  if @began_at is some(began_at) { expect began_at + length_of(stop.watched) <= now }
+  @waited += (@began_at else now) - @arrives_at
+  @stop += 1
+  @began_at = none
+  @left_at = now
+  @arrives_at = now + stride
+}
+
+// This is written from the ticket. It has no queues, and looks at every walker in each second.
+type Model {
+  gallery: Gallery,
+  stride: Stride,
+  figures: List<Figure> = [],
+  down: Set<Size> = Set(),
+  users: Map<KioskId, Text> = Map(),
+}
+
+// The visitors who don't walk have names that begin with v.
+fn Model.read(edit self, what: Happening, now: Time) {
+  match what {
+    :scripted(:walk(..)) => {
+      real = @gallery.crowd.walkers()[@figures.size]
+      @figures.push(Figure { real, arrives_at: now, left_at: now })
+    }
+    :scripted(:crash(node)) => {
+      @down.add(node)
+      for edit figure in @figures {
+        if figure.is_at(node) and figure.arrives_at < now { figure.walk_on(now, @stride) }
+      }
+    }
+    :scripted(:restart(node)) => _ = @down.swap_remove(node)
+    :scripted(:visit(kiosk, name)) if name.starts_with("v") => @users[kiosk] = name
+    :scripted(:leave(kiosk, name)) if name.starts_with("v") => _ = @users.swap_remove(kiosk)
+    :timed_out(kiosk, _) => {
+      _ = @users.swap_remove(kiosk)
+      expect @figures.all(figure => {
+        not figure.is_at(kiosk) or figure.began_at is none or figure.is_done(now)
+      })
+    }
+    else => {}
+  }
+}
+
+fn Model.leave_if_done(edit self, number: Size, now: Time) {
+  edit figure = @figures[number]
+  if not figure.is_done(now) { return }
+  @users.retain((kiosk, name) => not figure.is_at(kiosk) or name != figure.real.name)
+  figure.walk_on(now, @stride)
+}
+
+fn Model.move(edit self, now: Time) {
+  for number in 0..@figures.size { @leave_if_done(number, now) }
+  for number in ids_below(@figures.size).sorted_by(other => @figures[other].arrives_at) {
+    edit figure = @figures[number]
+    kiosk = figure.real.route.stops.get(figure.stop) else continue
+    if figure.arrives_at > now { continue }
+    if @down.has(kiosk) {
+      figure.walk_on(now, @stride)
+    } else if not @users.has(kiosk) {
+      @users[kiosk] = figure.real.name
+      figure.began_at = now
+      @leave_if_done(number, now)
+    }
+  }
+}
+
+fn expect_fair_showings(site: Museum, stops: [Stop]) {
+  var known = Set<Size>(), watched = Set<Size>()
+  for stop in stops {
+    var seconds = 0
+    for part in stop.watched {
+      chapter = site.chapters[part.chapter]
+      if part.is_recap {
+        expect not known.has(part.chapter) and part.seconds == chapter.recap
+      } else {
+        expect chapter.prerequisites.all(id => known.has(id)) and not watched.has(part.chapter)
+        expect site.kiosks[stop.kiosk].can_play(chapter) and part.seconds == chapter.seconds
+        watched.add(part.chapter)
+      }
+
+      known.add(part.chapter)
+      seconds += part.seconds
+    }
+
+    expect seconds <= site.kiosks[stop.kiosk].seconds
+  }
+}
+
+test "whatever fails, walkers move as the model does, and know each prerequisite" (seed: u32) {
+  var rng = random.new(seed)
+  kiosk_count = rng.between(1, 6)
+  stride = rng.choice([1, 5, 10, 20]) else panic("there's a choice")
+  events = samples.random_events(edit rng, kiosk_count)
+    .map(event => Event { ..event, at: event.at / 5 * 10 })
+  gallery = after_walks(edit rng, kiosk_count, stride, events)
+
+  var model = Model { gallery, stride }
+  for now in 0..=gallery.now {
+    for entry in gallery.log {
+      if entry.at == now { model.read(entry.what, now) }
+    }
+
+    model.move(now)
+  }
+
+  for figure in model.figures {
+    expect figure.stop == figure.real.route.stops.size and figure.stop == figure.real.stops.size
+    expect figure.left_at == figure.real.left_at and figure.waited == figure.real.waited
+    expect_fair_showings(gallery.museum.value, figure.real.stops)
+  }
 }
