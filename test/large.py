@@ -176,6 +176,32 @@ def fan(pairs):
     return {"kiosks": kiosks, "routes": routes, "chapters": chapters}
 
 
+def walks(museum, count, gap):
+    routes = [route["name"] for route in museum["routes"]]
+    return "".join(f"{gap * n} walk {routes[n % len(routes)]} w{n}\n" for n in range(count))
+
+
+def printed_walks(museum, output):
+    """Checks each walker's lines against the museum file, and returns what each one watched."""
+    chapters = {chapter["name"]: chapter for chapter in museum["chapters"]}
+    allowed = {kiosk["name"]: kiosk["seconds"] for kiosk in museum["kiosks"]}
+    found = []
+    for walk in re.split(r"^  w\d+ on .*\n", output.split("\nWalkers\n")[1], flags=re.M)[1:]:
+        known, watched = set(), []
+        for kiosk, listing in re.findall(r"^    (\S+): ([^;\n]*)", walk, re.M):
+            seconds = 0
+            for title in [] if listing in ["down", "nothing"] else listing.split(", "):
+                chapter = chapters[title.split()[-1]]
+                if title in chapters:
+                    assert known >= set(chapter.get("after", [])), walk
+                    watched.append(title)
+                seconds += chapter["seconds" if title in chapters else "recap"]
+                known.add(chapter["name"])
+            assert seconds <= allowed[kiosk], walk
+        found.append(watched)
+    return found
+
+
 output = run(branching_museum(), "0 loss 30\n5 crash hall0\n5 crash hall3\n40 crash west4a\n")
 assert "gave up" not in output
 
@@ -238,3 +264,28 @@ for seed in range(10):
     museum, down = tight_line(80, seed)
     output = run(museum, crashes(down))
     assert omitted(output) == rightly_omitted(museum, down) and "gave up" not in output, seed
+
+# Whichever of the harbor's kiosks crashes, none of 160 walkers meets a chapter unprepared.
+with open(os.path.join(os.path.dirname(__file__), "../examples/harbor.json")) as file:
+    harbor = json.load(file)
+for kiosk in harbor["kiosks"]:
+    output = run(harbor, walks(harbor, 160, 5) + f"1000 crash {kiosk['name']}\n", "--stride", "100")
+    assert len(printed_walks(harbor, output)) == 160 and "Of 160 who finished" in output
+
+# Nor in a large museum, on a poor network.
+museum = branching_museum()
+for chapter in museum["chapters"][::2]:
+    chapter["recap"] = 10
+output = run(museum, walks(museum, 12, 100) + "0 loss 30\n700 crash hall1\n1500 crash hall3\n")
+assert len(printed_walks(museum, output)) == 12 and "recap of" in output
+
+# With no fault, a long chain of prerequisites reaches every walker whole.
+museum = corridor()
+output = run(museum, walks(museum, 3, 0), "--stride", "1")
+assert printed_walks(museum, output) == [[chapter["name"] for chapter in museum["chapters"]]] * 3
+
+# A second costs no more for the thousands who are queuing in it.
+started = os.times().children_user
+output = run(harbor, walks(harbor, 2000, 0), "-q")
+assert "Of 2000 who finished, 0 missed" in output and "Missed" not in output
+assert os.times().children_user - started < 20
