@@ -303,7 +303,7 @@ fn Gallery.move_walkers(edit self) {
 }
 
 fn Gallery.leave_if_over(edit self, kiosk: KioskId) {
-  if @crowd.viewings[kiosk] is some(viewing) and viewing.ends_at() <= @now { @end_viewing(kiosk) }
+  if @crowd.viewings[kiosk] is some(viewing) and viewing.ends_at <= @now { @end_viewing(kiosk) }
 }
 
 // There's no session to leave if the showing was empty, or it timed out as the showing ended.
@@ -328,7 +328,7 @@ fn Gallery.take_turn(edit self, kiosk: KioskId) {
 
   viewing = @crowd.take_turn(kiosk, @nodes[kiosk].screen.playlist(), @now)
   if viewing.showing.parts.is_empty() { return }
-  @nodes[kiosk].begin_showing(viewing.walker.name, @now, viewing.ends_at() - @now)
+  @nodes[kiosk].begin_showing(viewing.walker.name, @now, viewing.ends_at - @now)
   @record(:scripted(:visit(kiosk, viewing.walker.name)))
 }
 

@@ -12,6 +12,40 @@ pub data HeldBack { chapter: ChapterId, reason: Holdup }
 // Both lists are in story order.
 pub data Showing { parts: List<Part> = [], held_back: List<HeldBack> = [] }
 
+pub spec fn is_among(parts: [Part], id: Int) -> Bool {
+  any part in parts { part.chapter == id }
+}
+
+// Each prerequisite of a chapter that plays in full was `seen` before, or is earlier in `parts`.
+pub spec fn has_prerequisites_first(museum: Museum, seen: [Part], parts: [Part]) -> Bool {
+  every at, part in parts {
+    part.chapter < museum.chapters.size
+      and (part.is_recap or every id in museum.chapters[part.chapter].prerequisites {
+        is_among(seen, id) or is_among(parts[..at], id)
+      })
+  }
+}
+
+// The part lasts as long as the curators said.
+spec fn is_genuine(museum: Museum, part: Part) -> Bool {
+  part.chapter < museum.chapters.size and {
+    chapter = museum.chapters[part.chapter]
+    if part.is_recap { chapter.recap == part.seconds } else { chapter.seconds == part.seconds }
+  }
+}
+
+pub spec fn fits(museum: Museum, kiosk: KioskId, parts: [Part]) -> Bool {
+  kiosk < museum.kiosks.size
+    and (every part in parts { is_genuine(museum, part) })
+    and parts.sum(part => part.seconds) <= museum.kiosks[kiosk].seconds
+}
+
+spec fn is_in_story_order(parts: [Part]) -> Bool {
+  every at, later in parts {
+    every earlier in 0..at { parts[earlier].chapter < later.chapter }
+  }
+}
+
 pub fn length_of(parts: [Part]) -> Size { parts.sum(part => part.seconds) }
 
 // Whether the chapter is among these parts, in either form.
@@ -29,6 +63,31 @@ pub fn pick(
   playlist: Playlist,
   seen: [Part],
 ) -> Showing {
+  require kiosk < museum.kiosks.size, every part in seen { part.chapter < museum.chapters.size }
+  claim has_prerequisites_first(museum, seen, result.parts) and fits(museum, kiosk, result.parts)
+  claim is_in_story_order(result.parts)
+
+  // Only a recap can come from outside the playlist, and nothing is shown twice.
+  claim every part in result.parts {
+    if part.is_recap {
+      not is_among(seen, part.chapter)
+    } else {
+      playlist.has(part.chapter)
+        and every earlier in seen { earlier.is_recap or earlier.chapter != part.chapter }
+    }
+  }
+
+  // Nor does the walker go back in their route's story.
+  claim every part in result.parts {
+    every earlier in seen {
+      part.is_recap
+        or earlier.is_recap
+        or earlier.chapter < part.chapter
+        or not route.tells(museum.chapters[part.chapter])
+        or not route.tells(museum.chapters[earlier.chapter])
+    }
+  }
+
   unwatched = playlist.filter(id => not has_in_full(seen, id))
   offered = unwatched.filter(id => not is_too_late(museum, route, seen, id))
 
@@ -64,8 +123,40 @@ fn shortest_with(
   offered: [ChapterId],
   seen: [Part],
 ) -> List<Part>? {
+  claim if result is some(found) {
+    has_prerequisites_first(museum, seen, found) and is_in_story_order(found)
+  }
+
+  claim if result is some(found) {
+    every part in found {
+      is_genuine(museum, part)
+        and if part.is_recap {
+          not is_among(seen, part.chapter)
+        } else {
+          wanted.has(part.chapter) or offered.has(part.chapter)
+        }
+    }
+  }
+
   var parts = List<Part>(), needed = Set<ChapterId>()
   for id, chapter in reverse museum.chapters {
+    invariant every at, part in parts {
+      part.chapter >= id and every later in 0..at { parts[later].chapter > part.chapter }
+    }
+
+    invariant every part in parts {
+      is_genuine(museum, part)
+        and if part.is_recap {
+          not is_among(seen, part.chapter)
+        } else {
+          (wanted.has(part.chapter) or offered.has(part.chapter))
+            and every other in museum.chapters[part.chapter].prerequisites {
+              is_among(seen, other)
+                or if other < id { needed.has(other) } else { is_among(parts, other) }
+            }
+        }
+    }
+
     if not wanted.has(id) {
       if not needed.has(id) or covers(seen, id) { continue }
       if chapter.recap is some(seconds) {

@@ -2,7 +2,7 @@
 import ./layout { Playlist }
 import ./museum { ChapterId, KioskId, Museum, Route }
 import ./promise { Time }
-import ./showing { HeldBack, Part, Showing, length_of }
+import ./showing { HeldBack, Part, Showing, fits, has_prerequisites_first, length_of }
 
 // The seconds from leaving one stop to reaching the next.
 pub type Stride = Int where 1 <= it <= 4_294_967_295
@@ -29,9 +29,23 @@ pub type Walker {
   pub readonly stops: List<Stop> = [],
   stride: Stride,
 }
+  claim every kiosk in @route.stops { kiosk < @museum.kiosks.size }
+  // They knew the prerequisites of all that they've watched.
+  claim has_prerequisites_first(@museum.value, [], watched_at(@stops))
+  claim every stop in @stops { fits(@museum.value, stop.kiosk, stop.watched) }
+
+spec fn watched_at(stops: [Stop]) -> [Part] { stops.flat_map(stop => stop.watched) }
 
 // A walker at a screen, and the showing that they began.
-pub type Viewing { pub readonly walker: Walker, pub readonly showing: Showing, began_at: Time }
+pub type Viewing {
+  pub readonly walker: Walker,
+  pub readonly showing: Showing,
+  pub readonly began_at: Time,
+  pub readonly ends_at: Time,
+}
+  claim @ends_at == @began_at + @showing.parts.sum(part => part.seconds)
+  claim has_prerequisites_first(@walker.museum.value, watched_at(@walker.stops), @showing.parts)
+  claim @walker.next_stop() is some(kiosk) and fits(@walker.museum.value, kiosk, @showing.parts)
 
 pub fn Walker.new(
   museum: Frozen<Museum>,
@@ -83,16 +97,23 @@ pub fn Walker.take_turn(take self, playlist: Playlist, now: Time) -> Viewing {
 
   @waited += now - @arrives_at()
   picked = showing.pick(@museum.value, @route, @route.stops[@stops.size], playlist, @seen())
-  Viewing { walker: self, showing: picked, began_at: now }
+  Viewing { walker: self, showing: picked, began_at: now, ends_at: now + length_of(picked.parts) }
 }
-
-pub fn Viewing.ends_at(self) -> Time { @began_at + length_of(@showing.parts) }
 
 // The walker leaves, having seen the parts that have finished by now.
 pub fn Viewing.end(take self, now: Time) -> Walker {
+  // Someone who stays to the end has watched it all.
+  claim if now >= old @ends_at {
+    result.stops.last() is some(stop)
+      and stop.watched == old @showing.parts
+      and not stop.was_cut_short
+  }
+
   parts = @showing.parts
   var count: Size = 0, time = @began_at
   while count < parts.size and time + parts[count].seconds <= now {
+    invariant count <= parts.size and time == @began_at + parts[..count].sum(part => part.seconds)
+
     time += parts[count].seconds
     count += 1
   }

@@ -8,7 +8,7 @@ test "a walker reaches each stop a stride after leaving the last, and counts the
   var walker = ann(now: 5)
   expect walker.next_stop() == 0 and walker.arrives_at() == 5
   viewing = walker.take_turn([0, 1], now: 8)
-  expect viewing.ends_at() == 98
+  expect viewing.ends_at == 98
 
   walker = viewing.end(now: 98)
   expect walker.next_stop() == 1 and walker.arrives_at() == 118
