@@ -5,7 +5,7 @@ import ./promise { Time }
 import ./walker { Stride, Viewing, Walker }
 
 pub type Crowd {
-  museum: Frozen<Museum>,
+  pub readonly museum: Frozen<Museum>,
   stride: Stride,
   // By kiosk, those whose next stop it is, in the order of their turns. The last of them may still
   // be on their way.
@@ -13,6 +13,20 @@ pub type Crowd {
   pub readonly viewings: List<Viewing?>,  // By kiosk.
   finished: List<Walker> = [],
   count: Size = 0,
+}
+  claim @queues.size == @museum.kiosks.size and @viewings.size == @museum.kiosks.size
+  // So a showing is picked for the kiosk that plays it.
+  claim every kiosk, queue in @queues {
+    every walker in queue { is_due_at(walker, @museum, kiosk) }
+  }
+  claim every kiosk, slot in @viewings {
+    if slot is some(viewing) { is_due_at(viewing.walker, @museum, kiosk) }
+  }
+  claim every method { identical(@museum, old @museum) }
+  claim every method except [take_turn, end_viewing] { identical(@viewings, old @viewings) }
+
+spec fn is_due_at(walker: Walker, museum: Frozen<Museum>, kiosk: Int) -> Bool {
+  identical(walker.museum, museum) and walker.next_stop() is some(stop) and stop == kiosk
 }
 
 pub fn Crowd.new(museum: Frozen<Museum>, stride: Stride) -> Crowd {
@@ -40,6 +54,8 @@ pub fn Crowd.set_out(edit self, route: Size, name: Str, now: Time) {
 }
 
 fn Crowd.send_on(edit self, take walker: Walker) {
+  proved require identical(walker.museum, @museum)
+
   kiosk = walker.next_stop() else return @finished.push(walker)
   edit queue = @queues[kiosk]
   var place = queue.size
@@ -64,6 +80,9 @@ pub fn Crowd.take_turn(
   now: Time,
 ) -> ignorable Viewing {
   require @is_anyone_next(kiosk, now)
+  claim identical(@viewings, (old @viewings).with_item_at(kiosk, result))
+  claim (old @viewings)[kiosk] is none and result.began_at == now
+  claim every part in result.showing.parts { part.is_recap or playlist.has(part.chapter) }
 
   viewing = @queues[kiosk].remove(0).take_turn(playlist, now)
   @viewings[kiosk] = viewing
@@ -72,6 +91,9 @@ pub fn Crowd.take_turn(
 
 // Whoever is watching at the kiosk walks on. Returns their name.
 pub fn Crowd.end_viewing(edit self, kiosk: KioskId, now: Time) -> Text? {
+  claim identical(@viewings, (old @viewings).with_item_at(kiosk, none))
+  claim result == (old @viewings)[kiosk]?.walker.name
+
   walker = (try @viewings[kiosk].take()).end(now)
   name = copy walker.name
   @send_on(walker)

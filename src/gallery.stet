@@ -56,10 +56,30 @@ pub type Gallery {
     }
   }
   claim every method except [step, run_until_settled] { @now == old @now }
-  // Only the script takes a visitor away before their time is up.
-  claim every method except [apply, apply_due_events, run_second, step, run_until_settled] {
-    @keeps_sessions(old self, []) and @upcoming == old @upcoming
+  claim identical(@crowd.museum, @museum)
+  // Only the script, or the end of a walker's showing, takes a visitor away before their time is
+  // up.
+  claim every method except [
+    apply,
+    apply_due_events,
+    move_walkers,
+    leave_if_over,
+    end_viewing,
+    run_second,
+    step,
+    run_until_settled,
+  ] {
+    @keeps_sessions(old self, [], []) and @upcoming == old @upcoming
   }
+  // Only a crash takes a walker away before their showing ends.
+  claim every method except [
+    apply_due_events,
+    clear_walkers_from,
+    end_viewing,
+    run_second,
+    step,
+    run_until_settled,
+  ] { @keeps_viewings(old self, []) }
 
 spec fn crashed_since(log: [Entry], kiosk: KioskId, time: Int) -> Bool {
   any entry in log {
@@ -102,16 +122,41 @@ spec fn Gallery.is_fit_to_visit(self) -> Bool {
 }
 
 // Each visitor still has the session and the chapters that they had `before`, unless their time is
-// up or one of these actions is their leaving.
-spec fn Gallery.keeps_sessions(self, before: Gallery, actions: [Action]) -> Bool {
+// up, one of these actions is their leaving, or one of these viewings is theirs and has ended.
+spec fn Gallery.keeps_sessions(
+  self,
+  before: Gallery,
+  actions: [Action],
+  viewings: [walker.Viewing?],
+) -> Bool {
   @nodes.size == before.nodes.size and every kiosk, was in before.nodes {
     if was.screen.session is some(session) and @now < session.times_out_at {
       screen = @nodes[kiosk].screen
       (screen.session == session and screen.playlist() == was.screen.playlist())
+        or (viewings.get(kiosk) is some(some(viewing))
+          and viewing.walker.name == session.visitor
+          and viewing.ends_at <= @now)
         or any action in actions {
           action is :leave(place, visitor) and place == kiosk and visitor == session.visitor
         }
     }
+  }
+}
+
+// Each walker is still watching what they were `before`, unless it has ended or one of these
+// actions is their kiosk's crash.
+spec fn Gallery.keeps_viewings(self, before: Gallery, actions: [Action]) -> Bool {
+  @crowd.viewings.size == before.crowd.viewings.size and every kiosk, was in before.crowd.viewings {
+    if was is some(viewing) and @now < viewing.ends_at {
+      identical(@crowd.viewings[kiosk], was)
+        or any action in actions { action is :crash(node) and node == kiosk }
+    }
+  }
+}
+
+spec fn Gallery.begins_no_viewing(self, before: Gallery) -> Bool {
+  @crowd.viewings.size == before.crowd.viewings.size and every kiosk, slot in @crowd.viewings {
+    slot is none or identical(slot, before.crowd.viewings[kiosk])
   }
 }
 
@@ -189,7 +234,8 @@ pub fn Gallery.new(
 
 pub fn Gallery.step(edit self) {
   claim @now == old @now + 1 and @is_fit_to_visit()
-  claim @keeps_sessions(old self, actions_at(old @upcoming, @now))
+  claim @keeps_sessions(old self, actions_at(old @upcoming, @now), old @crowd.viewings)
+  claim @keeps_viewings(old self, actions_at(old @upcoming, @now))
 
   @now += 1
   @run_second()
@@ -257,7 +303,9 @@ pub fn Gallery.playlists(self) -> List<Playlist> {
 }
 
 fn Gallery.run_second(edit self) {
-  claim @is_fit_to_visit() and @keeps_sessions(old self, actions_at(old @upcoming, @now))
+  claim @is_fit_to_visit()
+  claim @keeps_sessions(old self, actions_at(old @upcoming, @now), old @crowd.viewings)
+  claim @keeps_viewings(old self, actions_at(old @upcoming, @now))
 
   @deliver_arrivals()
   @time_out_sessions()
@@ -277,11 +325,15 @@ fn Gallery.time_out_sessions(edit self) {
 }
 
 fn Gallery.apply_due_events(edit self) {
-  claim @keeps_sessions(old self, actions_at(old @upcoming, @now))
+  claim @keeps_sessions(old self, actions_at(old @upcoming, @now), [])
+  claim @keeps_viewings(old self, actions_at(old @upcoming, @now))
+  claim @begins_no_viewing(old self)
 
   while @upcoming.last() is some(event) and event.at == @now {
     invariant @now == old @now and @upcoming.is_prefix_of(old @upcoming)
-    invariant @keeps_sessions(old self, actions_at(old @upcoming, @now))
+    invariant @keeps_sessions(old self, actions_at(old @upcoming, @now), [])
+    invariant @keeps_viewings(old self, actions_at(old @upcoming, @now))
+    invariant @begins_no_viewing(old self)
 
     action = copy event.action
     _ = @upcoming.pop()
@@ -293,21 +345,38 @@ fn Gallery.apply_due_events(edit self) {
 // This can't wait for `move_walkers`, since the kiosk may have restarted by then. Those who arrive
 // in this second aren't in its queue yet.
 fn Gallery.clear_walkers_from(edit self, kiosk: KioskId) {
+  require kiosk < @nodes.size, not @is_up[kiosk]
+  claim identical(@crowd.viewings, (old @crowd.viewings).with_item_at(kiosk, none))
+
   @end_viewing(kiosk)
   @crowd.send_past(kiosk, cutoff: @now, @now)
 }
 
 fn Gallery.move_walkers(edit self) {
+  claim @keeps_sessions(old self, [], old @crowd.viewings) and @upcoming == old @upcoming
+
   for kiosk in 0..@nodes.size { @leave_if_over(kiosk) }
   for kiosk in 0..@nodes.size { @serve_queue(kiosk) }
 }
 
 fn Gallery.leave_if_over(edit self, kiosk: KioskId) {
+  claim @keeps_sessions(old self, [], old @crowd.viewings) and @upcoming == old @upcoming
+  claim @begins_no_viewing(old self) and @is_up == old @is_up
+  claim every other, node in @nodes { other == kiosk or identical(node, (old @nodes)[other]) }
+
   if @crowd.viewings[kiosk] is some(viewing) and viewing.ends_at <= @now { @end_viewing(kiosk) }
 }
 
 // There's no session to leave if the showing was empty, or it timed out as the showing ended.
 fn Gallery.end_viewing(edit self, kiosk: KioskId) {
+  require kiosk < @nodes.size
+  claim identical(@crowd.viewings, (old @crowd.viewings).with_item_at(kiosk, none))
+  claim @upcoming == old @upcoming and @is_up == old @is_up
+  claim every other, node in @nodes { other == kiosk or identical(node, (old @nodes)[other]) }
+  claim @keeps_sessions(old self, [], [])
+    or (@is_up[kiosk]
+      and (old @crowd.viewings)[kiosk]?.walker.name == (old @nodes)[kiosk].screen.session?.visitor)
+
   visitor = @crowd.end_viewing(kiosk, @now) else return
   if @nodes[kiosk].screen.session?.visitor == visitor { @apply(:leave(kiosk, visitor)) }
 }
@@ -322,9 +391,30 @@ fn Gallery.serve_queue(edit self, kiosk: KioskId) {
 }
 
 fn Gallery.take_turn(edit self, kiosk: KioskId) {
+  proved require kiosk < @nodes.size, @is_up[kiosk], @nodes[kiosk].screen.session is none
+  claim @has_prerequisites_first(kiosk) and @is_up == old @is_up
+  claim every other, node in @nodes { other == kiosk or identical(node, (old @nodes)[other]) }
+
+  // The showing is from what's on the screen, and the walker's session lasts to its end.
+  claim @crowd.viewings[kiosk] is some(viewing) and every part in viewing.showing.parts {
+    (part.is_recap or @nodes[kiosk].screen.playlist().has(part.chapter))
+      and @nodes[kiosk].screen.session is some(session)
+      and session.visitor == viewing.walker.name
+      and session.times_out_at >= viewing.ends_at
+  }
+
   was_playing = @nodes[kiosk].screen.playlist()
   @nodes[kiosk].update_screen(@now)
+  proof still_adds_up(
+    @museum.value,
+    board_of(old @nodes),
+    board_of(@nodes),
+    kiosk,
+    @nodes[kiosk].heard(),
+    @now,
+  )
   @record_switch(kiosk, was_playing)
+  proof promises_put_prerequisites_first(self)
 
   viewing = @crowd.take_turn(kiosk, @nodes[kiosk].screen.playlist(), @now)
   if viewing.showing.parts.is_empty() { return }
@@ -414,7 +504,14 @@ fn Gallery.record_switch(edit self, kiosk: KioskId, was_playing: Playlist) {
 }
 
 fn Gallery.apply(edit self, action: Action) {
-  claim @keeps_sessions(old self, [action]) and @upcoming == old @upcoming
+  claim @keeps_sessions(old self, [action], []) and @upcoming == old @upcoming
+  claim identical(@crowd.viewings, old @crowd.viewings)
+  claim if action is :leave(kiosk, _) {
+    @is_up == old @is_up and every other, node in @nodes {
+      (other == kiosk and @is_up[kiosk]) or identical(node, (old @nodes)[other])
+    }
+  }
+
   claim if @log.last()?.what is some(:ignored(ignored)) { @has_nothing_to_act_on(ignored) }
 
   has_effect = match action {

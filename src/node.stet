@@ -347,6 +347,9 @@ pub fn Node.visit(edit self, visitor: Str, now: Time) -> Bool {
 // A walker's session goes by the length of their showing, which may be more than the playlist's.
 pub fn Node.begin_showing(edit self, visitor: Str, now: Time, seconds: Size) {
   require @screen.session is none
+  claim @screen.session is some(session)
+    and session.visitor == visitor
+    and session.times_out_at == now + seconds + @timing.idle_limit
 
   @screen.begin(Session { visitor, times_out_at: now + seconds + @timing.idle_limit })
 }

@@ -85,6 +85,7 @@ pub fn Walker.missed(self) -> List<ChapterId> {
 // Goes past the next stop, which is down.
 pub fn Walker.pass(edit self, now: Time) {
   require now >= @arrives_at()
+  claim watched_at(@stops) == watched_at(old @stops)
 
   @waited += now - @arrives_at()
   @stops.push(Stop { kiosk: @route.stops[@stops.size], was_down: true })
@@ -94,6 +95,7 @@ pub fn Walker.pass(edit self, now: Time) {
 // Begins a showing from the playlist of the next stop. It may be empty.
 pub fn Walker.take_turn(take self, playlist: Playlist, now: Time) -> Viewing {
   require now >= @arrives_at()
+  claim result.walker.stops == old @stops and result.began_at == now
 
   @waited += now - @arrives_at()
   picked = showing.pick(@museum.value, @route, @route.stops[@stops.size], playlist, @seen())
@@ -102,6 +104,14 @@ pub fn Walker.take_turn(take self, playlist: Playlist, now: Time) -> Viewing {
 
 // The walker leaves, having seen the parts that have finished by now.
 pub fn Viewing.end(take self, now: Time) -> Walker {
+  require now >= @began_at
+
+  // Nothing counts as watched unless it was in the showing and has had time to finish.
+  claim result.stops.last() is some(stop)
+    and result.stops == old @walker.stops + [stop]
+    and stop.watched.is_prefix_of(old @showing.parts)
+    and old @began_at + stop.watched.sum(part => part.seconds) <= now
+
   // Someone who stays to the end has watched it all.
   claim if now >= old @ends_at {
     result.stops.last() is some(stop)
