@@ -333,7 +333,6 @@ fn Gallery.apply_due_events(edit self) {
     invariant @now == old @now and @upcoming.is_prefix_of(old @upcoming)
     invariant @keeps_sessions(old self, actions_at(old @upcoming, @now), [])
     invariant @keeps_viewings(old self, actions_at(old @upcoming, @now))
-    invariant @begins_no_viewing(old self)
 
     action = copy event.action
     _ = @upcoming.pop()
