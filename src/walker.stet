@@ -96,6 +96,13 @@ pub fn Walker.pass(edit self, now: Time) {
 pub fn Walker.take_turn(take self, playlist: Playlist, now: Time) -> Viewing {
   require now >= @arrives_at()
   claim result.walker.stops == old @stops and result.began_at == now
+  claim result.showing == showing.pick(
+    old @museum.value,
+    old @route,
+    (old @route.stops)[old @stops.size],
+    playlist,
+    (old self).seen(),
+  )
 
   @waited += now - @arrives_at()
   picked = showing.pick(@museum.value, @route, @route.stops[@stops.size], playlist, @seen())
