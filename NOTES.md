@@ -36,11 +36,12 @@ None.
 - A kiosk's obstacles are judged in the layout that it plans, which is the tour once the kiosks have
   settled. In a split network, that has nothing on the kiosks that it can't reach. They cover every
   route that passes it, even one that hasn't lost the chapter.
-- A walker who is halfway along can miss a chapter that dies or moves to a kiosk behind them. Someone
-  who goes round by `visit` lines isn't followed, and gets each kiosk's whole playlist.
+- A walker who is halfway along can miss a chapter that dies or moves to a kiosk behind them.
+  Someone who goes round by `visit` lines isn't followed, and gets each kiosk's whole playlist.
 - Walkers who set out in the same second do so in the order of their lines. No two share a name. On
   a route with no stops, they finish as they set out.
-- A showing of no seconds ends as it begins, and the next in the queue has their turn in that second.
+- A showing of no seconds ends as it begins, and the next in the queue has their turn in that
+  second.
 - A chapter or recap that ends in the second of a crash has finished. The crash sends the walker and
   the queue on even if the kiosk restarts in that second, but not someone who only arrives then.
 - A chapter that's too late, or has no time, can still be recapped. One that's known only from its

@@ -3,15 +3,17 @@
 A museum tells one story across kiosks. When a screen dies, the survivors take over its chapters,
 shift others along and drop the least important, keeping the order in which visitors meet them on
 every route. This command simulates that through crashes and lost messages, shows the resulting
-tour, and explains each chapter that it had to omit.
+tour, explains each chapter that it had to omit, and follows visitors as they walk.
 
     stet build
     tmp/main examples/harbor.json examples/bad-day.txt
     echo '5 crash lighthouse' | tmp/main examples/harbor.json - --loss 50 --seed 7
+    printf '0 walk sea ann\n100 crash quay\n' | tmp/main examples/harbor.json - -q --stride 100
 
 [examples/bad-day.out](examples/bad-day.out) is what the first run prints. A run goes on until the
-kiosks settle, or for an hour after the last event, or to `--until`. `--help` lists the options.
-It exits with 0, or 1 if the tour lacks a required chapter, 2 for bad input and 3 for lost output.
+script and the walkers have finished, and then until the kiosks settle or an hour passes, or else to
+`--until`. `--help` lists the options. It exits with 0, or 1 if the tour lacks a required chapter,
+2 for bad input and 3 for lost output.
 
 ## The museum
 A JSON file such as [examples/harbor.json](examples/harbor.json), with three lists:
@@ -20,7 +22,7 @@ A JSON file such as [examples/harbor.json](examples/harbor.json), with three lis
 |-|-|
 | `kiosks` | `name`, the `seconds` of viewing that it's allowed, and the equipment that it `has` |
 | `routes` | `name`, and the kiosks that it `stops` at, in order. Routes may share kiosks |
-| `chapters`, in story order | `name`, `seconds`, and the kiosks that it's `at` on opening. If wanted, `importance` (0; higher matters more), `optional` (false), the equipment that it `needs`, and the chapters that it comes `after` |
+| `chapters`, in story order | `name`, `seconds`, and the kiosks that it's `at` on opening. If wanted, `importance` (0; higher matters more), `optional` (false), the equipment that it `needs`, the chapters that it comes `after`, and the seconds of its `recap`, which is no longer than it |
 
 ## The script
 Each line has a second and an event, and a line that starts with `#` is a comment. A node is a kiosk
@@ -32,6 +34,36 @@ or `archive`, the store that has every chapter's content.
 | `5 cut NODE...`, `9 heal` | These nodes can reach only each other, until the network heals |
 | `5 loss PERCENT` | This share of messages is lost from now on |
 | `5 visit KIOSK VISITOR`, `9 leave KIOSK VISITOR` | A visitor's session |
+| `5 walk ROUTE VISITOR` | A walker sets out. No other line may have a visitor of that name |
+
+## The walkers
+A walker reaches the first stop as they set out, and each next one `--stride` seconds (20) after
+leaving the last. They pass a kiosk that's down. At one in use they queue, by arrival and then by
+who set out first. In each second the script's other events come first, then walkers leave, and then
+others take their turns. If a kiosk crashes, its walker and its queue walk on at once.
+
+On their turn, a showing is picked from the playlist that a `visit` would get (src/showing.stet).
+They have a session until it ends, or walk on if it's empty. They know a chapter once they've
+watched it or its recap to the end. Any kiosk can play any recap, and recaps have no prerequisites.
+A showing plays in story order, skips what they've watched in full, supplies each unknown
+prerequisite in full or as a recap, and fits the kiosk's seconds. Of such showings, they get the one
+that plays the highest-ranked chapter in full, and then the next. The report ends with the walkers:
+
+    ann on sea, 0s to 790s, waited 0s
+      lobby: welcome, old-maps
+      quay: down
+      boathouse: recap of founding, herring, fleet
+      lighthouse: recipes, storm
+      exit: rebuilding, credits
+      Missed shanties
+
+| Words | Meaning |
+|-|-|
+| `held back X (too late)` | X is one of the route's own chapters, and they've watched a later one of those in full |
+| `held back X (needs Y)` | Y is its first prerequisite that's unknown, isn't in the showing and has no recap |
+| `held back X (no time)` | It doesn't fit beside the chapters that rank higher, with the recaps |
+| `cut short` | A crash left some of the showing unplayed |
+| `Missed` | The route's own chapters that they finished without knowing |
 
 ## The omissions
 Under an omitted chapter, each kiosk's line gives all that's in the way there, and kiosks with the
@@ -60,7 +92,8 @@ last pass moves any copy that fits a nearer kiosk as things stand (src/moves.ste
 
 A plan takes up to about a second for 40 kiosks and 120 chapters, and about 30 seconds at most for
 100 kiosks and 300 chapters. Forty can take five seconds where many dead entrances, each on its own
-route, leave their chapters to be packed into barely enough shared screens.
+route, leave their chapters to be packed into barely enough shared screens. Every second is
+simulated, so 20,000 walkers, who queue for 25 days in the harbor, take about 10 seconds.
 
 ## What's proved, and what's tested
 **Proved,** for any museum, script and pattern of lost, late or repeated messages
@@ -85,14 +118,21 @@ route, leave their chapters to be packed into barely enough shared screens.
   screen or at an earlier stop of every route that reaches it. That stop is working, or crashed less
   than a promise's length ago. That length is at most `--silence`, plus a quarter of it (rounded up)
   or `--delay`, whichever is longer, for each kiosk. This stops at what the screens show at one
-  moment, and doesn't follow a visitor who is walking.
+  moment, and doesn't follow a visitor from one `visit` to the next.
+- A walker is never shown a chapter in full before they've watched each prerequisite or its recap.
+  A chapter or recap counts as watched only if it had time to finish before they left.
+- A showing is in story order and fits its kiosk's seconds, and all but its recaps are on that
+  screen. It has no chapter that the walker has watched in full or that's too late, and no recap of
+  one that they know.
+- Only their kiosk's crash takes a walker away before their showing ends, and their session doesn't
+  time out before then. That no `leave` line can name a walker is only tested.
 - A screen's chapters don't change during a session. Only that visitor's leaving or the timeout ends
-  it, and the timeout is the playlist's length and the idle limit after it began. A running kiosk
-  accepts a visitor whenever its screen is free and has something on it.
+  it, and the timeout is the playlist's length, or a walker's showing's, and the idle limit after it
+  began. A running kiosk accepts a `visit` whenever its screen is free and has something on it.
 - A chapter is listed as omitted from a route just when the route had it at opening and none of its
   working screens is playing it.
-- Once the kiosks have settled, an omission's reason is that the search gave up just when the plan of
-  a working kiosk on that route records that it did.
+- Once the kiosks have settled, an omission's reason is that the search gave up just when the plan
+  of a working kiosk on that route records that it did.
 - Each obstacle that's found for a chapter at a kiosk is real, and no missing equipment or lack of
   time is left out. If those are all that's found, a copy there would break no route's prerequisites
   or order. Choosing the layout to judge this in, and putting it into words, are only tested.
@@ -118,6 +158,11 @@ the nodes share one clock and a crash never damages a disk.
   answer does.
 - That a promise lasts 24 seconds in the example, and that with no fault or loss, no screen changes
   as long as `--silence` is at least `--delay`.
-- The other reasons that are given for an omission, the order of a kiosk's obstacles, and which route
-  and chapter they name.
+- That a walker is shown anything, since empty showings would meet the rules above. The showing and
+  the reasons for holding chapters back are compared with trying every set of chapters. With no
+  fault or loss and the default timing, each walker watches their route's whole story, once and in
+  order.
+- When walkers arrive, queue and leave, against a plain model, through random faults and visitors.
+- The other reasons that are given for an omission, the order of a kiosk's obstacles, and which
+  route and chapter they name.
 - Reading the files and options, and printing the report.
