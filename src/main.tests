@@ -503,7 +503,8 @@ test "the timeline shows walkers' sessions like any visitor's" with scenarios {
 }
 
 test "a walker's session lingers after a crash, even if the kiosk restarts at once" with scenarios {
-  events = "0 walk sea ann\n5 crash lobby\n5 restart lobby\n5 walk sea bo"
+  flicker = "5 crash lobby\n5 restart lobby\n"
+  events = "0 walk sea ann\n" + each("{flicker}5 walk sea bo", "5 walk sea bo\n{flicker}")
   with_tool(() => {
     expect timeline_of("harbor.json - --until 120", events)
         .filter(line => line.contains("lobby") and not line.contains("layout"))
