@@ -1,7 +1,10 @@
 # Notes
 
 ## Open questions about the spec
-None.
+- Should a reset end the session of someone who's still there? The ticket is about a visitor who has
+  gone, and lists only a kiosk that's down and a free screen as unaffected. Ending it would break
+  rules 4 and 12, so for now that reset does nothing. Someone who came by a `visit` line counts as
+  there until their `leave` line, even through a crash and a restart.
 
 ## What must always hold
 1. On every route, I meet a chapter's prerequisites before I meet the chapter. That holds in every
@@ -26,6 +29,8 @@ None.
 12. A showing never exceeds its kiosk's allowed seconds, and only a crash ends it early.
 13. With no fault or loss and the default timing, every walker watches their route's whole story,
     once and in order.
+14. Once a working kiosk has been reset, nobody waits there for a visitor who has gone.
+15. A reset never changes what a walker has already watched, or their place in a queue.
 
 ## Other rules
 - Story order is strict: a route meets the chapters that it had at opening in the same order as
@@ -64,7 +69,10 @@ None.
   comes after or is on no route, a route passes a kiosk twice, or a name isn't one word.
 - A kiosk has one visitor at a time, and its whole playlist is in use. The session times out after
   the playlist's length, or for a walker the showing's, and `--idle` more seconds. It outlasts a
-  restart of the kiosk, even if the visitor left while the kiosk was down.
+  restart of the kiosk, even if the visitor left while the kiosk was down. Then the screen is stuck
+  until the timeout, or a reset once the kiosk is working.
+- A reset frees a screen just as a `leave` would. So a `visit` on a later line of that second goes
+  ahead of the queue, and a screen that has no promises left after its outage is dark for a while.
 - A kiosk that's out of reach counts as down, so each side of a split tells what it can by itself.
   A node that's named in a second `cut` leaves the group that the first one put it in.
 - The kiosks have settled when each working one knows what's really in reach, and is playing its
