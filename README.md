@@ -34,6 +34,7 @@ or `archive`, the store that has every chapter's content.
 | `5 cut NODE...`, `9 heal` | These nodes can reach only each other, until the network heals |
 | `5 loss PERCENT` | This share of messages is lost from now on |
 | `5 visit KIOSK VISITOR`, `9 leave KIOSK VISITOR` | A visitor's session |
+| `9 reset KIOSK` | An attendant frees a stuck screen, whose visitor left while it was down. The session ends as if they had left now. It does nothing to a kiosk that's down or free, or whose visitor is still there |
 | `5 walk ROUTE VISITOR` | A walker sets out. No other line may have a visitor of that name |
 
 ## The walkers

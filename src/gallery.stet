@@ -16,6 +16,7 @@ pub type Happening =
   | scripted(Action)  // This includes the visiting and leaving that a walk leads to.
   | ignored(Action)  // It had no effect, as when a visitor finds the screen in use.
   | left_unseen(KioskId, visitor: Text)  // The kiosk is down, so the session goes on.
+  | freed(KioskId, visitor: Text)  // A reset ended the session that they had left behind.
   | timed_out(KioskId, visitor: Text)
   | noticed(KioskId, Situation)
   | fetched(KioskId, ChapterId)
@@ -31,6 +32,9 @@ pub type Gallery {
   pub readonly now: Time = 0,      // The latest second that has run.
   pub readonly log: List<Entry> = [],
   pub readonly crowd: Crowd,
+  // By kiosk, whether its session is that of a visitor who left while it was down. The kiosk itself
+  // can't tell, but an attendant can.
+  is_stuck: List<Bool>,
   network: Network,
   // The events that are still to come, with the next one last.
   upcoming: List<Event>,
@@ -170,6 +174,7 @@ spec fn Gallery.has_nothing_to_act_on(self, action: Action) -> Bool {
       or @nodes[kiosk].screen.playing.is_empty()
       or @nodes[kiosk].screen.session is not none
     :leave(kiosk, visitor) => @nodes.get(kiosk)?.screen.session?.visitor != visitor
+    :reset(kiosk) => kiosk >= @nodes.size or not @is_up[kiosk] or not @is_stuck[kiosk]
     :cut(_) | :heal | :loss(_) | :walk(..) => false
   }
 }
@@ -223,6 +228,7 @@ pub fn Gallery.new(
     nodes,
     is_up: List.filled(opening.museum.kiosks.size + 1, true),
     crowd: Crowd(opening.museum, stride),
+    is_stuck: List.filled(opening.museum.kiosks.size, false),
     network,
     upcoming: events.reversed(),
     plans: Map.of_pairs([(Situation {}, Frozen.of(planner.opening_plan(opening)))]),
@@ -461,7 +467,9 @@ fn Gallery.deliver(edit self, envelope: Envelope) {
 }
 
 fn Gallery.time_out(edit self, kiosk: KioskId) {
-  if @nodes[kiosk].time_out(@now) is some(session) { @record(:timed_out(kiosk, session.visitor)) }
+  session = @nodes[kiosk].time_out(@now) else return
+  @is_stuck[kiosk] = false
+  @record(:timed_out(kiosk, session.visitor))
 }
 
 fn Gallery.tick(edit self, kiosk: KioskId) {
@@ -517,7 +525,8 @@ fn Gallery.apply(edit self, action: Action) {
     :crash(node) => replace(edit @is_up[node], false)
     :restart(node) => @restart(node)
     :visit(kiosk, visitor) => @is_up[kiosk] and @visit(kiosk, visitor)
-    :leave(kiosk, visitor) => @is_up[kiosk] and @nodes[kiosk].leave(visitor)
+    :leave(kiosk, visitor) => @leave(kiosk, visitor)
+    :reset(kiosk) => return @reset(kiosk)
     :cut(nodes) => {
       @network.cut_off(nodes)
       true
@@ -545,6 +554,22 @@ fn Gallery.apply(edit self, action: Action) {
 
   // This can't call `record`, since a crash breaks a claim until it's in the log.
   @log.push(Entry { at: @now, what })
+}
+
+// Returns whether that ended a session.
+fn Gallery.leave(edit self, kiosk: KioskId, visitor: Str) -> Bool {
+  if @nodes[kiosk].screen.session?.visitor != visitor { return false }
+  @is_stuck[kiosk] = not @is_up[kiosk]
+  @is_up[kiosk] and @nodes[kiosk].leave(visitor)
+}
+
+// Someone who's still at the screen keeps their session.
+fn Gallery.reset(edit self, kiosk: KioskId) {
+  if not @is_up[kiosk] or not @is_stuck[kiosk] { return @record(:ignored(:reset(kiosk))) }
+
+  visitor = @nodes[kiosk].screen.session?.visitor else panic("a stuck screen has a session")
+  _ = @leave(kiosk, visitor)
+  @record(:freed(kiosk, visitor))
 }
 
 fn Gallery.restart(edit self, node: NodeId) -> Bool {

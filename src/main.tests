@@ -804,3 +804,207 @@ test "the walkers are reported only once someone has set out" with scenarios {
     )
   })
 }
+
+const hall_and_dock =
+  `{"kiosks": [{"name": "hall", "seconds": 60}, {"name": "dock", "seconds": 120}],`
+    + `"routes": [{"name": "main", "stops": ["hall", "dock"]}],`
+    + `"chapters": [{"name": "intro", "seconds": 30, "at": ["hall"]},`
+    + `  {"name": "boats", "seconds": 80, "at": ["dock"]}]}`
+
+// The run prints just this timeline, and ends with both screens free and as they were at opening.
+fn expect_dock_timeline(events: Str, timeline: Str) {
+  tour = """
+    Tour at 140s
+      Route main
+        hall   30/60s  intro
+        dock  80/120s  boats
+
+    Nothing is omitted.
+    """
+  write_file("museum.json", hall_and_dock)
+  expect run_command("museum.json - --delay 1 --until 140", input: events)
+    == CommandResult { stdout: "Timeline\n{timeline}\n\n{tour}\n" }
+}
+
+test "a reset frees a stuck screen for the next line, and nothing times out later" with scenarios {
+  events = """
+    10 visit dock ann
+    20 crash dock
+    21 leave dock ann
+    23 restart dock
+    40 visit dock bo
+    40 reset dock
+    40 visit dock cy
+    130 leave dock cy
+    """
+  timeline = """
+       10s  * ann began a session at dock
+       20s  * dock crashed
+       21s  * ann left dock, but it's down, so the session goes on
+       23s  * dock restarted
+       24s  dock: planned a layout with every kiosk
+       24s  dock: adopted the layout with every kiosk
+       40s  * bo found dock dark or in use
+       40s  * dock was reset, ending ann's session
+       40s  * cy began a session at dock
+      130s  * cy left dock
+    """
+  with_tool(() => expect_dock_timeline(events, timeline))
+}
+
+test "a reset does nothing to a kiosk that's free or down" with scenarios {
+  events = """
+    5 reset hall
+    10 visit dock ann
+    20 crash dock
+    21 leave dock ann
+    22 reset dock
+    23 restart dock
+    125 reset dock
+    """
+  timeline = """
+        5s  * resetting hall did nothing
+       10s  * ann began a session at dock
+       20s  * dock crashed
+       21s  * ann left dock, but it's down, so the session goes on
+       22s  * resetting dock did nothing
+       23s  * dock restarted
+       24s  dock: planned a layout with every kiosk
+       24s  dock: adopted the layout with every kiosk
+      120s  dock: ann's session timed out
+      125s  * resetting dock did nothing
+    """
+  with_tool(() => expect_dock_timeline(events, timeline))
+}
+
+test "resets take their turns among the events of a second" with scenarios {
+  events = """
+    10 visit dock ann
+    20 crash dock
+    21 leave dock ann
+    23 reset dock
+    23 restart dock
+    23 reset dock
+    23 reset dock
+    """
+  timeline = """
+      10s  * ann began a session at dock
+      20s  * dock crashed
+      21s  * ann left dock, but it's down, so the session goes on
+      23s  * resetting dock did nothing
+      23s  * dock restarted
+      23s  * dock was reset, ending ann's session
+      23s  * resetting dock did nothing
+      24s  dock: planned a layout with every kiosk
+      24s  dock: adopted the layout with every kiosk
+    """
+  with_tool(() => expect_dock_timeline(events, timeline))
+}
+
+test "a screen switches once it has been reset" with scenarios {
+  events = """
+    10 visit dock ann
+    20 crash dock
+    21 leave dock ann
+    23 restart dock
+    30 crash hall
+    70 reset dock
+    """
+  report = """
+    Tour at 90s
+      Route main
+        hall      down
+        dock  110/120s  intro (from hall), boats
+
+    Nothing is omitted.
+    """
+  with_tool(() => expect_report(hall_and_dock, "--until 90", events, report))
+}
+
+test "the next walker has their turn in the second of a reset" with scenarios {
+  events = "0 walk sea ann\n5 walk town bo\n120 crash quay\n123 restart quay\n215 reset quay\n"
+  report = """
+    Tour at 700s
+      Route sea
+        lobby        90/120s  welcome, old-maps
+        quay        110/120s  founding, herring
+        boathouse   105/150s  fleet, shanties
+        lighthouse   70/120s  storm
+        exit         70/100s  rebuilding, credits
+      Route town
+        lobby        90/120s  welcome, old-maps
+        quay        110/120s  founding, herring
+        market      100/120s  auction, recipes
+        lighthouse   70/120s  storm
+        exit         70/100s  rebuilding, credits
+
+    Nothing is omitted.
+
+    Walkers
+      ann on sea, 0s to 435s, waited 0s
+        lobby: welcome, old-maps
+        quay: nothing; cut short
+        boathouse: recap of herring, fleet, shanties
+        lighthouse: storm
+        exit: rebuilding, credits
+        Missed founding
+      bo on town, 5s to 625s, waited 100s
+        lobby: welcome, old-maps
+        quay: founding, herring
+        market: auction, recipes
+        lighthouse: storm
+        exit: rebuilding, credits
+      Of 2 who finished, 1 missed a required chapter.
+    """
+  with_tool(() => expect_report(harbor_json, "--until 700", events, report))
+}
+
+test "only a kiosk can be reset" with scenarios {
+  name = each("cellar", "archive")
+  with_tool(() => {
+    write_file("museum.json", hall_and_dock)
+    expect run_command("museum.json - -q", input: "5 reset {name}\n") == CommandResult {
+      exit_code: 2,
+      stderr: "reshuffle: -: line 1: there's no kiosk named {name}\n",
+    }
+  })
+}
+
+test "a reset takes nothing from someone who's still at the screen" with scenarios {
+  stuck = "0 visit lobby ann\n1 crash lobby\n1 leave lobby ann\n1 restart lobby\n"
+  events = each(
+    "100 walk sea ann\n101 walk sea bo",
+    "50 walk sea ann",  // Her showing ends in the second of the reset.
+    "100 visit lobby ann",
+    "100 visit lobby ann\n110 crash lobby\n111 leave lobby bo\n113 restart lobby",
+    // The screen was stuck before, with a session of the same name.
+    "{stuck}100 reset lobby\n100 visit lobby ann",
+    "{stuck}100 leave lobby ann\n100 visit lobby ann",
+    "{stuck}120 visit lobby ann",
+  )
+
+  with_tool(() => {
+    line = "  140s  * resetting lobby did nothing\n"
+    output = run_command("harbor.json - --until 300", input: "{events}\n140 reset lobby").stdout
+    expect output.contains(line)
+    expect output.replace(line, "")
+      == run_command("harbor.json - --until 300", input: events).stdout
+  })
+}
+
+test "a visit on a later line than a reset goes ahead of the queue" with scenarios {
+  events = "0 walk sea ann\n5 crash lobby\n5 restart lobby\n6 walk sea bo\n7 walk sea cy\n"
+    + "40 reset lobby\n40 visit lobby zed\n50 leave lobby zed"
+  with_tool(() => {
+    expect timeline_of("harbor.json - --until 140", events)
+        .filter(line => line.contains("lobby") and not line.contains("layout"))[4..]
+      == [
+        "40s  * lobby was reset, ending ann's session",
+        "40s  * zed began a session at lobby",
+        "50s  * zed left lobby",
+        "50s  * bo began a session at lobby",
+        "140s  * bo left lobby",
+        "140s  * cy began a session at lobby",
+      ]
+  })
+}

@@ -63,6 +63,8 @@ fn describe_happening(museum: Museum, what: Happening) -> Remark {
     :ignored(action) => (none, "* {describe_ignored(museum, action)}")
     :left_unseen(kiosk, visitor) =>
       (none, "* {visitor} left {names(museum, [kiosk])}, but it's down, so the session goes on")
+    :freed(kiosk, visitor) =>
+      (none, "* {names(museum, [kiosk])} was reset, ending {visitor}'s session")
     :timed_out(kiosk, visitor) => (kiosk, "{visitor}'s session timed out")
     :noticed(kiosk, situation) =>
       (kiosk, "planned a layout {describe_situation(museum, situation)}")
@@ -84,6 +86,7 @@ fn describe_action(museum: Museum, action: Action) -> Text {
     :loss(percent) => "the network now loses {percent}% of messages"
     :visit(kiosk, visitor) => "{visitor} began a session at {names(museum, [kiosk])}"
     :leave(kiosk, visitor) => "{visitor} left {names(museum, [kiosk])}"
+    :reset(_) => panic("a reset is logged with the session that it ends")
     :walk(..) => panic("the timeline has only a walker's sessions")
   }
 }
@@ -94,6 +97,7 @@ fn describe_ignored(museum: Museum, action: Action) -> Text {
     :restart(node) => "{names(museum, [node])} was already running"
     :visit(kiosk, visitor) => "{visitor} found {names(museum, [kiosk])} dark or in use"
     :leave(kiosk, visitor) => "{visitor} had no session to end at {names(museum, [kiosk])}"
+    :reset(kiosk) => "resetting {names(museum, [kiosk])} did nothing"
     :cut(_) | :heal | :loss(_) => panic("a change to the network always has an effect")
     :walk(..) => panic("a walker always sets out")
   }

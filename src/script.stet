@@ -11,6 +11,7 @@ pub type Action =
   | loss(Percent)
   | visit(KioskId, visitor: Text)
   | leave(KioskId, visitor: Text)
+  | reset(KioskId)
   | walk(route: Size, visitor: Text)
 
 pub data Event { at: Seconds, action: Action }
@@ -54,10 +55,11 @@ fn parse_event(museum: Museum, words: [Str]) -> Event {
     ["loss", percent] => :loss(parse_percent(percent))
     ["visit", name, visitor] => :visit(find_kiosk(museum, name), parse_visitor(visitor))
     ["leave", name, visitor] => :leave(find_kiosk(museum, name), parse_visitor(visitor))
+    ["reset", name] => :reset(find_kiosk(museum, name))
     ["walk", name, visitor] => :walk(find_route(museum, name), parse_visitor(visitor))
     else => fail Mistake {
       message: "expected crash NODE, restart NODE, cut NODE..., heal, loss PERCENT, "
-        + "visit KIOSK VISITOR, leave KIOSK VISITOR or walk ROUTE VISITOR",
+        + "visit KIOSK VISITOR, leave KIOSK VISITOR, reset KIOSK or walk ROUTE VISITOR",
     }
   }
 

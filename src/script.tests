@@ -11,6 +11,7 @@ test "every kind of line is read, in order of time" {
     7 loss 100
     8 visit market ada
     8 leave market ada
+    8 reset market
     8 walk town bo
     """
   expect parse(samples.harbor().value, source) == [
@@ -20,6 +21,7 @@ test "every kind of line is read, in order of time" {
     Event { at: 7, action: :loss(100) },
     Event { at: 8, action: :visit(3, "ada") },
     Event { at: 8, action: :leave(3, "ada") },
+    Event { at: 8, action: :reset(3) },
     Event { at: 8, action: :walk(1, "bo") },
     Event { at: 9, action: :restart(1) },
   ]
@@ -48,4 +50,5 @@ test "a walker's name can't be in another line, before or after" {
 
 test "a line of the wrong shape lists the right ones" {
   expect mistake_in(each("1", "1 cut", "1 heal now", "1 melt quay")).contains("expected crash NODE")
+  expect mistake_in(each("1 reset", "1 reset quay ada")).contains(", reset KIOSK or ")
 }
