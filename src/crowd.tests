@@ -88,7 +88,7 @@ test "with no fault, each walker watches their route's whole story, once and in 
   kiosk_count = rng.between(1, 9)
   stride = rng.between(1, 30)
   visits = samples.random_events(edit rng, kiosk_count)
-    .filter(event => event.action is :visit(..) | :leave(..))
+    .filter(event => event.action is :visit(..) | :leave(..) | :reset(_))
   gallery = after_walks(edit rng, kiosk_count, stride, visits)
   for walker in gallery.crowd.walkers() {
     expect walker.seen().map(part => part.chapter) == gallery.museum.story_of(walker.route)
@@ -134,6 +134,15 @@ type Model {
   figures: List<Figure> = [],
   down: Set<Size> = Set(),
   users: Map<KioskId, Text> = Map(),
+  visiting: Set<KioskId> = Set(),  // Where someone who doesn't walk is still at the screen.
+}
+
+// It's working, and in use by someone who has gone.
+fn Model.is_stuck(self, kiosk: KioskId) -> Bool {
+  not @down.has(kiosk)
+    and @users.has(kiosk)
+    and not @visiting.has(kiosk)
+    and not @figures.any(figure => figure.is_at(kiosk) and figure.began_at is not none)
 }
 
 // The visitors who don't walk have names that begin with v.
@@ -150,16 +159,30 @@ fn Model.read(edit self, what: Happening, now: Time) {
       }
     }
     :scripted(:restart(node)) => _ = @down.swap_remove(node)
-    :scripted(:visit(kiosk, name)) if name.starts_with("v") => @users[kiosk] = name
-    :scripted(:leave(kiosk, name)) if name.starts_with("v") => _ = @users.swap_remove(kiosk)
+    :scripted(:visit(kiosk, name)) if name.starts_with("v") => {
+      @users[kiosk] = name
+      @visiting.add(kiosk)
+    }
+    :scripted(:leave(kiosk, name)) if name.starts_with("v") => @free(kiosk)
+    :left_unseen(kiosk, _) => _ = @visiting.swap_remove(kiosk)
+    :freed(kiosk, name) => {
+      expect @is_stuck(kiosk) and @users[kiosk] == name
+      @free(kiosk)
+    }
+    :ignored(:reset(kiosk)) => expect not @is_stuck(kiosk)
     :timed_out(kiosk, _) => {
-      _ = @users.swap_remove(kiosk)
+      @free(kiosk)
       expect @figures.all(figure => {
         not figure.is_at(kiosk) or figure.began_at is none or figure.is_done(now)
       })
     }
     else => {}
   }
+}
+
+fn Model.free(edit self, kiosk: KioskId) {
+  _ = @users.swap_remove(kiosk)
+  _ = @visiting.swap_remove(kiosk)
 }
 
 fn Model.leave_if_done(edit self, number: Size, now: Time) {

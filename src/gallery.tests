@@ -83,7 +83,7 @@ test "a queue of visitors doesn't hold a switch off" {
   expect gallery.now == 190 and gallery.playlists() == without_quay
 }
 
-data Viewing { visitor: Text, playlist: Playlist, since: Time, until: Time }
+data Viewing { visitor: Text, playlist: Playlist, since: Time, until: Time, has_gone: Bool = false }
 
 // Watches the screens from outside, with no knowledge of promises or plans.
 type Auditor {
@@ -147,6 +147,13 @@ fn Auditor.read(edit self, gallery: Gallery, what: Happening) {
     }
     :scripted(:leave(kiosk, visitor)) => if @viewings.get(kiosk)?.visitor == visitor {
       _ = @viewings.swap_remove(kiosk)
+    }
+    :left_unseen(kiosk, _) => if edit @viewings.get(kiosk) is some(viewing) {
+      viewing.has_gone = true
+    }
+    :freed(kiosk, visitor) => {
+      viewing = @viewings.swap_remove(kiosk) else panic("a reset ends a session that had begun")
+      expect viewing.visitor == visitor and viewing.has_gone
     }
     :fetched(kiosk, id) => _ = @fetched.add((kiosk, id))
     else => {}
@@ -231,6 +238,41 @@ test "once every node is back, so is the opening layout, and it stays" (seed: u3
     expect gallery.playlists() == gallery.museum.opening_playlists()
     gallery.step()
   }
+}
+
+test "a reset does just what its visitor's leaving would, or else nothing" (seed: u32) {
+  var rng = random.new(seed)
+  count = rng.between(1, 5)
+  opening = layout.opening(samples.random_museum(edit rng, count, 2 * count))
+  walks = List.filled_by(rng.below(8), number => Event {
+    at: rng.below(150),
+    action: :walk(rng.below(opening.museum.routes.size), "w{number}"),
+  })
+
+  events = (random_events(edit rng, count) + walks).sorted_by(event => event.at)
+  timing = Timing { silence: 8, max_delay: 2, idle_limit: 30 }
+  network = Network(count + 1, seed, loss: 0, max_delay: 2)
+  var with_resets = Gallery(opening, timing, network, events)
+  for _ in 0..300 { with_resets.step() }
+
+  var outcomes = with_resets.log.filter(entry => entry.what is :freed(..) | :ignored(:reset(_)))
+  var replaced = List<Event>()
+  for event in events {
+    if event.action is not :reset(_) {
+      replaced.push(event)
+    } else if outcomes.remove(0).what is :freed(kiosk, visitor) {
+      replaced.push(Event { ..event, action: :leave(kiosk, visitor) })
+    }
+  }
+
+  var with_leaves = Gallery(opening, timing, network, replaced)
+  for _ in 0..300 { with_leaves.step() }
+  expect with_leaves.crowd.walkers() == with_resets.crowd.walkers()
+  expect with_leaves.log == with_resets.log.filter_map(entry => match entry.what {
+    :freed(kiosk, visitor) => Entry { ..entry, what: :scripted(:leave(kiosk, visitor)) }
+    :ignored(:reset(_)) => none
+    else => copy entry
+  })
 }
 
 test "a dead screen's chapters count as prerequisites for 24 seconds at most" {

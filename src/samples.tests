@@ -114,7 +114,7 @@ pub fn forked_museum(
   Frozen.of(Museum { kiosks, routes, chapters })
 }
 
-// Crashes, cuts, loss and visitors, all overlapping, in the first 200 seconds.
+// Crashes, cuts, loss, visitors and resets, all overlapping, in the first 200 seconds.
 pub fn random_events(edit rng: random.Rng, kiosk_count: Size) -> List<Event> {
   var events = List<Event>()
   for _ in 0..rng.below(60) {
@@ -134,5 +134,32 @@ pub fn random_events(edit rng: random.Rng, kiosk_count: Size) -> List<Event> {
     events.push(Event { at: rng.below(200), action })
   }
 
+  for _ in 0..rng.below(4) { events.append(random_outage(edit rng, kiosk_count)) }
   events.sorted_by(event => event.at)
+}
+
+// Most of the steps that make a screen stuck and free it again, with resets in between. Events that
+// are drawn one by one seldom get that far.
+fn random_outage(edit rng: random.Rng, kiosk_count: Size) -> List<Event> {
+  kiosk = rng.below(kiosk_count)
+  visitor = "v{rng.below(2)}"
+  steps: List<Action> = [
+    :visit(kiosk, visitor),
+    :reset(kiosk),
+    :crash(kiosk),
+    :leave(kiosk, visitor),
+    :reset(kiosk),
+    :restart(kiosk),
+    :reset(kiosk),
+    :visit(kiosk, visitor),
+    :reset(kiosk),
+  ]
+
+  var events = List<Event>(), at = rng.below(150)
+  for action in steps {
+    at += rng.below(2) * rng.below(6)
+    if rng.chance(0.8) { events.push(Event { at, action }) }
+  }
+
+  events
 }
