@@ -61,11 +61,18 @@ pub type Gallery {
   }
   claim every method except [step, run_until_settled] { @now == old @now }
   claim identical(@crowd.museum, @museum)
+  // Being stuck ends with the session, so the next visitor doesn't inherit it.
+  claim @is_stuck.size == @nodes.size and every kiosk, node in @nodes {
+    if @is_stuck[kiosk] { node.screen.session is not none }
+  }
   // Only the script, or the end of a walker's showing, takes a visitor away before their time is
   // up.
   claim every method except [
     apply,
     apply_due_events,
+    leave,
+    reset,
+    clear_walkers_from,
     move_walkers,
     leave_if_over,
     end_viewing,
@@ -73,7 +80,9 @@ pub type Gallery {
     step,
     run_until_settled,
   ] {
-    @keeps_sessions(old self, [], []) and @upcoming == old @upcoming
+    @keeps_sessions(old self, [], [])
+      and @upcoming == old @upcoming
+      and every kiosk, is_stuck in @is_stuck { not is_stuck or (old @is_stuck)[kiosk] }
   }
   // Only a crash takes a walker away before their showing ends.
   claim every method except [
@@ -126,7 +135,8 @@ spec fn Gallery.is_fit_to_visit(self) -> Bool {
 }
 
 // Each visitor still has the session and the chapters that they had `before`, unless their time is
-// up, one of these actions is their leaving, or one of these viewings is theirs and has ended.
+// up, one of these actions is their leaving, or one of these viewings is theirs and has ended. A
+// reset ends a session, and a screen is stuck, only if the visitor has gone.
 spec fn Gallery.keeps_sessions(
   self,
   before: Gallery,
@@ -136,7 +146,13 @@ spec fn Gallery.keeps_sessions(
   @nodes.size == before.nodes.size and every kiosk, was in before.nodes {
     if was.screen.session is some(session) and @now < session.times_out_at {
       screen = @nodes[kiosk].screen
-      (screen.session == session and screen.playlist() == was.screen.playlist())
+      has_gone = before.is_stuck[kiosk]
+        or (before.crowd.viewings[kiosk]?.walker.name == session.visitor
+          and any action in actions { action is :crash(node) and node == kiosk })
+      (screen.session == session
+          and screen.playlist() == was.screen.playlist()
+          and (if @is_stuck[kiosk] { has_gone } else { not before.is_stuck[kiosk] }))
+        or (has_gone and any action in actions { action is :reset(place) and place == kiosk })
         or (viewings.get(kiosk) is some(some(viewing))
           and viewing.walker.name == session.visitor
           and viewing.ends_at <= @now)
@@ -156,6 +172,11 @@ spec fn Gallery.keeps_viewings(self, before: Gallery, actions: [Action]) -> Bool
         or any action in actions { action is :crash(node) and node == kiosk }
     }
   }
+}
+
+// This visitor's session is over, or else the screen is stuck, so that a reset will end it.
+spec fn Gallery.has_let_go(self, kiosk: KioskId, visitor: Text) -> Bool {
+  kiosk < @nodes.size and (@nodes[kiosk].screen.session?.visitor != visitor or @is_stuck[kiosk])
 }
 
 spec fn Gallery.begins_no_viewing(self, before: Gallery) -> Bool {
@@ -339,10 +360,13 @@ fn Gallery.apply_due_events(edit self) {
     invariant @now == old @now and @upcoming.is_prefix_of(old @upcoming)
     invariant @keeps_sessions(old self, actions_at(old @upcoming, @now), [])
     invariant @keeps_viewings(old self, actions_at(old @upcoming, @now))
+    invariant @begins_no_viewing(old self)
 
     action = copy event.action
+    prove actions_at(old @upcoming, @now).has(action)
     _ = @upcoming.pop()
     @apply(action)
+    prove @keeps_sessions(old self, actions_at(old @upcoming, @now), [])
     if action is :crash(node) and node < @nodes.size { @clear_walkers_from(node) }
   }
 }
@@ -352,6 +376,7 @@ fn Gallery.apply_due_events(edit self) {
 fn Gallery.clear_walkers_from(edit self, kiosk: KioskId) {
   require kiosk < @nodes.size, not @is_up[kiosk]
   claim identical(@crowd.viewings, (old @crowd.viewings).with_item_at(kiosk, none))
+  claim @keeps_sessions(old self, [:crash(kiosk)], []) and @upcoming == old @upcoming
 
   @end_viewing(kiosk)
   @crowd.send_past(kiosk, cutoff: @now, @now)
@@ -378,9 +403,11 @@ fn Gallery.end_viewing(edit self, kiosk: KioskId) {
   claim identical(@crowd.viewings, (old @crowd.viewings).with_item_at(kiosk, none))
   claim @upcoming == old @upcoming and @is_up == old @is_up
   claim every other, node in @nodes { other == kiosk or identical(node, (old @nodes)[other]) }
-  claim @keeps_sessions(old self, [], [])
+  claim every other, is_stuck in @is_stuck { other == kiosk or is_stuck == (old @is_stuck)[other] }
+  claim @keeps_sessions(old self, if @is_up[kiosk] { [] } else { [:crash(kiosk)] }, [])
     or (@is_up[kiosk]
       and (old @crowd.viewings)[kiosk]?.walker.name == (old @nodes)[kiosk].screen.session?.visitor)
+  claim if (old @crowd.viewings)[kiosk] is some(viewing) { @has_let_go(kiosk, viewing.walker.name) }
 
   visitor = @crowd.end_viewing(kiosk, @now) else return
   if @nodes[kiosk].screen.session?.visitor == visitor { @apply(:leave(kiosk, visitor)) }
@@ -519,6 +546,25 @@ fn Gallery.apply(edit self, action: Action) {
     }
   }
 
+  // A screen gets stuck just when its visitor leaves while it's down.
+  claim if action is :leave(kiosk, visitor) { @has_let_go(kiosk, visitor) }
+  claim every kiosk, is_stuck in @is_stuck {
+    if is_stuck and not (old @is_stuck)[kiosk] {
+      action is :leave(place, visitor)
+        and place == kiosk
+        and not @is_up[kiosk]
+        and @nodes[kiosk].screen.session?.visitor == visitor
+    }
+  }
+
+  claim if action is :reset(kiosk) {
+    // A working kiosk isn't held for someone who has gone, and its stuck screen is free.
+    (if @is_up[kiosk] and (old @is_stuck)[kiosk] { @nodes[kiosk].screen.session is none })
+      // No walker or queue is touched, and no kiosk goes down.
+      and identical(@crowd, old @crowd)
+      and @is_up == old @is_up
+  }
+
   claim if @log.last()?.what is some(:ignored(ignored)) { @has_nothing_to_act_on(ignored) }
 
   has_effect = match action {
@@ -558,6 +604,8 @@ fn Gallery.apply(edit self, action: Action) {
 
 // Returns whether that ended a session.
 fn Gallery.leave(edit self, kiosk: KioskId, visitor: Str) -> Bool {
+  claim @keeps_sessions(old self, [:leave(kiosk, visitor)], []) and @upcoming == old @upcoming
+
   if @nodes[kiosk].screen.session?.visitor != visitor { return false }
   @is_stuck[kiosk] = not @is_up[kiosk]
   @is_up[kiosk] and @nodes[kiosk].leave(visitor)
@@ -565,6 +613,8 @@ fn Gallery.leave(edit self, kiosk: KioskId, visitor: Str) -> Bool {
 
 // Someone who's still at the screen keeps their session.
 fn Gallery.reset(edit self, kiosk: KioskId) {
+  claim @keeps_sessions(old self, [:reset(kiosk)], []) and @upcoming == old @upcoming
+
   if not @is_up[kiosk] or not @is_stuck[kiosk] { return @record(:ignored(:reset(kiosk))) }
 
   visitor = @nodes[kiosk].screen.session?.visitor else panic("a stuck screen has a session")
