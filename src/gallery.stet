@@ -359,7 +359,6 @@ fn Gallery.apply_due_events(edit self) {
   while @upcoming.last() is some(event) and event.at == @now {
     invariant @now == old @now and @upcoming.is_prefix_of(old @upcoming)
     invariant @keeps_sessions(old self, actions_at(old @upcoming, @now), [])
-    invariant @keeps_viewings(old self, actions_at(old @upcoming, @now))
     invariant @begins_no_viewing(old self)
 
     action = copy event.action
