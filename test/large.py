@@ -289,3 +289,15 @@ started = os.times().children_user
 output = run(harbor, walks(harbor, 2000, 0), "-q")
 assert "Of 2000 who finished, 0 missed" in output and "Missed" not in output
 assert os.times().children_user - started < 20
+
+# An attendant who resets every kiosk each ten seconds frees just the screens that outages left
+# stuck, and every walker still finishes.
+outages = "".join(f"{at} crash quay\n{at + 10} restart quay\n" for at in range(1000, 20000, 1000))
+names = [kiosk["name"] for kiosk in harbor["kiosks"]]
+resets = "".join(f"{at} reset {name}\n" for at in range(0, 20000, 10) for name in names)
+output = run(harbor, walks(harbor, 200, 5) + outages + resets)
+gone = re.findall(r"(\d+)s  \* (\w+) left (\w+), but it's down", output)
+freed = re.findall(r"(\d+)s  \* (\w+) was reset, ending (\w+)'s session", output)
+assert gone and freed == [(str(int(at) + 10), kiosk, name) for at, name, kiosk in gone]
+assert len(printed_walks(harbor, output)) == 200 and "Of 200 who finished" in output
+assert "timed out" not in output
