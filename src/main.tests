@@ -1008,3 +1008,15 @@ test "a visit on a later line than a reset goes ahead of the queue" with scenari
       ]
   })
 }
+
+test "a reset doesn't offer chapters whose prerequisites the kiosk can't vouch for" with scenarios {
+  events = "10 visit quay ann\n20 crash quay\n21 leave quay ann\n"
+    + "60 restart quay\n60 reset quay\n60 visit quay bo"
+  with_tool(() => {
+    expect timeline_of("harbor.json - --until 60", events).last_items(3) == [
+      "60s  * quay was reset, ending ann's session",
+      "60s  quay: now playing nothing",
+      "60s  * bo found quay dark or in use",
+    ]
+  })
+}
