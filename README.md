@@ -127,9 +127,13 @@ simulated, so 20,000 walkers, who queue for 25 days in the harbor, take about 10
   one that they know.
 - Only their kiosk's crash takes a walker away before their showing ends, and their session doesn't
   time out before then. That no `leave` line can name a walker is only tested.
-- A screen's chapters don't change during a session. Only that visitor's leaving or the timeout ends
-  it, and the timeout is the playlist's length, or a walker's showing's, and the idle limit after it
-  began. A running kiosk accepts a `visit` whenever its screen is free and has something on it.
+- A screen's chapters don't change during a session. Only that visitor's leaving, a reset after
+  they've gone or the timeout ends it, and the timeout is the playlist's length, or a walker's
+  showing's, and the idle limit after it began. A running kiosk accepts a `visit` whenever its
+  screen is free and has something on it.
+- A screen gets stuck just when its visitor leaves while it's down, and stays so until that session
+  ends. A reset frees it if the kiosk is working. No reset changes a walker, a queue or which nodes
+  are up.
 - A chapter is listed as omitted from a route just when the route had it at opening and none of its
   working screens is playing it.
 - Once the kiosks have settled, an omission's reason is that the search gave up just when the plan
@@ -140,7 +144,8 @@ simulated, so 20,000 walkers, who queue for 25 days in the harbor, take about 10
 - When the kiosks count as settled, each working one is playing its part of the layout that it
   adopted, and isn't planning another.
 - When the timeline says that a node was already down or running, that a screen was dark or in use,
-  or that a visitor had no session, that's so.
+  or that a visitor had no session, that's so. When it says that a reset did nothing, the kiosk was
+  down or wasn't stuck.
 
 The proofs say nothing of a run that panics or never ends. They're about the simulation, in which
 the nodes share one clock and a crash never damages a disk.
@@ -163,7 +168,10 @@ the nodes share one clock and a crash never damages a disk.
   the reasons for holding chapters back are compared with trying every set of chapters. With no
   fault or loss and the default timing, each walker watches their route's whole story, once and in
   order.
-- When walkers arrive, queue and leave, against a plain model, through random faults and visitors.
+- When walkers arrive, queue and leave, against a plain model, through random faults, visitors and
+  resets. That includes the next walker's having their turn in the second of a reset.
+- That a run goes on after a reset exactly as it would if the visitor had left then, and that one
+  that does nothing changes nothing.
 - The other reasons that are given for an omission, the order of a kiosk's obstacles, and which
   route and chapter they name.
 - Reading the files and options, and printing the report.
