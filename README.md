@@ -98,59 +98,72 @@ simulated, so 20,000 walkers, who queue for 25 days in the harbor, take about 10
 
 ## What's proved, and what's tested
 **Proved,** for any museum, script and pattern of lost, late or repeated messages
+
+Layouts
 - No layout can exist in which a route reaches a chapter before its prerequisites or meets its own
   chapters out of order, or in which a kiosk lacks the time or equipment for its chapters. The
   planner's search isn't proved: these rules are checked on every plan, and what's proved is that
-  the check is exact and can't be skipped.
+  the check is exact and can't be skipped. While kiosks are switching or the network is split, the
+  screens follow different layouts, so a route's order can break.
 - A plan puts nothing on a kiosk that it takes to be down, and uses no chapter whose content it
-  takes to be out of reach. So each prerequisite is on a kiosk that it takes to be working. A kiosk
-  takes another to be down just when it has been silent for longer than the limit.
+  takes to be out of reach. A kiosk takes another to be down just when it has had no news of it for
+  longer than `--silence`.
 - No copy of a chapter in a plan could play at a nearer working kiosk, with everything else left
   where it is, without breaking a rule or costing a route one of its own chapters. The last pass
   that sees to this never does either. Counting the stops between two kiosks is only tested.
+
+Screens
 - A screen plays its chapters in story order. It never holds more than its allowed seconds, or a
   chapter whose equipment or content it lacks, even partway through a reshuffle. A kiosk adopts a
-  layout only with its part's content.
-- A kiosk never breaks a promise, whatever messages arrive and even across a restart. Every promise
-  that a kiosk has heard, or that's in the network, has run out or is being kept by the screen that
-  it's about. No running promise outlasts those for its chapter's prerequisites.
-- So a new visitor is never offered a chapter without its prerequisites. At the end of each second
-  on every free, working screen, and whenever a session begins, each prerequisite is earlier on that
-  screen or at an earlier stop of every route that reaches it. That stop is working, or crashed less
-  than a promise's length ago. That length is at most `--silence`, plus a quarter of it (rounded up)
-  or `--delay`, whichever is longer, for each kiosk. This stops at what the screens show at one
-  moment, and doesn't follow a visitor from one `visit` to the next.
-- A walker is never shown a chapter in full before they've watched each prerequisite or its recap.
-  A chapter or recap counts as watched only if it had time to finish before they left.
-- A showing is in story order and fits its kiosk's seconds, and all but its recaps are on that
-  screen. It has no chapter that the walker has watched in full or that's too late, and no recap of
-  one that they know.
-- Only their kiosk's crash takes a walker away before their showing ends, and their session doesn't
-  time out before then. That no `leave` line can name a walker is only tested.
-- A screen's chapters don't change during a session. Only that visitor's leaving, a reset after
-  they've gone or the timeout ends it, and the timeout is the playlist's length, or a walker's
-  showing's, and the idle limit after it began. A running kiosk accepts a `visit` whenever its
-  screen is free and has something on it.
+  layout only once it has the content for its part.
+- A kiosk that has promised to keep playing a chapter never takes it off early, even across a
+  restart. No kiosk hears of a promise that wasn't made, or promises a chapter for longer than its
+  prerequisites are promised.
+- So except just after a crash, a new visitor is never offered a chapter without its prerequisites.
+  Each is earlier on that screen, or at an earlier stop of every route that reaches it. That's about
+  the screens at one moment, and doesn't follow a visitor from one `visit` to the next.
+- A dead screen's chapters go on counting as prerequisites only until its promises run out. That's
+  at most `--silence`, plus an allowance for each kiosk: a quarter of `--silence` (rounded up), or
+  `--delay` if that's longer.
+
+Sessions
+- A working kiosk accepts a `visit` whenever its screen is free and has something on it. The
+  screen's chapters don't change during the session.
+- Only the visitor's leaving, a reset after they've gone or the timeout ends a session. For a
+  `visit`, the timeout is set to the playlist's length plus `--idle`.
 - A screen gets stuck just when its visitor leaves while it's down, and stays so until that session
   ends. A reset frees it if the kiosk is working. No reset changes a walker, a queue or which nodes
   are up.
+
+Walkers
+- A walker is never shown a chapter in full before they've watched each prerequisite or its recap.
+  A chapter or recap counts as watched only if it had time to finish before they left.
+- A showing is in story order and fits its kiosk's seconds, and all but its recaps are on that
+  screen.
+- Given the list of what a walker has watched, their showing has no chapter that they've watched in
+  full or that's too late, and no recap of one that they know. That the list is complete is only
+  tested.
+- Only their kiosk's crash takes a walker away before their showing ends, and their session doesn't
+  time out before then. That no `leave` line can name a walker is only tested.
+
+The report
 - A chapter is listed as omitted from a route just when the route had it at opening and none of its
   working screens is playing it.
 - Once the kiosks have settled, an omission's reason is that the search gave up just when the plan
   of a working kiosk on that route records that it did.
-- Each obstacle that's found for a chapter at a kiosk is real, and no missing equipment or lack of
-  time is left out. If those are all that's found, a copy there would break no route's prerequisites
-  or order. Choosing the layout to judge this in, and putting it into words, are only tested.
+- When a kiosk's line names equipment, time, a prerequisite or order, that obstacle is real, and no
+  missing equipment or lack of time is left out. If it names only equipment and time, a copy there
+  would break no route's prerequisites or order. Choosing the layout to judge this in, and putting
+  it into words, are only tested.
 - When the kiosks count as settled, each working one is playing its part of the layout that it
   adopted, and isn't planning another.
-- When the timeline says that a node was already down or running, that a screen was dark or in use,
-  or that a visitor had no session, that's so. When it says that a reset did nothing, the kiosk was
-  down or wasn't stuck.
 
 The proofs say nothing of a run that panics or never ends. They're about the simulation, in which
 the nodes share one clock and a crash never damages a disk.
 
 **Only tested**
+- That things happen when they're due: each line of the script is carried out, a crash sends its
+  walker on, and a session times out. The proofs say what an event does if it happens.
 - That the screens play anything at all after a fault, since dark ones would meet most of the rules
   above. After random crashes, cuts, loss and visitors in museums of up to 14 kiosks, the kiosks
   settle on the plan for those that really work. In smaller ones, so does each side of a lasting
@@ -172,6 +185,8 @@ the nodes share one clock and a crash never damages a disk.
   resets. That includes the next walker's having their turn in the second of a reset.
 - That a run goes on after a reset exactly as it would if the visitor had left then, and that one
   that does nothing changes nothing.
-- The other reasons that are given for an omission, the order of a kiosk's obstacles, and which
-  route and chapter they name.
-- Reading the files and options, and printing the report.
+- That when the timeline says an event had no effect, as in "already running", "dark or in use" or
+  "did nothing", it really had none.
+- The other reasons that are given for an omission, the other things that a kiosk's line can say,
+  the order of its obstacles, and which route and chapter they name.
+- Reading the files and options, printing the report, and the exit code.
