@@ -84,3 +84,76 @@ another museum is named.
    `25 visit boathouse bob` gets `fleet`, though no working screen has `herring`. Walkers are safe.
 8. **A run can end before a poor network has had any effect.** `0 loss 95` alone ends at 0 with
    "Nothing is omitted" and exit 0. With `--until 600`, six required chapters are dark.
+
+## 2027-01-09, second review, of 572903d
+Two more bugs: a chapter with two homes can go past empty screens, and one reason for an omission
+can be false. The code hasn't changed since the review above, so its bug is still there.
+
+### What I tried
+- 5,000 random museums of 6 to 20 kiosks, with chapters at several kiosks, routes in opposite
+  directions, and other values of `--delay`, `--silence`, `--idle` and `--stride`. After any history
+  of faults, the tour matched that of the remaining crashes alone. It also stayed the same when run
+  for longer, or with huge lengths and importances. No copy was spare.
+- 3,000 more, with endless queues, lasting splits and early stops. No queue held a switch off, and
+  after crashes each kiosk's obstacles matched a separate check.
+- 700 museums with several entrances and two wings, against a scratch build with 30 times the
+  search effort. The tours were the same.
+- For time, lines with up to 100 chapters on a kiosk, half of 100 kiosks down or cut off, a script
+  of 500,000 lines and 100,000 walkers at once. None took over 7 s.
+- The earlier tickets, read against the code, and odd script lines and option values.
+
+### Bug: a chapter with two homes goes past empty screens
+Each of two entrances plays the welcome. Save this as `doors.json`:
+
+    {"kiosks": [{"name": "north", "seconds": 60}, {"name": "n1", "seconds": 60},
+                {"name": "n2", "seconds": 60}, {"name": "n3", "seconds": 60},
+                {"name": "south", "seconds": 60}, {"name": "exit", "seconds": 60}],
+     "routes": [{"name": "long", "stops": ["north", "n1", "n2", "n3", "exit"]},
+                {"name": "short", "stops": ["south", "exit"]}],
+     "chapters": [{"name": "welcome", "seconds": 30, "at": ["north", "south"]}]}
+
+Then run `echo '5 crash north' | tmp/main doors.json - -q`.
+
+The welcome should go to `n1`, one stop from the dead screen, as it does if it's only at `north`.
+The copy at `south` hasn't moved, and `long` never passes it. NOTES.md says that each copy "goes as
+few stops away as it can" (and see rule 7). The ticket in 42bfef9 is about just this harm: visitors
+"pass a blank screen at west, and are welcomed as they leave".
+
+The program sends it four stops, to `exit`, so `short` gets it twice as well:
+
+      Route long
+        north    down
+        n1      0/60s  nothing
+        n2      0/60s  nothing
+        n3      0/60s  nothing
+        exit   30/60s  welcome (from north, south)
+
+It isn't only a tie. If `n1` allows 10 seconds, the welcome still goes to `exit`, and not to `n2`.
+
+### Lesser bug: "No layout has a place for it" when one has
+Save this as `shared.json`:
+
+    {"kiosks": [{"name": "hall", "seconds": 60}, {"name": "door", "seconds": 60},
+                {"name": "east", "seconds": 60}, {"name": "west", "seconds": 60}],
+     "routes": [{"name": "a", "stops": ["hall", "east"]}, {"name": "b", "stops": ["hall", "west"]},
+                {"name": "c", "stops": ["door", "east", "west"]}],
+     "chapters": [{"name": "top", "seconds": 60, "importance": 9, "at": ["door"]},
+                  {"name": "welcome", "seconds": 60, "at": ["hall"]}]}
+
+Then run `printf '5 crash hall\n5 crash door\n' | tmp/main shared.json - -q`.
+
+The tour is right: only one of `a` and `b` can keep the welcome, and the first listed wins. The
+report should say so, since rule 6 promises to tell why each chapter is missing. It says:
+
+      welcome (REQUIRED, importance 0, 60s) from b
+        No layout has a place for it beside the chapters that rank higher.
+
+But with `top` at `east` and `welcome` at `west`, route `b` has it and `top` is kept. The program
+picks that very layout if `b` is listed first, so the curator has a choice and is told there's none.
+
+### For the owner to decide
+9. **A very long timeout can make a run take hours, with nothing printed.** The largest `--idle` is
+   the only way to say that sessions never time out. In the harbor, `0 visit quay bob` and
+   `0 walk sea ann` take 8 s with `--idle 2000000`. With `--idle 4294967295` I stopped the run at
+   30 s, and at that rate it needs about five hours. README.md does say that every second is
+   simulated, and `--until` cuts it short. Should a run end when only a timeout is left to wait for?
