@@ -1020,3 +1020,18 @@ test "a reset doesn't offer chapters whose prerequisites the kiosk can't vouch f
     ]
   })
 }
+
+test "the credits don't make a walker too late for the story" with scenarios {
+  walkers = """
+      ann on sea, 100s to 530s, waited 0s
+        lobby: welcome, founding, credits
+        quay: herring
+        boathouse: fleet; held back shanties (too late)
+        lighthouse: storm
+        exit: rebuilding
+        Missed old-maps, shanties
+      Of 1 who finished, 0 missed a required chapter.
+    """
+  events = "0 cut lobby archive\n100 walk sea ann\n150 heal\n"
+  with_tool(() => expect_walkers(harbor_json, "--until 700", events, walkers))
+}
