@@ -88,6 +88,18 @@ pub fn pick(
     }
   }
 
+  // Only another required chapter can make them too late for a required one.
+  claim every held in result.held_back {
+    if held.reason is :too_late and not museum.chapters[held.chapter].is_optional {
+      any earlier in seen {
+        earlier.chapter > held.chapter
+          and not earlier.is_recap
+          and not museum.chapters[earlier.chapter].is_optional
+          and route.tells(museum.chapters[earlier.chapter])
+      }
+    }
+  }
+
   unwatched = playlist.filter(id => not has_in_full(seen, id))
   offered = unwatched.filter(id => not is_too_late(museum, route, seen, id))
 

@@ -11,6 +11,7 @@ const shanties = 5
 const recipes = 7
 const storm = 8
 const rebuilding = 9
+const credits = 10
 
 fn in_full(site: Museum, id: ChapterId) -> Part {
   Part { chapter: id, is_recap: false, seconds: site.chapters[id].seconds }
@@ -44,6 +45,7 @@ test at_lighthouse {
   [fleet], [recipes]              => "herring 10, fleet 60"
   [recipes], [storm]              => "recipes 40"
   [fleet, shanties], [storm]      => "fleet too late, shanties too late"
+  [fleet, shanties], [credits]    => "herring 10, fleet 60, shanties too late"
 }
 
 // The model below is written from the ticket. It tries every set of chapters to play in full.
@@ -57,7 +59,9 @@ fn Case.watched(self) -> List<ChapterId> {
 
 fn Case.is_late(self, id: ChapterId) -> Bool {
   own = @site.story_of(@site.routes[0])
-  own.has(id) and @watched().any(other => other > id and own.has(other))
+  later = @watched().filter(other => other > id and own.has(other))
+  required = later.filter(other => not @site.chapters[other].is_optional)
+  own.has(id) and not (if @site.chapters[id].is_optional { later } else { required }).is_empty()
 }
 
 // The showing that has just these chapters in full, if the rules allow it.
