@@ -1,10 +1,9 @@
 # Notes
 
 ## Open questions about the spec
-- Should a reset end the session of someone who's still there? The ticket is about a visitor who has
-  gone, and lists only a kiosk that's down and a free screen as unaffected. Ending it would break
-  rules 4 and 12, so for now that reset does nothing. Someone who came by a `visit` line counts as
-  there until their `leave` line, even through a crash and a restart.
+- Should a required chapter's optional prerequisite ever be too late? It can be, like any optional
+  chapter. If it has no recap, the required one is then held back as "needs" it (rule 11), so the
+  credits can still cost a walker a required chapter in that way.
 
 ## What must always hold
 1. On every route, I meet a chapter's prerequisites before I meet the chapter. That holds in every
@@ -31,6 +30,7 @@
     once and in order.
 14. Once a working kiosk has been reset, nobody waits there for a visitor who has gone.
 15. A reset never changes what a walker has already watched, or their place in a queue.
+16. An optional chapter never makes a walker too late for a required one.
 
 ## Other rules
 - Story order is strict: a route meets the chapters that it had at opening in the same order as
@@ -71,6 +71,8 @@
   the playlist's length, or for a walker the showing's, and `--idle` more seconds. It outlasts a
   restart of the kiosk, even if the visitor left while the kiosk was down. Then the screen is stuck
   until the timeout, or a reset once the kiosk is working.
+- Someone who came by a `visit` line is there until their `leave` line, even through a crash and a
+  restart, so until then a reset does nothing.
 - A reset frees a screen just as a `leave` would. So a `visit` on a later line of that second goes
   ahead of the queue, and a screen that has no promises left after its outage is dark for a while.
 - A kiosk that's out of reach counts as down, so each side of a split tells what it can by itself.

@@ -60,7 +60,7 @@ that plays the highest-ranked chapter in full, and then the next. The report end
 
 | Words | Meaning |
 |-|-|
-| `held back X (too late)` | X is one of the route's own chapters, and they've watched a later one of those in full |
+| `held back X (too late)` | X is one of the route's own chapters, and they've watched a later one of those in full. If X is required, only a required one counts |
 | `held back X (needs Y)` | Y is its first prerequisite that's unknown, isn't in the showing and has no recap |
 | `held back X (no time)` | It doesn't fit beside the chapters that rank higher, with the recaps |
 | `cut short` | A crash left some of the showing unplayed |
@@ -141,8 +141,8 @@ Walkers
 - A showing is in story order and fits its kiosk's seconds, and all but its recaps are on that
   screen.
 - Given the list of what a walker has watched, their showing has no chapter that they've watched in
-  full or that's too late, and no recap of one that they know. That the list is complete is only
-  tested.
+  full or that's too late, and no recap of one that they know. An optional chapter never gets a
+  required one held back as too late. That the list is complete is only tested.
 - Only their kiosk's crash takes a walker away before their showing ends, and their session doesn't
   time out before then. That no `leave` line can name a walker is only tested.
 

@@ -77,7 +77,8 @@ pub fn pick(
     }
   }
 
-  // Nor does the walker go back in their route's story.
+  // Nor does the walker go back in their route's story, except past an optional chapter to a
+  // required one.
   claim every part in result.parts {
     every earlier in seen {
       part.is_recap
@@ -85,6 +86,8 @@ pub fn pick(
         or earlier.chapter < part.chapter
         or not route.tells(museum.chapters[part.chapter])
         or not route.tells(museum.chapters[earlier.chapter])
+        or (museum.chapters[earlier.chapter].is_optional
+          and not museum.chapters[part.chapter].is_optional)
     }
   }
 
@@ -120,9 +123,15 @@ pub fn pick(
 }
 
 // The chapter is one of the route's own, and the walker has watched a later one of those in full.
+// An optional one doesn't count against a required one.
 fn is_too_late(museum: Museum, route: Route, seen: [Part], id: ChapterId) -> Bool {
-  route.tells(museum.chapters[id]) and seen.any(part => {
-    part.chapter > id and not part.is_recap and route.tells(museum.chapters[part.chapter])
+  chapter = museum.chapters[id]
+  route.tells(chapter) and seen.any(part => {
+    watched = museum.chapters[part.chapter]
+    part.chapter > id
+      and not part.is_recap
+      and route.tells(watched)
+      and (chapter.is_optional or not watched.is_optional)
   })
 }
 
