@@ -1035,3 +1035,33 @@ test "the credits don't make a walker too late for the story" with scenarios {
   events = "0 cut lobby archive\n100 walk sea ann\n150 heal\n"
   with_tool(() => expect_walkers(harbor_json, "--until 700", events, walkers))
 }
+
+fn first_line_of(options: Str, events: Str) -> Text {
+  run_command("harbor.json - -q {options}".trim(), input: events).stdout.lines()[0]
+}
+
+test "a bad network doesn't get an all-clear" with scenarios {
+  with_tool(() => {
+    for run in [
+      run_command("harbor.json - -q", input: "0 loss 95"),
+      run_command("harbor.json -q --loss 95"),
+    ] {
+      expect run.exit_code == 1 and run.stdout.contains("(REQUIRED, ")
+    }
+  })
+}
+
+test "a run gives lost messages ten silence limits to tell, or an hour at most" with scenarios {
+  with_tool(() => {
+    opening = run_command("harbor.json").stdout
+    expect run_command("harbor.json - -q", input: "7 loss 10\n")
+      == CommandResult { stdout: opening.replace("Tour at 0s", "Tour at 127s") }
+    expect run_command("harbor.json - -q --loss 10", input: "30 loss 0\n")
+      == CommandResult { stdout: opening.replace("Tour at 0s", "Tour at 30s") }
+    expect first_line_of("--loss 1 --delay 3", "") == "Tour at 180s"
+    expect first_line_of("--loss 10", "50 loss 10\n60 heal") == "Tour at 170s"
+    expect first_line_of("--loss 10", "200 heal") == "Tour at 200s"
+    expect first_line_of("--silence 4294967295", "7 loss 99") == "Tour at 3607s"
+    expect first_line_of("--loss 10 --until 5", "") == "Tour at 5s"
+  })
+}
