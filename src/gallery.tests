@@ -1,6 +1,6 @@
 import random
 import ./museum { Chapter, Kiosk, Route }
-import ./network { Delay }
+import ./network { Delay, Percent }
 import ./samples { harbor_after, random_events }
 
 const without_quay: List<Playlist> = [[0, 2], [], [3, 4], [3, 6], [7, 8], [9, 10]]
@@ -282,4 +282,42 @@ test "a dead screen's chapters count as prerequisites for 24 seconds at most" {
   while gallery.now < 5 + 23 { gallery.step() }
   playing = gallery.playlists().flat_map(playlist => playlist)
   expect playing.all(id => gallery.museum.chapters[id].prerequisites.is_empty())
+}
+
+test "a run ends only once any loss has had time to tell, and the kiosks have settled" (seed: u32) {
+  var rng = random.new(seed)
+  count = rng.between(1, 4)
+  opening = layout.opening(samples.random_museum(edit rng, count, 2 * count))
+  shares: List<Percent> = [0, 1, 30, 90, 99, 100]
+  var loss = shares[rng.below(shares.size)], set_at = 0
+  network = Network(count + 1, seed, loss, max_delay: 2)
+  var events = List<Event>(), at = 0
+  for number in 0..rng.below(5) {
+    at += rng.below(2) * rng.below(100)
+    action: Action = match rng.below(4) {
+      0 => :crash(rng.below(count + 1))
+      1 => :walk(0, "w{number}")
+      else => :loss(shares[rng.below(shares.size)])
+    }
+
+    if action is :loss(share) { (loss, set_at) = (share, at) }
+    events.push(Event { at, action })
+  }
+
+  silence = rng.between(1, 20)
+  patience = 150
+  var gallery = Gallery(opening, Timing { silence, max_delay: 2, idle_limit: 0 }, network, events)
+  var stepped = copy gallery
+  gallery.run_until_settled(patience)
+
+  while stepped.now < at or not stepped.crowd.has_finished() { stepped.step() }
+  if 1 <= loss <= 99 {
+    while stepped.now - set_at < 10 * silence and stepped.now - set_at < patience { stepped.step() }
+  }
+
+  for _ in 0..patience {
+    if not stepped.is_settled() { stepped.step() }
+  }
+
+  expect gallery.now == stepped.now
 }
