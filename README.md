@@ -10,10 +10,15 @@ tour, explains each chapter that it had to omit, and follows visitors as they wa
     echo '5 crash lighthouse' | tmp/main examples/harbor.json - --loss 50 --seed 7
     printf '0 walk sea ann\n100 crash quay\n' | tmp/main examples/harbor.json - -q --stride 100
 
-[examples/bad-day.out](examples/bad-day.out) is what the first run prints. A run goes on until the
-script and the walkers have finished, and then until the kiosks settle or an hour passes, or else to
-`--until`. `--help` lists the options. It exits with 0, or 1 if the tour lacks a required chapter,
-2 for bad input and 3 for lost output.
+[examples/bad-day.out](examples/bad-day.out) is what the first run prints. `--help` lists the
+options. It exits with 0, or 1 if the tour lacks a required chapter, 2 for bad input and 3 for lost
+output.
+
+A run goes on to `--until`, or else until the script and the walkers have finished. If 1% to 99% of
+messages are then being lost, it goes on to at least ten times `--silence` after that share was last
+set, or an hour after if that's sooner. `--loss` sets it at second 0. Then it goes on until the
+kiosks settle or an hour passes. A later blackout can still be missed, so try a lossy network with a
+long `--until` too.
 
 ## The museum
 A JSON file such as [examples/harbor.json](examples/harbor.json), with three lists:
@@ -185,6 +190,7 @@ the nodes share one clock and a crash never damages a disk.
   resets. That includes the next walker's having their turn in the second of a reset.
 - That a run goes on after a reset exactly as it would if the visitor had left then, and that one
   that does nothing changes nothing.
+- When a run ends, against one that's stepped by hand, for drawn losses and silence limits.
 - That when the timeline says an event had no effect, as in "already running", "dark or in use" or
   "did nothing", it really had none.
 - The other reasons that are given for an omission, the other things that a kiosk's line can say,

@@ -21,7 +21,7 @@ Timeline
   74s  lighthouse: now playing recipes, storm
   77s  exit: now playing rebuilding, credits
 
-Tour at 77s
+Tour at 120s
   Route sea
     lobby       100/120s  welcome, founding (from quay)
     quay            down

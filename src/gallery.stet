@@ -5,7 +5,7 @@ import ./crowd { Crowd }
 import ./layout { Layout, Playlist }
 import ./museum { ChapterId, KioskId, Museum, ids_below }
 import ./network { Network }
-import ./node { Node, Timing }
+import ./node { Node, Silence, Timing }
 import ./planner { Plan, Situation }
 import ./promise { Board, Time, adds_up, is_backed, is_truthful, opening_adds_up, still_adds_up }
 import ./protocol { Envelope, NodeId, archive_id }
@@ -36,6 +36,7 @@ pub type Gallery {
   // can't tell, but an attendant can.
   is_stuck: List<Bool>,
   network: Network,
+  silence: Silence,
   // The events that are still to come, with the next one last.
   upcoming: List<Event>,
   // Every kiosk would work out the same plan for a situation, so the simulator does that once.
@@ -251,6 +252,7 @@ pub fn Gallery.new(
     crowd: Crowd(opening.museum, stride),
     is_stuck: List.filled(opening.museum.kiosks.size, false),
     network,
+    silence: timing.silence,
     upcoming: events.reversed(),
     plans: Map.of_pairs([(Situation {}, Frozen.of(planner.opening_plan(opening)))]),
   }
@@ -268,10 +270,20 @@ pub fn Gallery.step(edit self) {
   @run_second()
 }
 
-// Runs until the script and the walkers have finished, and then until the kiosks settle or
-// `patience` more seconds pass.
+// Kiosks that have settled can still be upset by a lossy network, so it gets this many silence
+// limits to show its effect.
+const silences_to_try_loss = 10
+
+// Runs until the script and the walkers have finished, any loss has been tried, and then until the
+// kiosks settle. Neither of the last two is given more than `patience` seconds.
 pub fn Gallery.run_until_settled(edit self, patience: Time) {
   while not @upcoming.is_empty() or not @crowd.has_finished() { @step() }
+  if @network.is_lossy() {
+    set_at = @log.last_where(entry => entry.what is :scripted(:loss(_)))?.at else 0
+    tried_at = set_at + min(silences_to_try_loss * @silence, patience)
+    while @now < tried_at { @step() }
+  }
+
   deadline = @now + patience
   while @now < deadline and not @is_settled() { @step() }
 }

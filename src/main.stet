@@ -30,7 +30,7 @@ Options is cli.Cli {
   museum as "MUSEUM", script as "SCRIPT", quiet as "-q --quiet"
 }
 
-// How long the kiosks get to settle after the script's last event.
+// The longest that a run waits for loss to show its effect, and then for the kiosks to settle.
 const patience = 3600
 
 fn read_opening(file: cli.File) -> Layout {

@@ -65,6 +65,9 @@ pub fn Network.connects(self, from: NodeId, to: NodeId) -> Bool {
   from == to or (@islands[from] == @islands[to] and @loss < 100)
 }
 
+// Whether some messages are lost, but not all.
+pub fn Network.is_lossy(self) -> Bool { 0 < @loss < 100 }
+
 pub fn Network.set_loss(edit self, loss: Percent) { @loss = loss }
 
 // Leaves these nodes able to talk only to each other.
