@@ -1065,3 +1065,45 @@ test "a run gives lost messages ten silence limits to tell, or an hour at most" 
     expect first_line_of("--loss 10 --until 5", "") == "Tour at 5s"
   })
 }
+
+// Routes a and b can't both keep the welcome once the hall and the door are down.
+const shared_hall_json = `{"kiosks": [{"name": "hall", "seconds": 60},`
+  + `  {"name": "door", "seconds": 60, "has": ["sound"]},`
+  + `  {"name": "east", "seconds": 60, "has": ["sound"]}, {"name": "west", "seconds": 60}],`
+  + `"routes": [{"name": "a", "stops": ["hall", "east"]}, {"name": "b", "stops": ["hall", "west"]},`
+  + `  {"name": "c", "stops": ["door", "east", "west"]}],`
+  + `"chapters": [{"name": "top", "seconds": 60, "importance": 9, "at": ["door"], "needs": []},`
+  + `  {"name": "welcome", "seconds": 60, "at": ["hall"]}]}`
+
+test "a route that lost a chapter to one that's listed earlier is told so" with scenarios {
+  ending = ", while routes listed earlier keep it."
+  omitted = """
+      welcome (REQUIRED, importance 0, 60s) from b
+        No layout has a place for it beside the chapters that rank higher{ending}
+        - hall: down
+        - west: too full
+    """
+  with_tool(() => expect_omitted(shared_hall_json, "5 crash hall\n5 crash door\n", 1, omitted))
+}
+
+test "so it is in a split network" with scenarios {
+  ending = ", while routes listed earlier keep it."
+  omitted = """
+      welcome (REQUIRED, importance 0, 60s) from b
+        The network is split, and no group of kiosks can fit it in by itself{ending}
+        - hall: down
+        - west: too full
+    """
+  with_tool(() => expect_omitted(shared_hall_json, "5 crash hall\n5 cut door\n", 1, omitted))
+}
+
+test "a route isn't told that of one that's listed later" with scenarios {
+  museum_json = shared_hall_json.replace(`"needs": []`, `"needs": ["sound"]`)
+  omitted = """
+      welcome (REQUIRED, importance 0, 60s) from a
+        No layout has a place for it beside the chapters that rank higher.
+        - hall: down
+        - east: too full
+    """
+  with_tool(() => expect_omitted(museum_json, "5 crash hall\n5 crash door\n", 1, omitted))
+}
