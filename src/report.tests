@@ -125,3 +125,86 @@ test "a kiosk's line names just what a walk along each route finds" (seed: u32) 
     expect text == modeled_line(gallery.museum.value, playlists, kiosk, id)
   }
 }
+
+const door_count = 2
+const room_count = 3
+
+// The chapters begin at the doors, which have died. One route from the first door passes most of
+// the small rooms, and the routes from the other door pass one or two, so they compete for them.
+fn after_doors_die(edit rng: random.Rng) -> Gallery {
+  kiosks = List.filled_by(door_count + room_count, id => museum.Kiosk {
+    name: "k{id}",
+    seconds: if id < door_count { 90 } else { 10 * rng.between(3, 4) },
+  })
+
+  rooms = museum.ids_below(kiosks.size)[door_count..]
+  routes = List.filled_by(rng.between(3, 5), id => Route {
+    name: "r{id}",
+    stops: [Size(min(id, 1))] + rng.sample(rooms, rng.between(1, 2) + Int(id == 0)).sorted(),
+  })
+
+  chapters = List.filled_by(3, id => museum.Chapter {
+    name: "c{id}",
+    seconds: 10 * rng.between(2, 3),
+    importance: rng.below(3),
+    is_optional: rng.chance(0.3),
+    homes: [rng.below(door_count)],
+  })
+
+  opening = layout.opening(Frozen.of(Museum { kiosks, routes, chapters }))
+  events = List.filled_by(door_count, door => Event { at: 0, action: :crash(door) })
+  timing = Timing { silence: 8, max_delay: 1, idle_limit: 0 }
+  var gallery = Gallery(opening, timing, Network(kiosks.size + 1, 1, 0, 1), events)
+  gallery.run_until_settled(200)
+  gallery
+}
+
+fn layouts_of_rooms(site: Frozen<Museum>) -> List<List<Playlist>> {
+  var all: List<List<Playlist>> = [List.filled(site.kiosks.size, Playlist())]
+  for room in door_count..site.kiosks.size {
+    for id in 0..site.chapters.size {
+      all.append(all.map(playlists => with_copy(playlists, room, id)))
+    }
+  }
+
+  all.filter(playlists => {
+    _ = layout.Layout(site, playlists) catch _ { return false }
+    true
+  })
+}
+
+fn has_own(site: Museum, playlists: [Playlist], route: Size, id: ChapterId) -> Bool {
+  stops = site.routes[route].stops
+  site.chapters[id].homes.any(home => stops.has(home)) and walk(playlists, stops).has(id)
+}
+
+test "when the report says that no layout has a place, that's true as it's worded" (seed: u32) {
+  var rng = random.new(seed)
+  gallery = after_doors_die(edit rng)
+  site = gallery.museum.value
+  tour = gallery.playlists()
+  layouts = layouts_of_rooms(gallery.museum)
+  routes = museum.ids_below(site.routes.size)
+  ranked = museum.ids_below(site.chapters.size).sorted_by(id => {
+    (site.chapters[id].is_optional, -site.chapters[id].importance)
+  })
+
+  for entry in omission.find_all(gallery) {
+    sentence = omissions(gallery, [entry]).lines()[2].trim()
+    if not sentence.starts_with("No layout") { continue }
+    higher = ranked[..ranked.find(entry.chapter) else panic("every chapter has a rank")]
+    for route in entry.routes {
+      rivals = routes[..route].filter(other => has_own(site, tour, other, entry.chapter))
+      is_qualified = sentence.ends_with(", while routes listed earlier keep it.")
+      expect not layouts.any(other => {
+        has_own(site, other, route, entry.chapter)
+          and higher.all(id => {
+            routes.all(at => has_own(site, other, at, id) or not has_own(site, tour, at, id))
+          })
+          and (not is_qualified or rivals.all(at => has_own(site, other, at, entry.chapter)))
+      })
+
+      expect is_qualified == not rivals.is_empty()
+    }
+  }
+}
