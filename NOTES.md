@@ -31,6 +31,7 @@
 14. Once a working kiosk has been reset, nobody waits there for a visitor who has gone.
 15. A reset never changes what a walker has already watched, or their place in a queue.
 16. An optional chapter never makes a walker too late for a required one.
+17. When I'm told that no layout has a place for a chapter, that's true as it's worded.
 
 ## Other rules
 - Story order is strict: a route meets the chapters that it had at opening in the same order as

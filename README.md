@@ -72,6 +72,10 @@ that plays the highest-ranked chapter in full, and then the next. The report end
 | `Missed` | The route's own chapters that they finished without knowing |
 
 ## The omissions
+If a chapter can be kept on only some of its routes, those listed first win. So where an earlier
+route had it at opening and still meets it, "No layout has a place for it" and "The network is
+split" end with "while routes listed earlier keep it". Listing the routes in another order may help.
+
 Under an omitted chapter, each kiosk's line gives all that's in the way there, and kiosks with the
 same text share a line:
 
@@ -193,6 +197,7 @@ the nodes share one clock and a crash never damages a disk.
 - When a run ends, against one that's stepped by hand, for drawn losses and silence limits.
 - That when the timeline says an event had no effect, as in "already running", "dark or in use" or
   "did nothing", it really had none.
+- That "No layout has a place for it" is true as it's worded, by trying all layouts of small museums.
 - The other reasons that are given for an omission, the other things that a kiosk's line can say,
   the order of its obstacles, and which route and chapter they name.
 - Reading the files and options, printing the report, and the exit code.

@@ -13,8 +13,10 @@ pub type Reason =
   | no_content
   | unsettled
   | search_gave_up
-  | out_of_touch  // Groups of kiosks planned separately, and none could fit it in.
-  | outranked     // No layout has it as well as the chapters that rank above it.
+  // Groups of kiosks planned separately, and none could fit it in.
+  | out_of_touch(earlier_route_keeps_it: Bool)
+  // No layout has it as well as the chapters that rank above it, and its place on earlier routes.
+  | outranked(earlier_route_keeps_it: Bool)
 
 // Why one kiosk isn't playing a chapter.
 pub type Obstacle =
@@ -141,11 +143,16 @@ fn reason_for(gallery: Gallery, wish: Wish) -> Reason {
 
   if not gallery.is_settled() { return :unsettled }
   if plans.all(plan => plan.situation.unavailable.has(wish.chapter)) { return :no_content }
+
+  earlier_route_keeps_it = gallery.museum.routes[..wish.route].any(earlier => {
+    earlier.tells(chapter) and is_on_route(playlists, earlier, wish.chapter)
+  })
+
   if plans.any(plan => plan.situation.down.any(kiosk => gallery.is_up[kiosk])) {
-    return :out_of_touch
+    return :out_of_touch(earlier_route_keeps_it)
   }
 
-  :outranked
+  :outranked(earlier_route_keeps_it)
 }
 
 // What's in the way at each kiosk on the routes that lost the chapter.

@@ -15,8 +15,8 @@ test "a chapter that's crowded out says what's in the way at each kiosk" {
   gallery = harbor_after("0 crash quay")
   omissions = find_all(gallery)
   expect omissions == [
-    Omission { chapter: 1, routes: [0, 1], reason: :outranked },
-    Omission { chapter: 5, routes: [0], reason: :outranked },
+    Omission { chapter: 1, routes: [0, 1], reason: :outranked(false) },
+    Omission { chapter: 5, routes: [0], reason: :outranked(false) },
   ]
   expect obstacles(gallery, omissions[1]) == [
     (0, :would_break([:lacks(0, 5, "sound"), :overfull(0), :prerequisite_missing("sea", 5, 4)])),
@@ -37,7 +37,7 @@ test "missing content is named as the cause" {
 }
 
 test "a split network is named as the cause" {
-  expect reasons_after("0 cut lighthouse exit archive").has((8, :out_of_touch))
+  expect reasons_after("0 cut lighthouse exit archive").has((8, :out_of_touch(false)))
 }
 
 test "a run that stops early says that the kiosks haven't settled" {

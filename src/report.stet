@@ -181,9 +181,15 @@ fn describe_reason(museum: Museum, reason: Reason) -> Text {
     :no_content => "The archive is out of reach, and no kiosk in reach has its content."
     :unsettled => "The kiosks are still rearranging."
     :search_gave_up => "The search for a place gave up, so there may be one."
-    :out_of_touch => "The network is split, and no group of kiosks can fit it in by itself."
-    :outranked => "No layout has a place for it beside the chapters that rank higher."
+    :out_of_touch(is_kept) =>
+      "The network is split, and no group of kiosks can fit it in by itself{ending(is_kept)}"
+    :outranked(is_kept) =>
+      "No layout has a place for it beside the chapters that rank higher{ending(is_kept)}"
   }
+}
+
+fn ending(earlier_route_keeps_it: Bool) -> Str {
+  if earlier_route_keeps_it { ", while routes listed earlier keep it." } else { "." }
 }
 
 fn describe_obstacle(museum: Museum, id: ChapterId, obstacle: Obstacle) -> Text {
