@@ -1107,3 +1107,48 @@ test "a route isn't told that of one that's listed later" with scenarios {
     """
   with_tool(() => expect_omitted(museum_json, "5 crash hall\n5 crash door\n", 1, omitted))
 }
+
+test "a chapter with two homes goes to the screen after the one that died" with scenarios {
+  museum_json = `{"kiosks": [{"name": "north", "seconds": 60}, {"name": "n1", "seconds": 60},`
+    + `  {"name": "n2", "seconds": 60}, {"name": "n3", "seconds": 60},`
+    + `  {"name": "south", "seconds": 60}, {"name": "exit", "seconds": 60}],`
+    + `"routes": [{"name": "long", "stops": ["north", "n1", "n2", "n3", "exit"]},`
+    + `  {"name": "short", "stops": ["south", "exit"]}],`
+    + `"chapters": [{"name": "welcome", "seconds": 30, "at": ["north", "south"]}]}`
+
+  tour = """
+      Route long
+        north    down
+        n1     30/60s  welcome (from north, south)
+        n2      0/60s  nothing
+        n3      0/60s  nothing
+        exit    0/60s  nothing
+      Route short
+        south  30/60s  welcome
+        exit    0/60s  nothing
+    """
+  with_tool(() => expect_tour(museum_json, "5 crash north\n", tour))
+}
+
+test "it also stays near a home that gave it up for another chapter" with scenarios {
+  museum_json = `{"kiosks": [{"name": "door", "seconds": 60}, {"name": "north", "seconds": 60},`
+    + `  {"name": "n1", "seconds": 10}, {"name": "n2", "seconds": 60},`
+    + `  {"name": "south", "seconds": 60}, {"name": "exit", "seconds": 60}],`
+    + `"routes": [{"name": "long", "stops": ["door", "north", "n1", "n2", "exit"]},`
+    + `  {"name": "short", "stops": ["south", "exit"]}],`
+    + `"chapters": [{"name": "safety", "seconds": 60, "at": ["door"]},`
+    + `  {"name": "welcome", "seconds": 30, "at": ["north", "south"]}]}`
+
+  tour = """
+      Route long
+        door     down
+        north  60/60s  safety (from door)
+        n1      0/10s  nothing
+        n2     30/60s  welcome (from north, south)
+        exit    0/60s  nothing
+      Route short
+        south  30/60s  welcome
+        exit    0/60s  nothing
+    """
+  with_tool(() => expect_tour(museum_json, "5 crash door\n", tour))
+}
