@@ -266,16 +266,19 @@ fn stays(museum: Museum, playlists: [Playlist]) -> List<Bool> {
   })
 }
 
-// How many stops the kiosk is from one of the chapter's homes. A kiosk that shares no route with a
-// home is the farthest of all.
-fn stops_from_home(museum: Museum, id: ChapterId, kiosk: KioskId) -> Int {
+// How many stops the kiosk is from the nearest home that has lost the chapter, along a route that
+// passes both. Failing that it's from any home, and failing that it's the farthest of all.
+fn stops_from_home(museum: Museum, playlists: [Playlist], id: ChapterId, kiosk: KioskId) -> Int {
   homes = museum.chapters[id].homes
   if homes.has(kiosk) { return 0 }
   walks = museum.routes.flat_map(route => {
-    homes.filter_map(home => ((try route.stops.find(home)) - (try route.stops.find(kiosk))).abs())
+    homes.filter_map(home => {
+      stops = ((try route.stops.find(home)) - (try route.stops.find(kiosk))).abs()
+      (playlists[home].has(id), stops)
+    })
   })
 
-  walks.min() else 1000
+  walks.min()?.1 else 1000
 }
 
 fn copies(playlists: [Playlist], id: ChapterId) -> List<KioskId> {
@@ -284,7 +287,7 @@ fn copies(playlists: [Playlist], id: ChapterId) -> List<KioskId> {
 
 // How far each moved copy of the chapter is, with the farthest first.
 fn distances(museum: Museum, playlists: [Playlist], id: ChapterId) -> List<Int> {
-  found = copies(playlists, id).map(kiosk => stops_from_home(museum, id, kiosk))
+  found = copies(playlists, id).map(kiosk => stops_from_home(museum, playlists, id, kiosk))
   found.filter(distance => distance > 0).sorted().reversed()
 }
 
@@ -299,8 +302,9 @@ fn expect_no_copy_too_far(museum: Museum, situation: Situation, playlists: [Play
   kept = score(museum, playlists)
   for kiosk, playlist in playlists {
     for id in playlist {
+      distance = stops_from_home(museum, playlists, id, kiosk)
       for nearer in ids_below(playlists.size).filter(other => not situation.down.has(other)) {
-        if stops_from_home(museum, id, nearer) >= stops_from_home(museum, id, kiosk) { continue }
+        if stops_from_home(museum, playlists, id, nearer) >= distance { continue }
         var moved = copy playlists
         moved[kiosk].retain(other => other != id)
         moved[nearer].push_unique(id)
@@ -315,7 +319,8 @@ fn expect_no_copy_too_far(museum: Museum, situation: Situation, playlists: [Play
 
 // How many copies of the chapter are this far from home, and how many times a route passes one.
 fn moves_of(museum: Museum, playlists: [Playlist], id: ChapterId, distance: Int) -> (Int, Int) {
-  kiosks = copies(playlists, id).filter(kiosk => stops_from_home(museum, id, kiosk) == distance)
+  kiosks =
+    copies(playlists, id).filter(kiosk => stops_from_home(museum, playlists, id, kiosk) == distance)
   (kiosks.size, museum.routes.sum(route => route.stops.count(stop => kiosks.has(stop))))
 }
 
@@ -394,9 +399,25 @@ test "that holds where the dead kiosk leads to branches of different lengths" (s
   expect_least_disruption(samples.forked_museum(edit rng, 7, 3), Situation { down: [0] })
 }
 
+test "that holds where a chapter has a home behind each of several doors" (seed: u32) {
+  var rng = random.new(seed)
+  museum = samples.museum_with_doors(edit rng, 7, 3)
+  expect_least_disruption(museum, Situation {
+    down: rng.sample(ids_below(2), rng.between(1, 2)).sorted(),
+  })
+}
+
+fn larger_museums(edit rng: random.Rng) -> List<Frozen<Museum>> {
+  [
+    samples.forked_museum(edit rng, 12, 6),
+    samples.random_museum(edit rng, 10, 12),
+    samples.museum_with_doors(edit rng, 12, 6),
+  ]
+}
+
 test "in larger museums, no copy could simply be moved nearer" (seed: u32) {
   var rng = random.new(seed)
-  for museum in [samples.forked_museum(edit rng, 12, 6), samples.random_museum(edit rng, 10, 12)] {
+  for museum in larger_museums(edit rng) {
     situation = Situation { down: if rng.chance(0.5) { [0] } else { [0, rng.between(1, 9)] } }
     expect_no_copy_too_far(museum.value, situation, plan(museum, situation).layout.playlists)
   }
@@ -404,7 +425,7 @@ test "in larger museums, no copy could simply be moved nearer" (seed: u32) {
 
 test "no copy could simply be moved nearer, even after a search that gives up" (seed: u32) {
   var rng = random.new(seed)
-  for museum in [samples.forked_museum(edit rng, 12, 6), samples.random_museum(edit rng, 10, 12)] {
+  for museum in larger_museums(edit rng) {
     situation = Situation { down: if rng.chance(0.5) { [0] } else { [0, rng.between(1, 9)] } }
     chosen = plan(museum, situation, max_dead_ends: rng.below(3))
     expect follows_the_spec(museum.value, chosen.layout.playlists)

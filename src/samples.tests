@@ -114,6 +114,39 @@ pub fn forked_museum(
   Frozen.of(Museum { kiosks, routes, chapters })
 }
 
+// Kiosks 0 and 1 are doors, each with its own corridor to a roomy exit. The story is told in the
+// first two rooms, and most chapters are on both routes.
+pub fn museum_with_doors(
+  edit rng: random.Rng,
+  kiosk_count: Size,
+  chapter_count: Size,
+) -> Frozen<Museum> {
+  var routes = List.filled_by(2, door => Route { name: "r{door}", stops: [door] })
+  for kiosk in 2..kiosk_count - 1 { routes[Int(rng.chance(0.15))].stops.push(kiosk) }
+  for edit route in routes { route.stops.push(kiosk_count - 1) }
+
+  var kiosks = List.filled_by(kiosk_count, id => Kiosk {
+    name: "k{id}",
+    seconds: if id == kiosk_count - 1 { 60 } else { 10 * rng.between(0, 3) },
+  })
+
+  at_doors = rng.between(1, chapter_count)
+  var chapters = List<Chapter>()
+  for id in 0..chapter_count {
+    told_on = rng.sample(routes, if rng.chance(0.7) { 2 } else { 1 })
+    rooms = told_on.map(route => route.stops[Int(id >= at_doors and route.stops.size > 2)])
+    homes = Set.of(rooms).keys()
+    seconds = 10 * rng.between(1, 2)
+    chapters.push(Chapter { name: "c{id}", seconds, importance: rng.below(3), homes })
+    for home in homes {
+      held = chapters.filter(chapter => chapter.homes.has(home)).sum(chapter => chapter.seconds)
+      kiosks[home].seconds = max(kiosks[home].seconds, held)
+    }
+  }
+
+  Frozen.of(Museum { kiosks, routes, chapters })
+}
+
 // Crashes, cuts, loss, visitors and resets, all overlapping, in the first 200 seconds.
 pub fn random_events(edit rng: random.Rng, kiosk_count: Size) -> List<Event> {
   var events = List<Event>()
