@@ -16,9 +16,9 @@
 5. A kiosk never offers me a chapter that it can't play, for lack of equipment or of content.
 6. No chapter is left out to keep less important ones, unless the report says that the search for
    its place gave up. I'm told why each is missing.
-7. No copy of a moved chapter is farther from home than it has to be. It's too far if it could play
-   at a nearer working kiosk, with everything else left where it is, no rule broken and no route
-   losing a chapter.
+7. No copy of a moved chapter is farther than it has to be from the home that lost it. It's too far
+   if it could play at a nearer working kiosk, with everything else left where it is, no rule broken
+   and no route losing a chapter.
 8. Bringing a copy nearer never costs a route a chapter, or breaks its order or prerequisites.
 9. Every obstacle that's named at a kiosk is real.
 10. If a kiosk's line names only equipment and time, then giving it those lets the chapter play
@@ -65,6 +65,9 @@
   earlier in the story does. Then the longest moves are avoided first, whichever copy makes them.
   Of equally near kiosks, those listed later are used, but a tie never sends another chapter farther
   away. When every kiosk is back, so is the opening layout.
+- A copy's stops are counted from the nearest home that no longer plays the chapter, along a route
+  that passes both. If the copy shares a route with no such home, they're counted from the nearest
+  of any, and if it shares one with no home at all, it's the farthest.
 - One far copy that serves every route stays single, even if a branch has an empty screen nearer.
 - A museum is refused if its opening layout breaks a rule, a chapter is listed before one that it
   comes after or is on no route, a route passes a kiosk twice, or a name isn't one word.

@@ -119,7 +119,7 @@ Layouts
   longer than `--silence`.
 - No copy of a chapter in a plan could play at a nearer working kiosk, with everything else left
   where it is, without breaking a rule or costing a route one of its own chapters. The last pass
-  that sees to this never does either. Counting the stops between two kiosks is only tested.
+  that sees to this never does either. Counting the stops from the home that lost it is only tested.
 
 Screens
 - A screen plays its chapters in story order. It never holds more than its allowed seconds, or a

@@ -3,18 +3,33 @@
 import ./layout { Layout, Playlist, follows_the_rules, is_played_at }
 import ./museum { ChapterId, KioskId, Museum }
 
+// Counts from the nearest home that no longer plays the chapter, or else from the nearest of any.
 // A kiosk that shares no route with a home is farther away than any that does.
-pub fn stops_from_home(museum: Museum, id: ChapterId, kiosk: KioskId) -> Int {
+pub fn stops_from_home(
+  museum: Museum,
+  playlists: [Playlist],
+  id: ChapterId,
+  kiosk: KioskId,
+) -> Int {
   claim result >= 0
 
   homes = museum.chapters[id].homes
   if homes.has(kiosk) { return 0 }
 
-  var nearest = museum.kiosks.size
+  lost = homes.filter(home => not playlists[home].has(id))
+  stops_from(museum, lost, kiosk) else stops_from(museum, homes, kiosk) else museum.kiosks.size
+}
+
+// The fewest stops between the kiosk and one of `others`, along a route that passes both.
+fn stops_from(museum: Museum, others: [KioskId], kiosk: KioskId) -> Int? {
+  claim (result else 0) >= 0
+
+  var nearest: Int? = none
   for route in museum.routes {
     here = route.stops.find(kiosk) else continue
-    for at, stop in route.stops {
-      if homes.has(stop) { nearest = min(nearest, (at - here).abs()) }
+    for other in others {
+      stops = ((route.stops.find(other) else continue) - here).abs()
+      nearest = min(nearest else stops, stops)
     }
   }
 
@@ -28,7 +43,8 @@ pub spec fn no_copy_is_too_far(current: Layout, down: [KioskId]) -> Bool {
     every id in playlist {
       every to in 0..current.playlists.size {
         down.has(to)
-          or stops_from_home(museum, id, to) >= stops_from_home(museum, id, from)
+          or stops_from_home(museum, current.playlists, id, to)
+            >= stops_from_home(museum, current.playlists, id, from)
           or not can_move(current, id, from, to)
       }
     }
@@ -85,10 +101,11 @@ fn with_one_copy_nearer(current: Layout, down: [KioskId]) -> Layout? {
   museum = current.museum.value
   for from, playlist in current.playlists {
     for id in playlist {
-      distance = stops_from_home(museum, id, from)
+      distance = stops_from_home(museum, current.playlists, id, from)
       if distance == 0 { continue }
       for to in 0..current.playlists.size {
-        if down.has(to) or stops_from_home(museum, id, to) >= distance { continue }
+        if down.has(to) { continue }
+        if stops_from_home(museum, current.playlists, id, to) >= distance { continue }
         if try_move(current, id, from, to) is some(next) { return next }
       }
     }

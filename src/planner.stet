@@ -227,8 +227,10 @@ fn Puzzle.prefer_homes(edit self, museum: Museum, max_dead_ends: Int) {
 // the number of routes that pass it.
 data Ring { distance: Int, places: List<Weighted> }
 
-// The farthest come first, and of those that are equally far, the earlier in the story.
+// The farthest come first, and of those that are equally far, the earlier in the story. Distances
+// depend on which homes keep their chapters, so that has to be decided first.
 fn Puzzle.rings(self, museum: Museum) -> List<Ring> {
+  playlists = @playlists(museum.kiosks.size)
   var rings = List<Ring>()
   for id, chapter in museum.chapters {
     var places_by_distance = Map<Int, List<Weighted>>()
@@ -236,7 +238,7 @@ fn Puzzle.rings(self, museum: Museum) -> List<Ring> {
       literal = placement else continue
       if chapter.homes.has(kiosk) { continue }
       weight = museum.routes.count(route => route.stops.has(kiosk))
-      distance = moves.stops_from_home(museum, id, kiosk)
+      distance = moves.stops_from_home(museum, playlists, id, kiosk)
       places_by_distance.get_or_insert(distance, []).push(Weighted { literal, weight })
     }
 
