@@ -1,5 +1,6 @@
 #!/usr/bin/env python3
 """Runs museums far larger than the example through the built program, $PROGRAM."""
+import itertools
 import json
 import os
 import random
@@ -176,6 +177,48 @@ def fan(pairs):
     return {"kiosks": kiosks, "routes": routes, "chapters": chapters}
 
 
+def halls_and_wings(hall_count, hall_length, wing_length):
+    """Each hall is followed by a choice of two wings, and there's a route for every way through."""
+    kiosks, chapters, legs, last = [], [], [], []
+
+    def add_rooms(count, after):
+        names = [f"k{len(kiosks) + n}" for n in range(count)]
+        for name in names:
+            kiosks.append({"name": name, "seconds": 150})
+            for part, seconds in [("a", 60), ("b", 40), ("c", 30)]:
+                chapters.append({
+                    "name": name + part,
+                    "seconds": seconds,
+                    "at": [name],
+                    "after": after,
+                    "optional": part != "a",
+                })
+            after = [name + "a"]
+        return names, after
+
+    for _ in range(hall_count):
+        hall, last = add_rooms(hall_length, last)
+        legs += [[hall], [add_rooms(wing_length, last)[0] for _ in range(2)]]
+
+    ways = itertools.product(*legs)
+    routes = [{"name": f"r{n}", "stops": sum(way, [])} for n, way in enumerate(ways)]
+    return {"kiosks": kiosks, "routes": routes, "chapters": chapters}
+
+
+def run_within(seconds, museum, script, *options):
+    started = os.times().children_user
+    output = run(museum, script, *options)
+    taken = os.times().children_user - started
+    assert taken < seconds, f"it took {taken:.0f} s"
+    return output
+
+
+def losses(output):
+    """How many times a route has lost a chapter."""
+    entries = re.findall(r"^  \S+ \((?:optional|REQUIRED),.* from (.*)", output, re.M)
+    return sum(len(routes.split(", ")) for routes in entries)
+
+
 def walks(museum, count, gap):
     routes = [route["name"] for route in museum["routes"]]
     return "".join(f"{gap * n} walk {routes[n % len(routes)]} w{n}\n" for n in range(count))
@@ -264,6 +307,15 @@ for seed in range(10):
     museum, down = tight_line(80, seed)
     output = run(museum, crashes(down))
     assert omitted(output) == rightly_omitted(museum, down) and "gave up" not in output, seed
+
+# One crash shifts every later chapter along, and is still quick to plan for.
+for shape, seconds, lost in [((5, 4, 2), 5, 688), ((8, 1, 2), 30, 6656), ((2, 30, 10), 30, 96)]:
+    output = run_within(seconds, halls_and_wings(*shape), "5 crash k1\n", "-q")
+    assert losses(output) == lost and "REQUIRED" not in output and "gave up" not in output, shape
+
+museum = halls_and_wings(5, 4, 2)
+output = run_within(5, museum, "5 crash k1\n200 restart k1\n", "-q", "--until", "600")
+assert output == run(museum, "", "-q").replace("Tour at 0s", "Tour at 600s")
 
 # Whichever of the harbor's kiosks crashes, none of 160 walkers meets a chapter unprepared.
 with open(os.path.join(os.path.dirname(__file__), "../examples/harbor.json")) as file:
