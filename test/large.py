@@ -317,6 +317,18 @@ museum = halls_and_wings(5, 4, 2)
 output = run_within(5, museum, "5 crash k1\n200 restart k1\n", "-q", "--until", "600")
 assert output == run(museum, "", "-q").replace("Tour at 0s", "Tour at 600s")
 
+# So are other crashes in museums of other shapes and stories, and no search is cut short for it.
+for seed in range(8):
+    rng = random.Random(seed)
+    hall_count = rng.randint(2, 5)
+    wing_length = rng.randint(2, 16 // hall_count)
+    museum = halls_and_wings(hall_count, 50 // hall_count - 2 * wing_length, wing_length)
+    for chapter in museum["chapters"]:
+        chapter["importance"] = rng.randint(0, 4 * (seed % 2))
+        chapter["seconds"] -= rng.randint(0, 5 * (seed // 2 % 2))
+    down = rng.sample([kiosk["name"] for kiosk in museum["kiosks"][:20]], rng.randint(1, 2))
+    assert "gave up" not in run_within(10, museum, crashes(down), "-q"), seed
+
 # Whichever of the harbor's kiosks crashes, none of 160 walkers meets a chapter unprepared.
 with open(os.path.join(os.path.dirname(__file__), "../examples/harbor.json")) as file:
     harbor = json.load(file)
