@@ -71,14 +71,8 @@ pub fn plan(
   claim result.situation == situation and identical(result.layout.museum, museum)
   claim moves.no_copy_is_too_far(result.layout, situation.down)
 
-  var puzzle = Puzzle(museum.value, situation), undecided = List<Wish>()
-  var reserve = reserve_factor * max_dead_ends
-  for wish in ranked_wishes(museum.value) {
-    is_met = puzzle.is_met(wish.route, wish.chapter) else continue
-    verdict = puzzle.solver.insist(is_met, max_dead_ends, edit reserve)
-    if verdict is :gave_up { undecided.push(wish) }
-  }
-
+  var puzzle = Puzzle(museum.value, situation)
+  undecided = puzzle.grant_wishes(museum.value, max_dead_ends)
   puzzle.prefer_homes(museum.value, max_dead_ends)
   prefer_short_moves(edit puzzle.solver, puzzle.rings(museum.value), max_dead_ends)
 
@@ -178,11 +172,7 @@ fn running_any(edit solver: Solver, route: Route, plays: [Literal?]) -> List<Lit
 fn either(edit solver: Solver, first: Literal?, second: Literal?) -> Literal? {
   a = first else return second
   b = second else return first
-  a_or_b = solver.add_variable()
-  solver.add_clause([negate(a), a_or_b])
-  solver.add_clause([negate(b), a_or_b])
-  solver.add_clause([negate(a_or_b), a, b])
-  a_or_b
+  solver.any_of([a, b])
 }
 
 fn Puzzle.limit_seconds(edit self, museum: Museum, kiosk: KioskId) {
@@ -211,6 +201,73 @@ fn Puzzle.keep_order(edit self, museum: Museum, at: Size) {
       }
 
       is_later_met = either(edit @solver, is_later_met, is_met_so_far)
+    }
+  }
+}
+
+// Grants each wish that it can, from the highest rank down, and returns those that it gave up on.
+// One search can grant many, so it asks for twice as many after a success, and half as many after a
+// failure. A wish is refused only when it's asked for alone.
+fn Puzzle.grant_wishes(edit self, museum: Museum, max_dead_ends: Int) -> List<Wish> {
+  wishes = ranked_wishes(museum).filter(wish => @is_met(wish.route, wish.chapter) is not none)
+  var kept = List.filled(museum.routes.size, List<ChapterId>()), undecided = List<Wish>()
+  var reserve = reserve_factor * max_dead_ends, done = 0, count = 1
+  while done < wishes.size {
+    batch = wishes[done..].first_items(count)
+    are_met = @solver.all_of(batch.filter_map(wish => @is_met(wish.route, wish.chapter)))
+    for route, group in batch.group_by(wish => wish.route) {
+      @spread_out(museum, route, kept[route], group.map(wish => wish.chapter), are_met)
+    }
+
+    var verdict = @solver.probe(are_met, max_dead_ends)
+    if verdict is :gave_up and batch.size == 1 {
+      verdict = @solver.insist(are_met, max_dead_ends, edit reserve)
+    }
+
+    if verdict is :granted {
+      for wish in batch { kept[wish.route].push(wish.chapter) }
+      done += batch.size
+      count = 2 * batch.size
+    } else if batch.size > 1 {
+      count = batch.size / 2
+    } else {
+      if verdict is :gave_up { undecided.push(batch[0]) }
+      done += 1
+    }
+  }
+
+  undecided
+}
+
+// Take a run of the route's chapters that's too long for one stop. If the route has met the last of
+// them by that stop, it met the first before it. That follows from the other rules, but the solver
+// would need a dead end to learn it of each run and stop. This tells it of the runs that have any
+// of the `added` chapters, for the layouts in which those `are_met`.
+fn Puzzle.spread_out(
+  edit self,
+  museum: Museum,
+  route: Size,
+  kept: [ChapterId],
+  added: [ChapterId],
+  are_met: Literal,
+) {
+  story = (kept + added).sorted()
+  is_added = story.map(id => added.has(id))
+  for at, stop in museum.routes[route].stops {
+    var first = 0, seconds = 0, last_added = -1
+    for last, id in story {
+      if is_added[last] { last_added = last }
+      seconds += museum.chapters[id].seconds
+      while seconds > museum.kiosks[stop].seconds {
+        if first <= last_added and @met_within[id][route][at + 1] is some(has_met_last) {
+          var clause: List<Literal> = [negate(are_met), negate(has_met_last)]
+          if @met_within[story[first]][route][at] is some(had_met) { clause.push(had_met) }
+          @solver.add_clause(clause)
+        }
+
+        seconds -= museum.chapters[story[first]].seconds
+        first += 1
+      }
     }
   }
 }

@@ -13,8 +13,11 @@ pub type Verdict = granted | impossible | gave_up
 // The weights of the true literals may add up to at most `capacity`.
 type Limit { items: List<Weighted>, capacity: Int }
 
+// The rest of a clause of three literals, or of two, whose other literal is then here twice.
+type Others { first: Literal, second: Literal }
+
 // Why a literal is true.
-type Reason = chosen | clause(Size) | limit(Size)
+type Reason = chosen | short_clause(Others) | clause(Size) | limit(Size)
 
 type Variable {
   level: Size = 0,
@@ -27,11 +30,17 @@ type Variable {
 
 pub type Solver {
   variables: List<Variable> = [],
-  // The next two are indexed by literal. A clause is watched by its first two literals.
+  // The next three are indexed by literal. Most clauses are short, and are kept whole under each of
+  // their literals, which is much quicker to read. Any other is watched by its first two literals.
   is_true: List<Bool> = [],
+  short_clauses: List<List<Others>> = [],
   watchers: List<List<Size>> = [],
   clauses: List<List<Literal>> = [],
+  // Those that were learned by probes that gave up. They help other probes, but mislead `insist`.
+  stray_clauses: List<Size> = [],
   limits: List<Limit> = [],
+  // What `any_of` has answered.
+  disjunctions: Map<List<Literal>, Literal> = Map(),
   // The true literals in the order that they were set, and where each level of choice begins.
   trail: List<Literal> = [],
   level_starts: List<Size> = [],
@@ -53,16 +62,48 @@ pub fn Solver.add_variable(edit self, is_likely: Bool = false) -> Literal {
   @variables.push(Variable { last_value: negate(literal), is_likely })
   @solution.push(negate(literal))
   @is_true.grow_by(2, false)
+  @short_clauses.grow_by(2, [])
   @watchers.grow_by(2, [])
   literal
 }
 
 // At least one of these has to hold.
 pub fn Solver.add_clause(edit self, take literals: List<Literal>) {
-  require literals.size >= 2
-
   if not literals.any(literal => @holds(literal)) { panic("a clause rules out the solution") }
-  _ = @watch(literals)
+
+  // Between searches, a literal that has a value has it for good.
+  if literals.any(literal => @is_true[literal]) { return }
+  literals.retain(literal => @is_open(literal / 2))
+  if literals is [only] {
+    @set(only, :chosen)
+    if @propagate() is not none { panic("a clause contradicts the solution") }
+  } else if literals.size <= 3 {
+    for at, literal in literals {
+      first = literals[(at + 1) % literals.size]
+      second = literals[(at + literals.size - 1) % literals.size]
+      @short_clauses[literal].push(Others { first, second })
+    }
+  } else {
+    _ = @watch(literals)
+  }
+}
+
+// Returns a literal that holds just when one of these does. The same list gets the same literal.
+pub fn Solver.any_of(edit self, literals: [Literal]) -> Literal {
+  if literals is [only] { return only }
+  if @disjunctions.get(literals) is some(known) { return known }
+
+  is_met = @add_variable()
+  if literals.any(literal => @holds(literal)) { @solution[is_met / 2] = is_met }
+  for literal in literals { @add_clause([negate(literal), is_met]) }
+  @add_clause([negate(is_met)] + literals)
+  @disjunctions[literals] = is_met
+  is_met
+}
+
+// Returns a literal that holds just when all of these do.
+pub fn Solver.all_of(edit self, literals: [Literal]) -> Literal {
+  negate(@any_of(literals.map(negate)))
 }
 
 // The items are variables, not their negations, and each may be in only one limit. Add all limits
@@ -83,8 +124,22 @@ pub fn Solver.prefer(edit self, wanted: Literal, max_dead_ends: Int) -> Verdict 
   @prefer_all([wanted], max_dead_ends)
 }
 
-// The same, but it may meet more dead ends by spending them from `reserve`.
+// The same, but the search keeps starting over with what it has learned, so that one bad choice
+// can't use up its effort. That's much better where the trouble is in a small part of a large
+// problem, and much worse where it's that too many things compete for too few places.
+pub fn Solver.probe(edit self, wanted: Literal, max_dead_ends: Int) -> Verdict {
+  clause_count = @clauses.size
+  verdict = @prefer_all([wanted], max_dead_ends, restarts: true)
+  if verdict is :gave_up {
+    for id in clause_count..@clauses.size { @stray_clauses.push(id) }
+  }
+
+  verdict
+}
+
+// Like `prefer`, but it may meet more dead ends by spending them from `reserve`.
 pub fn Solver.insist(edit self, wanted: Literal, max_dead_ends: Int, edit reserve: Int) -> Verdict {
+  @forget_stray_clauses()
   clause_count = @clauses.size
   limit = @dead_ends + max_dead_ends
   verdict = @prefer(wanted, max_dead_ends + reserve)
@@ -99,9 +154,14 @@ pub fn Solver.insist(edit self, wanted: Literal, max_dead_ends: Int, edit reserv
 }
 
 // Like `prefer`, for several literals, which are granted all together or not at all.
-pub fn Solver.prefer_all(edit self, wanted: [Literal], max_dead_ends: Int) -> Verdict {
+pub fn Solver.prefer_all(
+  edit self,
+  wanted: [Literal],
+  max_dead_ends: Int,
+  restarts: Bool = false,
+) -> Verdict {
   is_met = wanted.all(literal => @holds(literal))
-  verdict = if is_met { Verdict.granted } else { @search(wanted, max_dead_ends) }
+  verdict = if is_met { Verdict.granted } else { @search(wanted, max_dead_ends, restarts) }
   @undo_to(0)
   for literal in wanted {
     if verdict is :granted and not @is_true[literal] { @set(literal, :chosen) }
@@ -111,11 +171,9 @@ pub fn Solver.prefer_all(edit self, wanted: [Literal], max_dead_ends: Int) -> Ve
   verdict
 }
 
-// The same for several literals, of which any one will do.
+// Like `prefer`, for several literals, of which any one will do.
 pub fn Solver.prefer_any(edit self, wanted: [Literal], max_dead_ends: Int) -> Verdict {
-  is_met = @add_variable()
-  @add_clause([negate(is_met)] + wanted)
-  @prefer(is_met, max_dead_ends)
+  @prefer(@any_of(wanted), max_dead_ends)
 }
 
 // Finds how little the true items can weigh beside every preference granted so far, and returns a
@@ -154,7 +212,15 @@ fn Solver.add_bounds(edit self, items: [Weighted], max_weight: Int) -> List<Lite
   at_most
 }
 
-fn Solver.search(edit self, wanted: [Literal], max_dead_ends: Int) -> Verdict {
+// How many dead ends a probe meets before it starts over.
+const restart_interval = 100
+
+fn Solver.search(
+  edit self,
+  wanted: [Literal],
+  max_dead_ends: Int,
+  restarts: Bool = false,
+) -> Verdict {
   limit = @dead_ends + max_dead_ends
   var next_variable = 0
   @contested.clear()
@@ -163,6 +229,7 @@ fn Solver.search(edit self, wanted: [Literal], max_dead_ends: Int) -> Verdict {
       if @dead_ends == limit { return :gave_up }
       @dead_ends += 1
       @learn_from(conflict)
+      if restarts and @dead_ends % restart_interval == 0 { @undo_to(0) }
       next_variable = 0
       continue
     }
@@ -240,13 +307,40 @@ fn Solver.forget_clauses_from(edit self, first: Size) {
   for edit ids in @watchers { ids.retain(id => id < first) }
 }
 
+fn Solver.forget_stray_clauses(edit self) {
+  require @level_starts.is_empty()
+
+  stray = Set.of(replace(edit @stray_clauses, []))
+  for edit ids in @watchers { ids.retain(id => not stray.has(id)) }
+  for id in stray { @clauses[id] = [] }
+}
+
 // Sets every literal that's forced. At a dead end, returns a clause whose literals are all false.
 fn Solver.propagate(edit self) -> List<Literal>? {
   while @trail.get(@propagated) is some(literal) {
     @propagated += 1
+    if @propagate_short_clauses(negate(literal)) is some(conflict) { return conflict }
     if @propagate_clauses(negate(literal)) is some(conflict) { return conflict }
     if literal % 2 == 0 and @variables[literal / 2].limit is some(id) {
       if @propagate_limit(id) is some(conflict) { return conflict }
+    }
+  }
+
+  none
+}
+
+fn Solver.propagate_short_clauses(edit self, falsified: Literal) -> List<Literal>? {
+  for at in 0..@short_clauses[falsified].size {
+    Others { first, second } = @short_clauses[falsified][at]
+    if @is_true[first] or @is_true[second] { continue }
+
+    match (@is_true[negate(first)], @is_true[negate(second)]) {
+      (true, true) => return [falsified, first, second]
+      (true, false) => @set(second, :short_clause(Others { first, second: falsified }))
+      (false, true) => @set(first, :short_clause(Others { first: falsified, second }))
+      (false, false) => if first == second {
+        @set(first, :short_clause(Others { first: falsified, second: falsified }))
+      }
     }
   }
 
@@ -300,6 +394,7 @@ fn Solver.users_of(self, id: Size, trail_position: Size) -> List<Literal> {
 fn Solver.causes_of(self, literal: Literal) -> List<Literal> {
   variable = @variables[literal / 2]
   match variable.reason {
+    :short_clause(others) => [others.first, others.second]
     :clause(id) => @clauses[id].filter(other => other != literal)
     :limit(id) => @users_of(id, variable.trail_position)
     :chosen => panic("a choice has no causes")

@@ -54,7 +54,9 @@ test "each preference is granted just when trying every assignment finds a way" 
       _ => rng.below(2 * variable_count),
     )
     ways = allowed.filter(assignment => wanted.all(literal => is_true_in(assignment, literal)))
-    verdict = if wanted is [only] {
+    verdict = if rng.chance(0.3) {
+      solver.probe(solver.all_of(wanted), 1000)
+    } else if wanted is [only] {
       solver.prefer(only, 1000)
     } else {
       solver.prefer_all(wanted, 1000)
@@ -90,6 +92,25 @@ test "preferring either of two least weights leaves just the assignments with on
   }
 }
 
+test "clauses that are added between preferences count as much as the first ones" (seed: u32) {
+  var rng = random.new(seed)
+  var (solver, allowed) = random_problem(edit rng)
+  for _ in 0..12 {
+    literals = List.filled_by(rng.between(1, 5), _ => rng.below(2 * variable_count))
+    ways = allowed.filter(assignment => literals.any(literal => is_true_in(assignment, literal)))
+    if literals.any(literal => solver.holds(literal)) {
+      solver.add_clause(literals)
+    } else {
+      is_met = solver.any_of(literals)
+      expect solver.any_of(literals) == is_met
+      expect solver.prefer(is_met, 1000) == if ways.is_empty() { :impossible } else { :granted }
+    }
+
+    if not ways.is_empty() { allowed = ways }
+    expect_solution_among(solver, allowed)
+  }
+}
+
 // Returns a literal that means every pigeon has a hole to itself.
 fn add_pigeons(edit solver: Solver, pigeons: Size, holes: Size) -> Literal {
   are_housed = solver.add_variable()
@@ -111,6 +132,24 @@ test "a search that gives up leaves the solver fit for more" {
   expect solver.prefer(snug, 100_000) == :granted
   expect solver.prefer(crowded, 100_000) == :impossible
   expect solver.holds(snug)
+}
+
+test "a probe that starts over many times still gets the right answer" {
+  var solver = Solver()
+  crowded = add_pigeons(edit solver, 7, 6)
+  snug = add_pigeons(edit solver, 6, 6)
+  expect solver.probe(crowded, 100_000) == :impossible and solver.dead_ends > restart_interval
+  expect solver.probe(snug, 100_000) == :granted and solver.holds(snug)
+}
+
+test "what a probe learned in vain is kept for other probes, but not for a longer search" {
+  var solver = Solver(), reserve = 0
+  crowded = add_pigeons(edit solver, 9, 8)
+  watched = solver.watchers.sum(ids => ids.size)
+  for _ in 0..2 { expect solver.probe(crowded, 50) == :gave_up }
+  expect solver.watchers.sum(ids => ids.size) > watched + 2 * 50
+  expect solver.insist(crowded, 5, edit reserve) == :gave_up
+  expect solver.watchers.sum(ids => ids.size) == watched
 }
 
 test "a search takes from the reserve just what it needs beyond its own effort" {
@@ -138,6 +177,7 @@ test "answers stay right after searches that gave up and forgot" (seed: u32) {
     wanted = rng.below(2 * variable_count)
     ways = allowed.filter(assignment => is_true_in(assignment, wanted))
     var reserve = rng.below(4)
+    if rng.chance(0.5) and solver.probe(wanted, rng.below(3)) is :granted { allowed = ways }
     match solver.insist(wanted, 0, edit reserve) {
       :granted => allowed = ways
       :impossible => expect ways.is_empty()

@@ -153,9 +153,9 @@ def omitted(output):
     return re.findall(r"^  (\S+) \((?:optional|REQUIRED),", output, re.M)
 
 
-def pigeonholes(door_count=13):
-    """The entrances lead to 12 kiosks that hold one chapter each. It's too hard to rule out."""
-    shared = [f"shared{n}" for n in range(12)]
+def pigeonholes(door_count=13, shared_count=12):
+    """The entrances lead to kiosks that hold one chapter each. Twelve are too hard to rule out."""
+    shared = [f"shared{n}" for n in range(shared_count)]
     doors = [f"door{n}" for n in range(door_count)]
     return {
         "kiosks": [{"name": name, "seconds": 30} for name in doors + shared],
@@ -280,6 +280,11 @@ assert re.search(r"^  key \(REQUIRED.*\n    The search for a place gave up", out
 started = os.times().children_user
 output = run(pigeonholes(28), crashes(f"door{n}" for n in range(28)))
 assert output.count("REQUIRED") == 16 and os.times().children_user - started < 10
+
+# Nine kiosks for eleven chapters is few enough to rule out.
+museum = pigeonholes(11, shared_count=9)
+output = run(museum, crashes(f"door{n}" for n in range(11)))
+assert output.count("No layout has a place") == 2 and "gave up" not in output
 
 # Each of the 32 branches gets its own copy, at its nearest kiosk with room.
 output = run(fan(16), "5 crash hall\n")
