@@ -423,6 +423,7 @@ fn Solver.learn_from(edit self, conflict: [Literal]) {
 
   @contested.extend(seen.keys())
   forced = negate(@trail[at])
+  learned = @without_redundant(learned)
   learned.sort_by(literal => -@variables[literal / 2].level)
   if learned.first() is some(latest) {
     @undo_to(@variables[latest / 2].level)
@@ -433,4 +434,46 @@ fn Solver.learn_from(edit self, conflict: [Literal]) {
     @undo_to(0)
     @set(forced, :chosen)
   }
+}
+
+// Leaves out each false literal that's only false because others in the list are. A shorter clause
+// rules out more dead ends like the one that it was learned from.
+fn Solver.without_redundant(self, literals: [Literal]) -> List<Literal> {
+  levels = Set.of(literals.map(literal => @variables[literal / 2].level))
+  var follows = Map.of(literals, literal => (literal, true)), needed = List<Literal>()
+  for literal in literals {
+    if not @do_causes_follow(literal, levels, edit follows, max_cause_depth) {
+      needed.push(literal)
+    }
+  }
+
+  needed
+}
+
+// A literal whose causes go back farther than this is just kept.
+const max_cause_depth = 200
+
+// Whether each cause of this false literal is among a clause's literals, or follows from them in
+// turn. They're at these `levels`, and `follows` has them and the answers so far.
+fn Solver.do_causes_follow(
+  self,
+  literal: Literal,
+  levels: Set<Size>,
+  edit follows: Map<Literal, Bool>,
+  depth_left: Int,
+) -> Bool {
+  if @variables[literal / 2].reason is :chosen or depth_left == 0 { return false }
+  for cause in @causes_of(negate(literal)) {
+    level = @variables[cause / 2].level
+    if level == 0 { continue }
+    if not levels.has(level) { return false }
+    if not follows.has(cause) {
+      answer = @do_causes_follow(cause, levels, edit follows, depth_left - 1)
+      follows[cause] = answer
+    }
+
+    if not follows[cause] { return false }
+  }
+
+  true
 }

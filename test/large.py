@@ -33,6 +33,7 @@ def check_printed_tour(museum, output):
     allowed = {kiosk["name"]: kiosk["seconds"] for kiosk in museum["kiosks"]}
     tours = output.split("Tour at")[1].split("\n\n")[0].split("  Route ")[1:]
     assert len(tours) == len(museum["routes"])
+    listed = {(name, route) for name, routes in omissions(output) for route in routes}
     for route, tour in zip(museum["routes"], tours):
         met = []
         for row in tour.splitlines()[1:]:
@@ -47,7 +48,7 @@ def check_printed_tour(museum, output):
         story = [name for name in chapters if set(chapters[name]["at"]) & set(route["stops"])]
         assert [name for name in met if name in story] == [name for name in story if name in met]
         for name in set(story) - set(met):
-            assert re.search(rf"^  {name} \(.* from .*\b{route['name']}\b", output, re.M), name
+            assert (name, route["name"]) in listed, name
 
 
 def branching_museum():
@@ -149,8 +150,14 @@ def crashes(kiosks):
     return "".join(f"5 crash {kiosk}\n" for kiosk in kiosks)
 
 
+def omissions(output):
+    """Each entry's chapter, and the routes that lost it."""
+    entries = re.findall(r"^  (\S+) \((?:optional|REQUIRED),.* from (.*)", output, re.M)
+    return [(name, routes.split(", ")) for name, routes in entries]
+
+
 def omitted(output):
-    return re.findall(r"^  (\S+) \((?:optional|REQUIRED),", output, re.M)
+    return [name for name, _ in omissions(output)]
 
 
 def pigeonholes(door_count=13, shared_count=12):
@@ -215,8 +222,7 @@ def run_within(seconds, museum, script, *options):
 
 def losses(output):
     """How many times a route has lost a chapter."""
-    entries = re.findall(r"^  \S+ \((?:optional|REQUIRED),.* from (.*)", output, re.M)
-    return sum(len(routes.split(", ")) for routes in entries)
+    return sum(len(routes) for _, routes in omissions(output))
 
 
 def walks(museum, count, gap):
@@ -317,6 +323,9 @@ for seed in range(10):
 for shape, seconds, lost in [((5, 4, 2), 5, 688), ((8, 1, 2), 30, 6656), ((2, 30, 10), 30, 96)]:
     output = run_within(seconds, halls_and_wings(*shape), "5 crash k1\n", "-q")
     assert losses(output) == lost and "REQUIRED" not in output and "gave up" not in output, shape
+
+# Longer wings are harder, since more of their chapters compete for the next hall.
+assert "gave up" not in run_within(30, halls_and_wings(2, 20, 15), "5 crash k0\n", "-q")
 
 museum = halls_and_wings(5, 4, 2)
 output = run_within(5, museum, "5 crash k1\n200 restart k1\n", "-q", "--until", "600")
