@@ -4,6 +4,10 @@
 - Should a required chapter's optional prerequisite ever be too late? It can be, like any optional
   chapter. If it has no recap, the required one is then held back as "needs" it (rule 11), so the
   credits can still cost a walker a required chapter in that way.
+- Is "omitting more" counted by route, or by the report's entries? The plan goes by rank, and not by
+  either. With two halls of 30 and wings of ten, `5 crash k1` costs each route 24 chapters, and 40
+  are listed, since the routes lose different ones in the last wings. Leaving out 33 earlier ones
+  from every route would make a shorter list, but those rank higher (rule 6).
 
 ## What must always hold
 1. On every route, I meet a chapter's prerequisites before I meet the chapter. That holds in every

@@ -94,16 +94,37 @@ switch at the same instant, so each plays a chapter only while earlier kiosks ha
 playing its prerequisites (src/screen.stet). A chapter can therefore go dark for a while during a
 reshuffle, or when messages are lost.
 
-The search is limited by counting dead ends, so every kiosk stops at the same point. Each choice may
-meet 2,000. The choices of whether to keep a chapter also share a reserve of 20,000 more for the
-plan, on which the higher ranked draw first. The report says if the effort ran out on keeping a
-chapter, but not if it ran out on leaving one at home or finding it a nearer place. Either way, a
-last pass moves any copy that fits a nearer kiosk as things stand (src/moves.stet).
+The search is limited by counting dead ends, so every kiosk stops at the same point. Each search may
+meet 2,000. It asks to keep many chapters at once, and fewer if that fails. A chapter that's still
+in doubt when it's asked for alone gets a second search. Those share a reserve of 20,000 more dead
+ends for the plan, on which the higher ranked draw first. The report says if the effort ran out on
+keeping a chapter, but not if it ran out on leaving one at home or finding it a nearer place. Either
+way, a last pass moves any copy that fits a nearer kiosk as things stand (src/moves.stet).
 
-A plan takes up to about a second for 40 kiosks and 120 chapters, and about 30 seconds at most for
-100 kiosks and 300 chapters. Forty can take five seconds where many dead entrances, each on its own
-route, leave their chapters to be packed into barely enough shared screens. Every second is
-simulated, so 20,000 walkers, who queue for 25 days in the harbor, take about 10 seconds.
+## How long it takes
+A run plans once for each situation that the kiosks agree on. These times are for a crash near the
+entrance, with three chapters on each kiosk and little time to spare. They vary by a factor of two
+on a busy machine. Each hall is followed by a choice of two wings, with a route for every way
+through, and each room's first chapter comes after the last room's.
+
+| Museum | Kiosks | Routes | Seconds |
+|-|-:|-:|-:|
+| One line | 100 | 1 | under 1 |
+| 5 halls of 4, with wings of 2 | 40 | 32 | 1 |
+| 8 halls of 1, with wings of 2 | 40 | 256 | 6 |
+| 10 halls of 1, with wings of 2 | 50 | 1,024 | 45, and 2 GB of memory |
+| 2 halls of 30, with wings of 10 | 100 | 4 | 3 |
+| 4 halls of 15, with wings of 5 | 100 | 16 | 10 |
+| 2 halls of 20, with wings of 15 | 100 | 4 | 8 |
+| 2 halls of 10, with wings of 20 | 100 | 4 | 240, and the search gives up on 76 chapters |
+
+So two kinds of museum are slower. One has hundreds of routes, since the work grows with routes
+times stops times chapters. The other has long wings whose chains of prerequisites have to be packed
+into a shared hall. There the search can run out of effort on chapter after chapter, and take
+minutes.
+
+Every second is simulated, so 20,000 walkers, who queue for 25 days in the harbor, take 10 to 20
+seconds.
 
 ## What's proved, and what's tested
 **Proved,** for any museum, script and pattern of lost, late or repeated messages
@@ -176,7 +197,7 @@ the nodes share one clock and a crash never damages a disk.
 - That the screens play anything at all after a fault, since dark ones would meet most of the rules
   above. After random crashes, cuts, loss and visitors in museums of up to 14 kiosks, the kiosks
   settle on the plan for those that really work. In smaller ones, so does each side of a lasting
-  split, and the opening layout returns with the last kiosk. Scripts run museums of up to 50.
+  split, and the opening layout returns with the last kiosk. Scripts run museums of up to 100.
 - That a layout is planned only for a situation that all of its kiosks have seen, and that the
   kiosks count as settled only on the plan for what's really in reach.
 - That no layout keeps higher-ranked chapters than the plan, and that chapters stay at home if they
@@ -184,6 +205,8 @@ the nodes share one clock and a crash never damages a disk.
   by trying all layouts of small museums. There, a search that's cut short loses a chapter to lower
   ranked ones only if the plan records that it gave up. Lines of 80 kiosks keep just what an exact
   answer does.
+- That branching museums are planned for in seconds, without the search giving up, for four of the
+  shapes above and for drawn ones of 50 kiosks.
 - That a promise lasts 24 seconds in the example, and that with no fault or loss, no screen changes
   as long as `--silence` is at least `--delay`.
 - That a walker is shown anything, since empty showings would meet the rules above. The showing and
@@ -197,7 +220,8 @@ the nodes share one clock and a crash never damages a disk.
 - When a run ends, against one that's stepped by hand, for drawn losses and silence limits.
 - That when the timeline says an event had no effect, as in "already running", "dark or in use" or
   "did nothing", it really had none.
-- That "No layout has a place for it" is true as it's worded, by trying all layouts of small museums.
+- That "No layout has a place for it" is true as it's worded, by trying all layouts of small
+  museums.
 - The other reasons that are given for an omission, the other things that a kiosk's line can say,
   the order of its obstacles, and which route and chapter they name.
 - Reading the files and options, printing the report, and the exit code.

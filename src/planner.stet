@@ -53,11 +53,11 @@ pub fn opening_plan(opening: Layout) -> Plan {
   Plan { situation: Situation {}, layout: opening, undecided: [] }
 }
 
-// Packing chapters is NP-hard, so each question gets a fixed effort. It's counted in dead ends and
+// Packing chapters is NP-hard, so each search gets a fixed effort. It's counted in dead ends and
 // not in time, so that every kiosk stops at the same point.
 const usual_max_dead_ends = 2000
 
-// The questions of whether to keep a chapter also have a reserve, of this many times that effort.
+// The last searches for a chapter's place also have a reserve, of this many times that effort.
 // They share it, so that a museum with many hopeless questions is still quick to plan.
 const reserve_factor = 10
 
@@ -207,7 +207,8 @@ fn Puzzle.keep_order(edit self, museum: Museum, at: Size) {
 
 // Grants each wish that it can, from the highest rank down, and returns those that it gave up on.
 // One search can grant many, so it asks for twice as many after a success, and half as many after a
-// failure. A wish is refused only when it's asked for alone.
+// failure. A wish is refused only when it's asked for alone, and given up on only after both kinds
+// of search.
 fn Puzzle.grant_wishes(edit self, museum: Museum, max_dead_ends: Int) -> List<Wish> {
   wishes = ranked_wishes(museum).filter(wish => @is_met(wish.route, wish.chapter) is not none)
   var kept = List.filled(museum.routes.size, List<ChapterId>()), undecided = List<Wish>()
