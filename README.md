@@ -18,7 +18,8 @@ A run goes on to `--until`, or else until the script and the walkers have finish
 messages are then being lost, it goes on to at least ten times `--silence` after that share was last
 set, or an hour after if that's sooner. `--loss` sets it at second 0. Then it goes on until the
 kiosks settle or an hour passes. A later blackout can still be missed, so try a lossy network with a
-long `--until` too.
+long `--until` too. The kiosks have settled when each working one knows what's really in reach, and
+is playing its part of the plan for that.
 
 ## The museum
 A JSON file such as [examples/harbor.json](examples/harbor.json), with three lists:
@@ -71,7 +72,14 @@ that plays the highest-ranked chapter in full, and then the next. The report end
 | `cut short` | A crash left some of the showing unplayed |
 | `Missed` | The route's own chapters that they finished without knowing |
 
+An optional prerequisite can be too late, like any optional chapter. If it has no recap, it then
+holds back the chapters that come after it, even required ones. To prevent that, give it a recap or
+make it required.
+
 ## The omissions
+Required chapters rank highest, then the more important, and then the earlier in the story. Plans
+are compared by the rank of what they keep, and not by how many entries the report lists.
+
 If a chapter can be kept on only some of its routes, those listed first win. So where an earlier
 route had it at opening and still meets it, "No layout has a place for it" and "The network is
 split" end with "while routes listed earlier keep it". Listing the routes in another order may help.
