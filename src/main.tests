@@ -10,6 +10,28 @@ fn with_tool(scene: fn()) {
   })
 }
 
+// Runs the command on this museum, with the events on its standard input.
+pub fn run_on(museum_json: [u8], options: Str, events: Str) -> CommandResult {
+  var result = CommandResult {}
+  scenarios.run(main, autostart: false, files: [("museum.json", museum_json)], () => {
+    result = run_command("museum.json - {options}", input: events)
+  })
+
+  result
+}
+
+// All that the run prints but its last newline. It has to exit with this code, and not complain.
+pub fn report_on(museum_json: [u8], options: Str, events: Str, exit_code: Int = 0) -> Text {
+  run = run_on(museum_json, options, events)
+  expect run.exit_code == exit_code and run.stderr == "" and run.stdout.ends_with("\n")
+  run.stdout.trim_suffix("\n")
+}
+
+// The rest of the report, below a heading such as "Omitted".
+pub fn below(heading: Str, report: Str) -> Text {
+  report.cut_text("\n\n{heading}\n").1 else panic("the report has no heading {heading}")
+}
+
 const bad_day: [u8] = embed "../examples/bad-day.txt"
 const bad_day_report: [u8] = embed "../examples/bad-day.out"
 
@@ -152,6 +174,18 @@ test "an opening layout that breaks a rule is refused" with scenarios {
     expect complaint_after_edit(`true, "at": ["exit"]`, `true, "at": ["lobby"]`)
       == "route sea reaches credits before founding"
   })
+}
+
+test "a route that joins after a prerequisite is refused by name" with scenarios {
+  museum_json = `{"kiosks": [{"name": "hall", "seconds": 60}, {"name": "dock", "seconds": 120}],`
+    + `"routes": [{"name": "main", "stops": ["hall", "dock"]}, {"name": "side", "stops": ["dock"]}],`
+    + `"chapters": [{"name": "intro", "seconds": 30, "at": ["hall"]},`
+    + `  {"name": "boats", "seconds": 80, "at": ["dock"], "after": ["intro"]}]}`
+
+  expect run_on(museum_json, "-q", "") == CommandResult {
+    exit_code: 2,
+    stderr: "reshuffle: museum.json: at opening, route side reaches boats without intro before it\n",
+  }
 }
 
 // Whether the omissions at this second include this line.
@@ -805,7 +839,7 @@ test "the walkers are reported only once someone has set out" with scenarios {
   })
 }
 
-const hall_and_dock =
+pub const hall_and_dock =
   `{"kiosks": [{"name": "hall", "seconds": 60}, {"name": "dock", "seconds": 120}],`
     + `"routes": [{"name": "main", "stops": ["hall", "dock"]}],`
     + `"chapters": [{"name": "intro", "seconds": 30, "at": ["hall"]},`
