@@ -1,5 +1,6 @@
 import random
-import ./gallery { Gallery, Happening }
+import ./gallery { Gallery }
+import ./happening { Happening }
 import ./layout
 import ./museum { Chapter, Kiosk, Route, ids_below }
 import ./network { Network }
@@ -148,28 +149,28 @@ fn Model.is_stuck(self, kiosk: KioskId) -> Bool {
 // The visitors who don't walk have names that begin with v.
 fn Model.read(edit self, what: Happening, now: Time) {
   match what {
-    :scripted(:walk(..)) => {
+    :set_out(..) => {
       real = @gallery.crowd.walkers()[@figures.size]
       @figures.push(Figure { real, arrives_at: now, left_at: now })
     }
-    :scripted(:crash(node)) => {
+    :crashed(node) => {
       @down.add(node)
       for edit figure in @figures {
         if figure.is_at(node) and figure.arrives_at < now { figure.walk_on(now, @stride) }
       }
     }
-    :scripted(:restart(node)) => _ = @down.swap_remove(node)
-    :scripted(:visit(kiosk, name)) if name.starts_with("v") => {
+    :restarted(node) => _ = @down.swap_remove(node)
+    :began_session(kiosk, name) if name.starts_with("v") => {
       @users[kiosk] = name
       @visiting.add(kiosk)
     }
-    :scripted(:leave(kiosk, name)) if name.starts_with("v") => @free(kiosk)
+    :left(kiosk, name) if name.starts_with("v") => @free(kiosk)
     :left_unseen(kiosk, _) => _ = @visiting.swap_remove(kiosk)
     :freed(kiosk, name) => {
       expect @is_stuck(kiosk) and @users[kiosk] == name
       @free(kiosk)
     }
-    :ignored(:reset(kiosk)) => expect not @is_stuck(kiosk)
+    :nothing_to_reset(kiosk) => expect not @is_stuck(kiosk)
     :timed_out(kiosk, _) => {
       @free(kiosk)
       expect @figures.all(figure => {

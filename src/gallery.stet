@@ -2,6 +2,7 @@
 // module knows which nodes are really down.
 import ./archive
 import ./crowd { Crowd }
+import ./happening { Entry, Happening }
 import ./layout { Layout, Playlist }
 import ./museum { ChapterId, KioskId, Museum, ids_below }
 import ./network { Network }
@@ -11,19 +12,6 @@ import ./promise { Board, Time, adds_up, is_backed, is_truthful, opening_adds_up
 import ./protocol { Envelope, NodeId, archive_id }
 import ./script { Action, Event }
 import ./walker { Stride, usual_stride }
-
-pub type Happening =
-  | scripted(Action)  // This includes the visiting and leaving that a walk leads to.
-  | ignored(Action)  // It had no effect, as when a visitor finds the screen in use.
-  | left_unseen(KioskId, visitor: Text)  // The kiosk is down, so the session goes on.
-  | freed(KioskId, visitor: Text)  // A reset ended the session that they had left behind.
-  | timed_out(KioskId, visitor: Text)
-  | noticed(KioskId, Situation)
-  | fetched(KioskId, ChapterId)
-  | adopted(KioskId, Situation)
-  | switched(KioskId, Playlist)
-
-pub data Entry { at: Time, what: Happening }
 
 pub type Gallery {
   pub readonly museum: Frozen<Museum>,
@@ -97,7 +85,7 @@ pub type Gallery {
 
 spec fn crashed_since(log: [Entry], kiosk: KioskId, time: Int) -> Bool {
   any entry in log {
-    entry.what is :scripted(:crash(node)) and node == kiosk and entry.at >= time
+    entry.what is :crashed(node) and node == kiosk and entry.at >= time
   }
 }
 
@@ -186,18 +174,18 @@ spec fn Gallery.begins_no_viewing(self, before: Gallery) -> Bool {
   }
 }
 
-// What the timeline gives as the reason for ignoring an action.
-spec fn Gallery.has_nothing_to_act_on(self, action: Action) -> Bool {
-  match action {
-    :crash(node) => @is_up.get(node) == false
-    :restart(node) => @is_up.get(node) == true
-    :visit(kiosk, _) => kiosk >= @nodes.size
+// If the timeline says that an action had no effect, the reason that it gives is true.
+spec fn Gallery.bears_out(self, what: Happening) -> Bool {
+  match what {
+    :already_down(node) => @is_up.get(node) == false
+    :already_running(node) => @is_up.get(node) == true
+    :turned_away(kiosk, _) => kiosk >= @nodes.size
       or not @is_up[kiosk]
       or @nodes[kiosk].screen.playing.is_empty()
       or @nodes[kiosk].screen.session is not none
-    :leave(kiosk, visitor) => @nodes.get(kiosk)?.screen.session?.visitor != visitor
-    :reset(kiosk) => kiosk >= @nodes.size or not @is_up[kiosk] or not @is_stuck[kiosk]
-    :cut(_) | :heal | :loss(_) | :walk(..) => false
+    :had_no_session(kiosk, visitor) => @nodes.get(kiosk)?.screen.session?.visitor != visitor
+    :nothing_to_reset(kiosk) => kiosk >= @nodes.size or not @is_up[kiosk] or not @is_stuck[kiosk]
+    else => true
   }
 }
 
@@ -279,7 +267,7 @@ const silences_to_try_loss = 10
 pub fn Gallery.run_until_settled(edit self, patience: Time) {
   while not @upcoming.is_empty() or not @crowd.has_finished() { @step() }
   if @network.is_lossy() {
-    set_at = @log.last_where(entry => entry.what is :scripted(:loss(_)))?.at else 0
+    set_at = @log.last_where(entry => entry.what is :loss_set(_))?.at else 0
     tried_at = set_at + min(silences_to_try_loss * @silence, patience)
     while @now < tried_at { @step() }
   }
@@ -462,7 +450,7 @@ fn Gallery.take_turn(edit self, kiosk: KioskId) {
   viewing = @crowd.take_turn(kiosk, @nodes[kiosk].screen.playlist(), @now)
   if viewing.showing.parts.is_empty() { return }
   @nodes[kiosk].begin_showing(viewing.walker.name, @now, viewing.ends_at - @now)
-  @record(:scripted(:visit(kiosk, viewing.walker.name)))
+  @record(:began_session(kiosk, viewing.walker.name))
 }
 
 fn Gallery.tick_working_kiosks(edit self) {
@@ -576,80 +564,80 @@ fn Gallery.apply(edit self, action: Action) {
       and @is_up == old @is_up
   }
 
-  claim if @log.last()?.what is some(:ignored(ignored)) { @has_nothing_to_act_on(ignored) }
+  claim if @log.last() is some(entry) { @bears_out(entry.what) }
 
-  has_effect = match action {
-    :crash(node) => replace(edit @is_up[node], false)
+  outcome: Happening = match action {
+    :crash(node) => if replace(edit @is_up[node], false) {
+      :crashed(node)
+    } else {
+      :already_down(node)
+    }
     :restart(node) => @restart(node)
-    :visit(kiosk, visitor) => @is_up[kiosk] and @visit(kiosk, visitor)
+    :visit(kiosk, visitor) => @visit(kiosk, visitor)
     :leave(kiosk, visitor) => @leave(kiosk, visitor)
-    :reset(kiosk) => return @reset(kiosk)
+    :reset(kiosk) => @reset(kiosk)
     :cut(nodes) => {
       @network.cut_off(nodes)
-      true
+      :cut_off(nodes)
     }
     :heal => {
       @network.heal()
-      true
+      :healed
     }
     :loss(percent) => {
       @network.set_loss(percent)
-      true
+      :loss_set(percent)
     }
     :walk(route, visitor) => {
       @crowd.set_out(route, visitor, @now)
-      true
+      :set_out(route, visitor)
     }
   }
 
-  what: Happening = match action {
-    _ if has_effect => :scripted(action)
-    :leave(kiosk, visitor) if @nodes[kiosk].screen.session?.visitor == visitor =>
-      :left_unseen(kiosk, visitor)
-    else => :ignored(action)
-  }
-
   // This can't call `record`, since a crash breaks a claim until it's in the log.
-  @log.push(Entry { at: @now, what })
+  @log.push(Entry { at: @now, what: outcome })
 }
 
-// Returns whether that ended a session.
-fn Gallery.leave(edit self, kiosk: KioskId, visitor: Str) -> Bool {
+fn Gallery.leave(edit self, kiosk: KioskId, visitor: Str) -> Happening {
   claim @keeps_sessions(old self, [:leave(kiosk, visitor)], []) and @upcoming == old @upcoming
 
-  if @nodes[kiosk].screen.session?.visitor != visitor { return false }
+  if @nodes[kiosk].screen.session?.visitor != visitor { return :had_no_session(kiosk, visitor) }
   @is_stuck[kiosk] = not @is_up[kiosk]
-  @is_up[kiosk] and @nodes[kiosk].leave(visitor)
+  if @is_stuck[kiosk] { return :left_unseen(kiosk, visitor) }
+
+  _ = @nodes[kiosk].leave(visitor)
+  :left(kiosk, visitor)
 }
 
 // Someone who's still at the screen keeps their session.
-fn Gallery.reset(edit self, kiosk: KioskId) {
+fn Gallery.reset(edit self, kiosk: KioskId) -> Happening {
   claim @keeps_sessions(old self, [:reset(kiosk)], []) and @upcoming == old @upcoming
 
-  if not @is_up[kiosk] or not @is_stuck[kiosk] { return @record(:ignored(:reset(kiosk))) }
+  if not @is_up[kiosk] or not @is_stuck[kiosk] { return :nothing_to_reset(kiosk) }
 
   visitor = @nodes[kiosk].screen.session?.visitor else panic("a stuck screen has a session")
   _ = @leave(kiosk, visitor)
-  @record(:freed(kiosk, visitor))
+  :freed(kiosk, visitor)
 }
 
-fn Gallery.restart(edit self, node: NodeId) -> Bool {
-  claim result or @has_nothing_to_act_on(:restart(node))
+fn Gallery.restart(edit self, node: NodeId) -> Happening {
+  claim @bears_out(result)
 
-  if @is_up[node] { return false }
+  if @is_up[node] { return :already_running(node) }
   @is_up[node] = true
   if node < @nodes.size {
     @nodes[node].restart(@now)
     @time_out(node)
   }
 
-  true
+  :restarted(node)
 }
 
-fn Gallery.visit(edit self, kiosk: KioskId, visitor: Str) -> Bool {
-  proved require kiosk < @is_up.size, @is_up[kiosk]
-  claim if result { @has_prerequisites_first(kiosk) }
-  claim result or @has_nothing_to_act_on(:visit(kiosk, visitor))
+fn Gallery.visit(edit self, kiosk: KioskId, visitor: Str) -> Happening {
+  claim result is :turned_away(..) or @has_prerequisites_first(kiosk)
+  claim @bears_out(result)
+
+  if not @is_up[kiosk] { return :turned_away(kiosk, visitor) }
 
   was_playing = @nodes[kiosk].screen.playlist()
   has_started = @nodes[kiosk].visit(visitor, @now)
@@ -663,5 +651,5 @@ fn Gallery.visit(edit self, kiosk: KioskId, visitor: Str) -> Bool {
   )
   @record_switch(kiosk, was_playing)
   proof promises_put_prerequisites_first(self)
-  has_started
+  if has_started { :began_session(kiosk, visitor) } else { :turned_away(kiosk, visitor) }
 }

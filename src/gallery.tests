@@ -7,7 +7,7 @@ const without_quay: List<Playlist> = [[0, 2], [], [3, 4], [3, 6], [7, 8], [9, 10
 
 test "a healthy gallery never changes, even when messages are lost" {
   gallery = harbor_after("500 heal", loss: each(0, 30))
-  expect gallery.log == [Entry { at: 500, what: :scripted(:heal) }]
+  expect gallery.log == [Entry { at: 500, what: :healed }]
 }
 
 // Kiosks along one route, each with a chapter that comes after the one before.
@@ -136,16 +136,16 @@ fn Auditor.credited(self, gallery: Gallery, kiosk: KioskId) -> Playlist {
 
 fn Auditor.read(edit self, gallery: Gallery, what: Happening) {
   match what {
-    :scripted(:crash(node)) => if node < gallery.nodes.size {
+    :crashed(node) => if node < gallery.nodes.size {
       @crashes[node] = (gallery.now, gallery.nodes[node].screen.playlist())
     }
-    :scripted(:visit(kiosk, visitor)) => {
+    :began_session(kiosk, visitor) => {
       playlist = gallery.nodes[kiosk].screen.playlist()
       seconds = playlist.sum(id => gallery.museum.chapters[id].seconds)
       until = gallery.now + seconds + @timing.idle_limit
       @viewings[kiosk] = Viewing { visitor, playlist, since: gallery.now, until }
     }
-    :scripted(:leave(kiosk, visitor)) => if @viewings.get(kiosk)?.visitor == visitor {
+    :left(kiosk, visitor) => if @viewings.get(kiosk)?.visitor == visitor {
       _ = @viewings.swap_remove(kiosk)
     }
     :left_unseen(kiosk, _) => if edit @viewings.get(kiosk) is some(viewing) {
@@ -255,7 +255,7 @@ test "a reset does just what its visitor's leaving would, or else nothing" (seed
   var with_resets = Gallery(opening, timing, network, events)
   for _ in 0..300 { with_resets.step() }
 
-  var outcomes = with_resets.log.filter(entry => entry.what is :freed(..) | :ignored(:reset(_)))
+  var outcomes = with_resets.log.filter(entry => entry.what is :freed(..) | :nothing_to_reset(_))
   var replaced = List<Event>()
   for event in events {
     if event.action is not :reset(_) {
@@ -269,8 +269,8 @@ test "a reset does just what its visitor's leaving would, or else nothing" (seed
   for _ in 0..300 { with_leaves.step() }
   expect with_leaves.crowd.walkers() == with_resets.crowd.walkers()
   expect with_leaves.log == with_resets.log.filter_map(entry => match entry.what {
-    :freed(kiosk, visitor) => Entry { ..entry, what: :scripted(:leave(kiosk, visitor)) }
-    :ignored(:reset(_)) => none
+    :freed(kiosk, visitor) => Entry { ..entry, what: :left(kiosk, visitor) }
+    :nothing_to_reset(_) => none
     else => copy entry
   })
 }

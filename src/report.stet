@@ -1,12 +1,12 @@
 // Puts a run into words: what happened, the tour that resulted, and what it omits.
 import unicode
-import ./gallery { Gallery, Happening }
+import ./gallery { Gallery }
+import ./happening { Happening }
 import ./layout { Flaw }
 import ./museum { ChapterId, KioskId, Museum, archive_name }
 import ./omission { Obstacle, Omission, Reason }
 import ./planner { Situation }
 import ./protocol { NodeId }
-import ./script { Action }
 import ./showing { Holdup, Part }
 import ./walker { Stop, Walker }
 
@@ -14,11 +14,9 @@ import ./walker { Stop, Walker }
 pub fn timeline(gallery: Gallery) -> Text {
   museum = gallery.museum.value
   var rows = List<List<Text>>()
-  entries = gallery.log.filter(entry => entry.what is not :scripted(:walk(..)))
-  for second in entries.chunks_by(entry => entry.at) {
-    for line in group(museum, second.map(entry => describe_happening(museum, entry.what))) {
-      rows.push(["  {second[0].at}s", line])
-    }
+  for second in gallery.log.chunks_by(entry => entry.at) {
+    remarks = second.filter_map(entry => describe_happening(museum, entry.what))
+    for line in group(museum, remarks) { rows.push(["  {second[0].at}s", line]) }
   }
 
   if rows.is_empty() { "" } else { "Timeline\n{unicode.format_table(rows, [:right])}\n" }
@@ -57,14 +55,29 @@ fn names(museum: Museum, nodes: [NodeId]) -> Text {
   nodes.map(node => museum.kiosks.get(node)?.name else archive_name).join(", ")
 }
 
-fn describe_happening(museum: Museum, what: Happening) -> Remark {
+// An action's outcome begins with a star, and has a line to itself.
+fn describe_happening(museum: Museum, what: Happening) -> Remark? {
   (kiosk, text): (KioskId?, Text) = match what {
-    :scripted(action) => (none, "* {describe_action(museum, action)}")
-    :ignored(action) => (none, "* {describe_ignored(museum, action)}")
+    :crashed(node) => (none, "* {names(museum, [node])} crashed")
+    :restarted(node) => (none, "* {names(museum, [node])} restarted")
+    :cut_off(nodes) => (none, "* the network cut off {names(museum, nodes)}")
+    :healed => (none, "* the network healed")
+    :loss_set(percent) => (none, "* the network now loses {percent}% of messages")
+    :set_out(..) => return none  // The timeline has only a walker's sessions.
+    :began_session(kiosk, visitor) =>
+      (none, "* {visitor} began a session at {names(museum, [kiosk])}")
+    :left(kiosk, visitor) => (none, "* {visitor} left {names(museum, [kiosk])}")
     :left_unseen(kiosk, visitor) =>
       (none, "* {visitor} left {names(museum, [kiosk])}, but it's down, so the session goes on")
     :freed(kiosk, visitor) =>
       (none, "* {names(museum, [kiosk])} was reset, ending {visitor}'s session")
+    :already_down(node) => (none, "* {names(museum, [node])} was already down")
+    :already_running(node) => (none, "* {names(museum, [node])} was already running")
+    :turned_away(kiosk, visitor) =>
+      (none, "* {visitor} found {names(museum, [kiosk])} dark or in use")
+    :had_no_session(kiosk, visitor) =>
+      (none, "* {visitor} had no session to end at {names(museum, [kiosk])}")
+    :nothing_to_reset(kiosk) => (none, "* resetting {names(museum, [kiosk])} did nothing")
     :timed_out(kiosk, visitor) => (kiosk, "{visitor}'s session timed out")
     :noticed(kiosk, situation) =>
       (kiosk, "planned a layout {describe_situation(museum, situation)}")
@@ -75,32 +88,6 @@ fn describe_happening(museum: Museum, what: Happening) -> Remark {
   }
 
   Remark { kiosk, text }
-}
-
-fn describe_action(museum: Museum, action: Action) -> Text {
-  match action {
-    :crash(node) => "{names(museum, [node])} crashed"
-    :restart(node) => "{names(museum, [node])} restarted"
-    :cut(nodes) => "the network cut off {names(museum, nodes)}"
-    :heal => "the network healed"
-    :loss(percent) => "the network now loses {percent}% of messages"
-    :visit(kiosk, visitor) => "{visitor} began a session at {names(museum, [kiosk])}"
-    :leave(kiosk, visitor) => "{visitor} left {names(museum, [kiosk])}"
-    :reset(_) => panic("a reset is logged with the session that it ends")
-    :walk(..) => panic("the timeline has only a walker's sessions")
-  }
-}
-
-fn describe_ignored(museum: Museum, action: Action) -> Text {
-  match action {
-    :crash(node) => "{names(museum, [node])} was already down"
-    :restart(node) => "{names(museum, [node])} was already running"
-    :visit(kiosk, visitor) => "{visitor} found {names(museum, [kiosk])} dark or in use"
-    :leave(kiosk, visitor) => "{visitor} had no session to end at {names(museum, [kiosk])}"
-    :reset(kiosk) => "resetting {names(museum, [kiosk])} did nothing"
-    :cut(_) | :heal | :loss(_) => panic("a change to the network always has an effect")
-    :walk(..) => panic("a walker always sets out")
-  }
 }
 
 fn describe_situation(museum: Museum, situation: Situation) -> Text {
