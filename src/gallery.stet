@@ -434,19 +434,7 @@ fn Gallery.take_turn(edit self, kiosk: KioskId) {
       and session.times_out_at >= viewing.ends_at
   }
 
-  was_playing = @nodes[kiosk].screen.playlist()
-  @nodes[kiosk].update_screen(@now)
-  proof still_adds_up(
-    @museum.value,
-    board_of(old @nodes),
-    board_of(@nodes),
-    kiosk,
-    @nodes[kiosk].heard(),
-    @now,
-  )
-  @record_switch(kiosk, was_playing)
-  proof promises_put_prerequisites_first(self)
-
+  @update_screen(kiosk)
   viewing = @crowd.take_turn(kiosk, @nodes[kiosk].screen.playlist(), @now)
   if viewing.showing.parts.is_empty() { return }
   @nodes[kiosk].begin_showing(viewing.walker.name, @now, viewing.ends_at - @now)
@@ -506,20 +494,10 @@ fn Gallery.tick(edit self, kiosk: KioskId) {
 
   was_proposed = @nodes[kiosk].proposed
   was_adopted = @nodes[kiosk].adopted
-  was_playing = @nodes[kiosk].screen.playlist()
-  envelopes = @nodes[kiosk].tick(@now, situation => {
+  outlook = @nodes[kiosk].decide(@now, situation => {
     @plans.get_or_insert_by(situation, () => Frozen.of(planner.plan(@museum, situation)))
   })
 
-  proof still_adds_up(
-    @museum.value,
-    board_of(old @nodes),
-    board_of(@nodes),
-    kiosk,
-    @nodes[kiosk].heard(),
-    @now,
-  )
-  @send(envelopes)
   if @nodes[kiosk].proposed is some(plan) and was_proposed?.situation != plan.situation {
     @record(:noticed(kiosk, plan.situation))
   }
@@ -528,12 +506,33 @@ fn Gallery.tick(edit self, kiosk: KioskId) {
     @record(:adopted(kiosk, plan.situation))
   }
 
-  @record_switch(kiosk, was_playing)
+  @update_screen(kiosk)
+  envelopes = @nodes[kiosk].announce(outlook, @now)
+  @send(envelopes)
 }
 
-fn Gallery.record_switch(edit self, kiosk: KioskId, was_playing: Playlist) {
+// This is the only way that a screen's chapters or promises change.
+fn Gallery.update_screen(edit self, kiosk: KioskId) {
+  proved require kiosk < @nodes.size, @is_up[kiosk]
+  claim @nodes[kiosk].screen.session is not none
+    or (@nodes[kiosk].is_current(@now) and @has_prerequisites_first(kiosk))
+  claim @nodes[kiosk].screen.session == (old @nodes)[kiosk].screen.session
+  claim @is_up == old @is_up and identical(@crowd, old @crowd)
+  claim every other, node in @nodes { other == kiosk or identical(node, (old @nodes)[other]) }
+
+  was_playing = @nodes[kiosk].screen.playlist()
+  @nodes[kiosk].update_screen(@now)
+  proof still_adds_up(
+    @museum.value,
+    board_of(old @nodes),
+    board_of(@nodes),
+    kiosk,
+    @nodes[kiosk].heard(),
+    @now,
+  )
   playing = @nodes[kiosk].screen.playlist()
   if playing != was_playing { @record(:switched(kiosk, playing)) }
+  proof promises_put_prerequisites_first(self)
 }
 
 fn Gallery.apply(edit self, action: Action) {
@@ -634,22 +633,13 @@ fn Gallery.restart(edit self, node: NodeId) -> Happening {
 }
 
 fn Gallery.visit(edit self, kiosk: KioskId, visitor: Str) -> Happening {
+  require kiosk < @nodes.size
   claim result is :turned_away(..) or @has_prerequisites_first(kiosk)
   claim @bears_out(result)
 
   if not @is_up[kiosk] { return :turned_away(kiosk, visitor) }
 
-  was_playing = @nodes[kiosk].screen.playlist()
+  @update_screen(kiosk)
   has_started = @nodes[kiosk].visit(visitor, @now)
-  proof still_adds_up(
-    @museum.value,
-    board_of(old @nodes),
-    board_of(@nodes),
-    kiosk,
-    @nodes[kiosk].heard(),
-    @now,
-  )
-  @record_switch(kiosk, was_playing)
-  proof promises_put_prerequisites_first(self)
   if has_started { :began_session(kiosk, visitor) } else { :turned_away(kiosk, visitor) }
 }

@@ -3,7 +3,7 @@
 // Each second a kiosk works out who has gone silent. Once all the survivors say that they see the
 // same, it plans for that situation and fetches the content for its own part. It adopts the plan
 // once they all say that they're ready. Its screen then moves to the new playlist as promises and
-// visitors allow.
+// visitors allow, and it tells the others. The steps are `decide`, `update_screen` and `announce`.
 import ./archive
 import ./layout { Layout, Playlist }
 import ./museum { ChapterId, KioskId, Museum, Seconds, ids_below }
@@ -47,11 +47,10 @@ pub type Node {
       @screen.session == old @screen.session and @screen.playlist() == (old @screen).playlist()
     }
   }
-  // No message or restart touches a promise. These three are told the time, and claim the rules
-  // for promises themselves.
-  claim every method except [tick, visit, update_screen] { @screen.playing == old @screen.playing }
+  // No message, visit or restart touches a promise.
+  claim every method except [update_screen] { @screen.playing == old @screen.playing }
   // A kiosk learns of promises only from gossip.
-  claim every method except [receive, restart, tick] { @heard() == (old self).heard() }
+  claim every method except [receive, restart, decide, announce] { @heard() == (old self).heard() }
   claim every method {
     @screen.kiosk == old @screen.kiosk
       and identical(@screen.museum, old @screen.museum)
@@ -206,19 +205,16 @@ fn merge(edit known: News, received: News) {
   }
 }
 
-// Runs once a second, and returns what to send. `plan_for` has to answer as `planner.plan` does.
-pub fn Node.tick(edit self, now: Time, plan_for: fn(Situation) -> Frozen<Plan>) -> List<Envelope> {
-  claim @has_promised_safely(old self, now)
-  claim @screen.session is not none or @is_current(now)
+// How things stand for a kiosk in one second.
+pub type Outlook { sees: Situation?, missing: List<ChapterId>, is_ready: Bool }
 
-  // It sends the promises that its screen has really made, and passes on the others unchanged.
+// Plans for what it sees, and adopts the plan, as far as the others agree. `plan_for` has to answer
+// as `planner.plan` does.
+pub fn Node.decide(edit self, now: Time, plan_for: fn(Situation) -> Frozen<Plan>) -> Outlook {
   claim @heard() == (old self).heard().with_item_at(@screen.kiosk, @screen.playing)
-  claim every envelope in result {
-    envelope.promises().is_empty() or envelope.promises() == @heard()
-  }
+  claim @screen.session == old @screen.session
 
-  me = @screen.kiosk
-  @news[me] = status_of(@screen, now, sees: none, is_ready: false)
+  @news[@screen.kiosk] = status_of(@screen, now, sees: none, is_ready: false)
   sees = @situation(now)
   if @proposed?.situation != sees { @proposed = none }
 
@@ -230,10 +226,20 @@ pub fn Node.tick(edit self, now: Time, plan_for: fn(Situation) -> Frozen<Plan>) 
   missing = @missing_content()
   is_ready = @proposed is not none and missing.is_empty()
   if is_ready and sees is some(situation) and @are_others_ready_for(situation) { @adopt() }
+  Outlook { sees, missing, is_ready }
+}
 
-  @update_screen(now)
-  @news[me] = status_of(@screen, now, sees, is_ready)
-  gossip_to_kiosks(@screen.museum.value, me, @news) + missing.map(id => @request(id, now))
+// Returns what to send, which is gossip and then a request for each missing chapter.
+pub fn Node.announce(edit self, outlook: Outlook, now: Time) -> List<Envelope> {
+  // It sends the promises that its screen has really made, and passes on the others unchanged.
+  claim @heard() == (old self).heard().with_item_at(@screen.kiosk, @screen.playing)
+  claim every envelope in result {
+    envelope.promises().is_empty() or envelope.promises() == @heard()
+  }
+
+  me = @screen.kiosk
+  @news[me] = status_of(@screen, now, outlook.sees, outlook.is_ready)
+  gossip_to_kiosks(@screen.museum.value, me, @news) + outlook.missing.map(id => @request(id, now))
 }
 
 fn Node.recent_status(self, node: NodeId, now: Time) -> Frozen<Status>? {
@@ -326,9 +332,10 @@ pub fn Node.update_screen(edit self, now: Time) {
   }
 }
 
-// A visitor starts on the playlist that's due now, so a queue of them can't hold a switch off.
+// Update the screen first. A visitor then starts on the playlist that's due now, so a queue of them
+// can't hold a switch off.
 pub fn Node.visit(edit self, visitor: Str, now: Time) -> Bool {
-  claim @has_promised_safely(old self, now)
+  proved require @screen.session is not none or @is_current(now)
   claim if result { @is_current(now) }
 
   // Anyone may use a free screen that has something on it, for long enough to watch it all.
@@ -340,7 +347,6 @@ pub fn Node.visit(edit self, visitor: Str, now: Time) -> Bool {
       and session.times_out_at == now + seconds + @timing.idle_limit
   }
 
-  @update_screen(now)
   @screen.visit(visitor, now, @timing.idle_limit)
 }
 

@@ -18,7 +18,9 @@ fn installed_lobby() -> Node {
 }
 
 fn Node.run(edit self, now: Time) -> List<Envelope> {
-  @tick(now, situation => Frozen.of(planner.plan(samples.harbor(), situation)))
+  outlook = @decide(now, situation => Frozen.of(planner.plan(samples.harbor(), situation)))
+  @update_screen(now)
+  @announce(outlook, now)
 }
 
 const without_quay = Situation { down: [quay] }
@@ -104,18 +106,18 @@ test "a kiosk serves only the content that it has" {
 }
 
 // The promises in the status that the lobby sends of itself.
-fn Node.announce(edit self, now: Time) -> List<Promise> {
+fn Node.promises_sent(edit self, now: Time) -> List<Promise> {
   :gossip(news) = @run(now)[0].message else panic("gossip goes first")
   news.value[lobby]?.promises else panic("a kiosk sends its own status")
 }
 
 test "a restarted kiosk plays what it promised until the promise runs out" {
   var node = installed_lobby()
-  promised = node.announce(5)
+  promised = node.promises_sent(5)
   expect promised.map(slot => (slot.chapter, slot.until)) == [(0, 29), (1, 29)]
   node.restart(28)
-  expect node.announce(28) == promised and node.screen.playlist() == [0, 1]
-  expect node.announce(29) == [] and node.screen.playlist() == []
+  expect node.promises_sent(28) == promised and node.screen.playlist() == [0, 1]
+  expect node.promises_sent(29) == [] and node.screen.playlist() == []
 }
 
 // A search is costly, and is wasted on a view that's one kiosk's own, since it can't be adopted.
