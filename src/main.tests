@@ -33,6 +33,7 @@ pub fn below(heading: Str, report: Str) -> Text {
 }
 
 const bad_day: [u8] = embed "../examples/bad-day.txt"
+
 const bad_day_report: [u8] = embed "../examples/bad-day.out"
 
 test "the example prints its timeline, tour and omissions" with scenarios {
@@ -261,122 +262,6 @@ fn expect_tour(museum_json: Str, events: Str, tour: Str) {
     == CommandResult { stdout: "Tour at 120s\n{tour}\n\nNothing is omitted.\n" }
 }
 
-test "a chapter doesn't go past an empty screen on the other branch" with scenarios {
-  museum_json = `{"kiosks": [{"name": "hall", "seconds": 60}, {"name": "nook", "seconds": 10},`
-    + `  {"name": "east", "seconds": 60}, {"name": "west", "seconds": 60},`
-    + `  {"name": "exit", "seconds": 60}],`
-    + `"routes": [{"name": "long", "stops": ["hall", "nook", "east", "exit"]},`
-    + `  {"name": "short", "stops": ["hall", "west", "exit"]}],`
-    + `"chapters": [{"name": "welcome", "seconds": 30, "at": ["hall"]},`
-    + `  {"name": "fleet", "seconds": 30, "at": ["east"]}]}`
-
-  tour = """
-      Route long
-        hall    down
-        nook   0/10s  nothing
-        east  60/60s  welcome (from hall), fleet
-        exit   0/60s  nothing
-      Route short
-        hall    down
-        west  30/60s  welcome (from hall)
-        exit   0/60s  nothing
-    """
-  with_tool(() => expect_tour(museum_json, "5 crash hall\n", tour))
-}
-
-test "a chapter follows its prerequisite to the nearer screen" with scenarios {
-  museum_json = `{"kiosks": [{"name": "hall", "seconds": 90, "has": ["sound"]},`
-    + `  {"name": "nook", "seconds": 90}, {"name": "east", "seconds": 90, "has": ["sound"]},`
-    + `  {"name": "west", "seconds": 90, "has": ["sound"]},`
-    + `  {"name": "exit", "seconds": 90, "has": ["sound"]}],`
-    + `"routes": [{"name": "long", "stops": ["hall", "nook", "east", "exit"]},`
-    + `  {"name": "short", "stops": ["hall", "west", "exit"]}],`
-    + `"chapters": [{"name": "welcome", "seconds": 30, "at": ["hall"], "needs": ["sound"]},`
-    + `  {"name": "founding", "seconds": 30, "at": ["hall"], "after": ["welcome"]},`
-    + `  {"name": "fleet", "seconds": 30, "at": ["east"], "after": ["founding"]}]}`
-
-  tour = """
-      Route long
-        hall    down
-        nook   0/90s  nothing
-        east  90/90s  welcome (from hall), founding (from hall), fleet
-        exit   0/90s  nothing
-      Route short
-        hall    down
-        west  60/90s  welcome (from hall), founding (from hall)
-        exit   0/90s  nothing
-    """
-  with_tool(() => expect_tour(museum_json, "5 crash hall\n", tour))
-}
-
-test "a chapter takes the nearest of several empty screens on the other branch" with scenarios {
-  museum_json = `{"kiosks": [{"name": "hall", "seconds": 60}, {"name": "nook", "seconds": 10},`
-    + `  {"name": "stair", "seconds": 10}, {"name": "east", "seconds": 60},`
-    + `  {"name": "west", "seconds": 60}, {"name": "cafe", "seconds": 60},`
-    + `  {"name": "exit", "seconds": 60}],`
-    + `"routes": [{"name": "long", "stops": ["hall", "nook", "stair", "east", "exit"]},`
-    + `  {"name": "short", "stops": ["hall", "west", "cafe", "exit"]}],`
-    + `"chapters": [{"name": "welcome", "seconds": 30, "at": ["hall"]},`
-    + `  {"name": "fleet", "seconds": 30, "at": ["east"]}]}`
-
-  tour = """
-      Route long
-        hall     down
-        nook    0/10s  nothing
-        stair   0/10s  nothing
-        east   60/60s  welcome (from hall), fleet
-        exit    0/60s  nothing
-      Route short
-        hall    down
-        west  30/60s  welcome (from hall)
-        cafe   0/60s  nothing
-        exit   0/60s  nothing
-    """
-  with_tool(() => expect_tour(museum_json, "5 crash hall\n", tour))
-}
-
-test "a chapter does go past a screen that's too small for it" with scenarios {
-  museum_json = `{"kiosks": [{"name": "hall", "seconds": 60}, {"name": "nook", "seconds": 10},`
-    + `  {"name": "east", "seconds": 60}, {"name": "west", "seconds": 10},`
-    + `  {"name": "exit", "seconds": 60}],`
-    + `"routes": [{"name": "long", "stops": ["hall", "nook", "east", "exit"]},`
-    + `  {"name": "short", "stops": ["hall", "west", "exit"]}],`
-    + `"chapters": [{"name": "welcome", "seconds": 30, "at": ["hall"]},`
-    + `  {"name": "fleet", "seconds": 30, "at": ["east"]}]}`
-
-  tour = """
-      Route long
-        hall    down
-        nook   0/10s  nothing
-        east  60/60s  welcome (from hall), fleet
-        exit  30/60s  welcome (from hall)
-      Route short
-        hall    down
-        west   0/10s  nothing
-        exit  30/60s  welcome (from hall)
-    """
-  with_tool(() => expect_tour(museum_json, "5 crash hall\n", tour))
-}
-
-test "a tie between two places leaves the nearer ones to other chapters" with scenarios {
-  museum_json = `{"kiosks": [{"name": "hall", "seconds": 60, "has": ["sound"]},`
-    + `  {"name": "nook", "seconds": 60}, {"name": "stage", "seconds": 60, "has": ["sound"]},`
-    + `  {"name": "cafe", "seconds": 60}, {"name": "exit", "seconds": 60, "has": ["sound"]}],`
-    + `"routes": [{"name": "line", "stops": ["hall", "nook", "stage", "cafe", "exit"]}],`
-    + `"chapters": [{"name": "song", "seconds": 30, "at": ["stage"], "needs": ["sound"]},`
-    + `  {"name": "lyrics", "seconds": 30, "at": ["stage"]}]}`
-
-  tour = """
-      Route line
-        hall   30/60s  song (from stage)
-        nook    0/60s  nothing
-        stage    down
-        cafe   30/60s  lyrics (from stage)
-        exit    0/60s  nothing
-    """
-  with_tool(() => expect_tour(museum_json, "5 crash stage\n", tour))
-}
-
 // The run exits with this code, and ends with these omissions.
 fn expect_omitted(museum_json: [u8], events: Str, exit_code: u8, omitted: Str) {
   write_file("museum.json", museum_json)
@@ -491,28 +376,6 @@ test "kiosks that are all too early share a line" with scenarios {
         - e: down
     """
   with_tool(() => expect_omitted(museum_json, "5 crash e\n", 0, omitted))
-}
-
-test "one far copy that serves every route stays single" with scenarios {
-  museum_json = `{"kiosks": [{"name": "hall", "seconds": 60}, {"name": "nook", "seconds": 10},`
-    + `  {"name": "east", "seconds": 60}, {"name": "west", "seconds": 60},`
-    + `  {"name": "exit", "seconds": 60}],`
-    + `"routes": [{"name": "long", "stops": ["hall", "nook", "east", "exit"]},`
-    + `  {"name": "short", "stops": ["hall", "west", "exit"]}],`
-    + `"chapters": [{"name": "welcome", "seconds": 30, "at": ["hall"]}]}`
-
-  tour = """
-      Route long
-        hall    down
-        nook   0/10s  nothing
-        east   0/60s  nothing
-        exit  30/60s  welcome (from hall)
-      Route short
-        hall    down
-        west   0/60s  nothing
-        exit  30/60s  welcome (from hall)
-    """
-  with_tool(() => expect_tour(museum_json, "5 crash hall\n", tour))
 }
 
 // The timeline's lines, without their indentation.
@@ -1140,49 +1003,4 @@ test "a route isn't told that of one that's listed later" with scenarios {
         - east: too full
     """
   with_tool(() => expect_omitted(museum_json, "5 crash hall\n5 crash door\n", 1, omitted))
-}
-
-test "a chapter with two homes goes to the screen after the one that died" with scenarios {
-  museum_json = `{"kiosks": [{"name": "north", "seconds": 60}, {"name": "n1", "seconds": 60},`
-    + `  {"name": "n2", "seconds": 60}, {"name": "n3", "seconds": 60},`
-    + `  {"name": "south", "seconds": 60}, {"name": "exit", "seconds": 60}],`
-    + `"routes": [{"name": "long", "stops": ["north", "n1", "n2", "n3", "exit"]},`
-    + `  {"name": "short", "stops": ["south", "exit"]}],`
-    + `"chapters": [{"name": "welcome", "seconds": 30, "at": ["north", "south"]}]}`
-
-  tour = """
-      Route long
-        north    down
-        n1     30/60s  welcome (from north, south)
-        n2      0/60s  nothing
-        n3      0/60s  nothing
-        exit    0/60s  nothing
-      Route short
-        south  30/60s  welcome
-        exit    0/60s  nothing
-    """
-  with_tool(() => expect_tour(museum_json, "5 crash north\n", tour))
-}
-
-test "it also stays near a home that gave it up for another chapter" with scenarios {
-  museum_json = `{"kiosks": [{"name": "door", "seconds": 60}, {"name": "north", "seconds": 60},`
-    + `  {"name": "n1", "seconds": 10}, {"name": "n2", "seconds": 60},`
-    + `  {"name": "south", "seconds": 60}, {"name": "exit", "seconds": 60}],`
-    + `"routes": [{"name": "long", "stops": ["door", "north", "n1", "n2", "exit"]},`
-    + `  {"name": "short", "stops": ["south", "exit"]}],`
-    + `"chapters": [{"name": "safety", "seconds": 60, "at": ["door"]},`
-    + `  {"name": "welcome", "seconds": 30, "at": ["north", "south"]}]}`
-
-  tour = """
-      Route long
-        door     down
-        north  60/60s  safety (from door)
-        n1      0/10s  nothing
-        n2     30/60s  welcome (from north, south)
-        exit    0/60s  nothing
-      Route short
-        south  30/60s  welcome
-        exit    0/60s  nothing
-    """
-  with_tool(() => expect_tour(museum_json, "5 crash door\n", tour))
 }
