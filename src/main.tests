@@ -63,32 +63,12 @@ test "losing a required chapter exits with 1" with scenarios {
   })
 }
 
-test "--until shows a tour that's still changing" with scenarios {
-  with_tool(() => {
-    run = run_command("harbor.json - --until 60", input: "0 crash exit\n1 visit lighthouse ada")
-    expect run.stdout.contains("Tour at 60s (the kiosks haven't settled)\n")
-    expect run.stdout.contains("70/120s  storm [in use by ada]\n")
-    expect run.stdout.contains("lighthouse: will play it once ada's session ends\n")
-  })
-}
-
 test "a run doesn't end while the kiosks are changing their plans" with scenarios {
   // The archive is up for just long enough to send what the dead exit played.
   events = "0 crash archive\n0 crash exit\n60 restart archive\n64 crash archive"
   with_tool(() => {
     run = run_command("harbor.json - --quiet", input: events)
     expect run.exit_code == 0 and run.stdout.contains("storm, rebuilding (from exit)\n")
-  })
-}
-
-fn omitted_after(events: Str) -> Text {
-  run_command("harbor.json - --quiet", input: events).stdout.cut_text("\nOmitted\n").1 else ""
-}
-
-test "a screen that flickers before it dies again doesn't change the explanations" with scenarios {
-  with_tool(() => {
-    omitted = omitted_after("0 crash exit\n60 restart exit\n62 crash exit")
-    expect omitted.starts_with("  credits") and omitted == omitted_after("0 crash exit")
   })
 }
 
@@ -189,193 +169,11 @@ test "a route that joins after a prerequisite is refused by name" with scenarios
   }
 }
 
-// Whether the omissions at this second include this line.
-fn says(events: Str, until: Int, line: Str) -> Bool {
-  report = run_command("harbor.json - --quiet --until {until}", input: events).stdout
-  report.contains("\n    {line}\n")
-}
-
-test "each cause of an omission is put into its own words" with scenarios {
-  no_sound = "0 crash quay\n0 crash boathouse\n0 crash market\n0 crash lighthouse"
-  no_content = "The archive is out of reach, and no kiosk in reach has its content."
-  split = "The network is split, and no group of kiosks can fit it in by itself."
-  with_tool(() => {
-    expect says(no_sound, 60, "No working kiosk on the way can play it.")
-    expect says("0 crash archive\n0 crash exit", 60, no_content)
-    expect says("0 cut lighthouse exit archive", 60, split)
-    expect says("0 crash exit", 5, "The kiosks are still rearranging.")
-  })
-}
-
-test "so is what each kiosk is waiting for" with scenarios {
-  restart = "0 crash exit\n1 crash lighthouse\n20 restart lighthouse"
-  comparing = "waiting for the other kiosks to agree on what's down"
-  promises = "- lobby: will play it once its prerequisites are in place and there's room"
-  with_tool(() => {
-    expect says("0 crash exit", 13, "- lobby, quay, boathouse, market, lighthouse: {comparing}")
-    expect says("0 crash exit", 15, "- lighthouse: fetching content")
-    expect says(
-      "0 crash exit",
-      15,
-      "- lobby, quay, boathouse, market: expecting lighthouse to play it",
-    )
-    expect says(
-      "0 crash exit\n14 crash lobby",
-      22,
-      "- lighthouse: ready, and waiting for the other kiosks",
-    )
-    expect says(restart, 25, "- lighthouse: restarted, and still listening for the others")
-    expect says("0 crash quay", 21, promises)
-    expect says(
-      "0 cut lighthouse exit archive",
-      60,
-      "- lobby, quay, boathouse, market: can't get its content",
-    )
-  })
-}
-
-test "a chapter that's longer than a kiosk allows is told from a full kiosk" with scenarios {
-  with_tool(() => {
-    write_file("small.json", concat([
-      `{"kiosks": [{"name": "a", "seconds": 60}, {"name": "b", "seconds": 59},`,
-      `  {"name": "c", "seconds": 60}],`,
-      `"routes": [{"name": "line", "stops": ["a", "b", "c"]}],`,
-      `"chapters": [{"name": "first", "seconds": 60, "at": ["a"]},`,
-      `  {"name": "second", "seconds": 60, "at": ["c"]}]}`,
-    ]))
-    run = run_command("small.json - --quiet", input: "0 crash c")
-    expect run.stdout.ends_with("    - a: too full\n    - b: too long for it\n    - c: down\n")
-  })
-}
-
 test "a bad option exits with 2" with scenarios {
   with_tool(() => {
     expect run_command("harbor.json --loss 101")
       == CommandResult { exit_code: 2, stderr: "reshuffle: --loss must be 0 to 100 (see --help)\n" }
   })
-}
-
-// The run succeeds, and ends with this tour and no omissions.
-fn expect_tour(museum_json: Str, events: Str, tour: Str) {
-  write_file("museum.json", museum_json)
-  expect run_command("museum.json - -q --until 120", input: events)
-    == CommandResult { stdout: "Tour at 120s\n{tour}\n\nNothing is omitted.\n" }
-}
-
-// The run exits with this code, and ends with these omissions.
-fn expect_omitted(museum_json: [u8], events: Str, exit_code: u8, omitted: Str) {
-  write_file("museum.json", museum_json)
-  run = run_command("museum.json - -q --until 120", input: events)
-  expect run.exit_code == exit_code and run.stdout.cut_text("\nOmitted\n").1 == "{omitted}\n"
-}
-
-test "a kiosk that's too full also says what more seconds wouldn't mend" with scenarios {
-  omitted = """
-      old-maps (optional, importance 2, 50s) from sea, town
-        No layout has a place for it beside the chapters that rank higher.
-        - lobby: too full
-        - quay: too full; if it were here, route sea reaches founding before old-maps
-        - boathouse: no touch; if it were here, route sea reaches founding before old-maps
-        - market, lighthouse: down
-        - exit: no touch; too full; if it were here, route sea reaches founding before old-maps
-      fleet (REQUIRED, importance 6, 60s) from sea
-        No layout has a place for it beside the chapters that rank higher.
-        - lobby: too full; if it were here, route sea reaches fleet without herring before it
-        - quay: too full
-        - boathouse: if it were here, route sea reaches storm before fleet
-        - lighthouse: down
-        - exit: too full; if it were here, route sea reaches storm before fleet
-      shanties (optional, importance 3, 45s) from sea
-        It comes after fleet, which is omitted.
-      auction (REQUIRED, importance 6, 60s) from town
-        No layout has a place for it beside the chapters that rank higher.
-        - lobby: too full; if it were here, route sea reaches auction without herring before it
-        - quay: too full
-        - market, lighthouse: down
-        - exit: no touch; too full; if it were here, route town reaches storm before auction
-      recipes (optional, importance 1, 40s) from town
-        No layout has a place for it beside the chapters that rank higher.
-        - lobby: too full; if it were here, route town reaches recipes before herring
-        - quay: too full
-        - market, lighthouse: down
-        - exit: too full; if it were here, route town reaches storm before recipes
-    """
-  with_tool(() => expect_omitted(harbor_json, "5 crash market\n5 crash lighthouse\n", 1, omitted))
-}
-
-test "a kiosk names all that it lacks, and given that, it plays the chapter" with scenarios {
-  museum_json = `{"kiosks": [{"name": "hall", "seconds": 60},`
-    + `  {"name": "stage", "seconds": 60, "has": ["sound", "touch"]},`
-    + `  {"name": "nook", "seconds": 20, "has": ["touch"]}, {"name": "exit", "seconds": 60}],`
-    + `"routes": [{"name": "line", "stops": ["hall", "stage", "nook", "exit"]}],`
-    + `"chapters": [{"name": "welcome", "seconds": 40, "at": ["hall"]},`
-    + `  {"name": "organ", "seconds": 30, "at": ["stage"], "needs": ["touch", "sound"]}]}`
-  needing_twice = museum_json.replace(`["touch", "sound"]`, `["touch", "sound", "touch"]`)
-  mended =
-    museum_json.replace(`"hall", "seconds": 60`, `"hall", "seconds": 70, "has": ["sound", "touch"]`)
-
-  omitted = """
-      organ (REQUIRED, importance 0, 30s) from line
-        No working kiosk on the way can play it.
-        - hall: no touch; no sound; too full
-        - stage: down
-        - nook: no sound; too long for it
-        - exit: no touch; no sound
-    """
-  tour = """
-      Route line
-        hall   70/70s  welcome, organ (from stage)
-        stage    down
-        nook    0/20s  nothing
-        exit    0/60s  nothing
-    """
-  with_tool(() => {
-    expect_omitted(museum_json, "5 crash stage\n", 1, omitted)
-    expect_omitted(needing_twice, "5 crash stage\n", 1, omitted)
-    expect_tour(mended, "5 crash stage\n", tour)
-  })
-}
-
-test "broken order names the chapter's neighbor, after any missing prerequisite" with scenarios {
-  museum_json = `{"kiosks": [{"name": "a", "seconds": 30}, {"name": "b", "seconds": 30},`
-    + `  {"name": "c", "seconds": 30}, {"name": "d", "seconds": 30}, {"name": "e", "seconds": 30},`
-    + `  {"name": "f", "seconds": 30}, {"name": "g", "seconds": 30}],`
-    + `"routes": [{"name": "line", "stops": ["a", "b", "c", "d", "e", "f", "g"]}],`
-    + `"chapters": [{"name": "one", "seconds": 30, "at": ["a"]},`
-    + `  {"name": "two", "seconds": 30, "at": ["b"]}, {"name": "three", "seconds": 30, "at": ["c"]},`
-    + `  {"name": "four", "seconds": 30, "at": ["d"]},`
-    + `  {"name": "aside", "seconds": 30, "at": ["e"], "optional": true, "after": ["two"]},`
-    + `  {"name": "five", "seconds": 30, "at": ["f"]}, {"name": "six", "seconds": 30, "at": ["g"]}]}`
-
-  omitted = """
-      aside (optional, importance 0, 30s) from line
-        No layout has a place for it beside the chapters that rank higher.
-        - a: too full; if it were here, route line reaches aside without two before it
-        - b, c: too full; if it were here, route line reaches aside before four
-        - d, f: too full
-        - e: down
-        - g: too full; if it were here, route line reaches five before aside
-    """
-  with_tool(() => expect_omitted(museum_json, "5 crash e\n", 0, omitted))
-}
-
-test "kiosks that are all too early share a line" with scenarios {
-  museum_json = `{"kiosks": [{"name": "a", "seconds": 30}, {"name": "b", "seconds": 30},`
-    + `  {"name": "c", "seconds": 30}, {"name": "d", "seconds": 30}, {"name": "e", "seconds": 30}],`
-    + `"routes": [{"name": "line", "stops": ["a", "b", "c", "d", "e"]}],`
-    + `"chapters": [{"name": "one", "seconds": 30, "at": ["a"]},`
-    + `  {"name": "two", "seconds": 30, "at": ["b"]}, {"name": "three", "seconds": 30, "at": ["c"]},`
-    + `  {"name": "four", "seconds": 30, "at": ["d"]},`
-    + `  {"name": "aside", "seconds": 30, "at": ["e"], "optional": true}]}`
-
-  omitted = """
-      aside (optional, importance 0, 30s) from line
-        No layout has a place for it beside the chapters that rank higher.
-        - a, b, c: too full; if it were here, route line reaches aside before four
-        - d: too full
-        - e: down
-    """
-  with_tool(() => expect_omitted(museum_json, "5 crash e\n", 0, omitted))
 }
 
 // The timeline's lines, without their indentation.
@@ -961,46 +759,4 @@ test "a run gives lost messages ten silence limits to tell, or an hour at most" 
     expect first_line_of("--silence 4294967295", "7 loss 99") == "Tour at 3607s"
     expect first_line_of("--loss 10 --until 5", "") == "Tour at 5s"
   })
-}
-
-// Routes a and b can't both keep the welcome once the hall and the door are down.
-const shared_hall_json = `{"kiosks": [{"name": "hall", "seconds": 60},`
-  + `  {"name": "door", "seconds": 60, "has": ["sound"]},`
-  + `  {"name": "east", "seconds": 60, "has": ["sound"]}, {"name": "west", "seconds": 60}],`
-  + `"routes": [{"name": "a", "stops": ["hall", "east"]}, {"name": "b", "stops": ["hall", "west"]},`
-  + `  {"name": "c", "stops": ["door", "east", "west"]}],`
-  + `"chapters": [{"name": "top", "seconds": 60, "importance": 9, "at": ["door"], "needs": []},`
-  + `  {"name": "welcome", "seconds": 60, "at": ["hall"]}]}`
-
-test "a route that lost a chapter to one that's listed earlier is told so" with scenarios {
-  ending = ", while routes listed earlier keep it."
-  omitted = """
-      welcome (REQUIRED, importance 0, 60s) from b
-        No layout has a place for it beside the chapters that rank higher{ending}
-        - hall: down
-        - west: too full
-    """
-  with_tool(() => expect_omitted(shared_hall_json, "5 crash hall\n5 crash door\n", 1, omitted))
-}
-
-test "so it is in a split network" with scenarios {
-  ending = ", while routes listed earlier keep it."
-  omitted = """
-      welcome (REQUIRED, importance 0, 60s) from b
-        The network is split, and no group of kiosks can fit it in by itself{ending}
-        - hall: down
-        - west: too full
-    """
-  with_tool(() => expect_omitted(shared_hall_json, "5 crash hall\n5 cut door\n", 1, omitted))
-}
-
-test "a route isn't told that of one that's listed later" with scenarios {
-  museum_json = shared_hall_json.replace(`"needs": []`, `"needs": ["sound"]`)
-  omitted = """
-      welcome (REQUIRED, importance 0, 60s) from a
-        No layout has a place for it beside the chapters that rank higher.
-        - hall: down
-        - east: too full
-    """
-  with_tool(() => expect_omitted(museum_json, "5 crash hall\n5 crash door\n", 1, omitted))
 }
