@@ -47,7 +47,7 @@ test "a kiosk that comes back gets its chapters back" {
   expect gallery.is_settled() and gallery.playlists() == gallery.museum.opening_playlists()
 }
 
-test "one survivor is enough" {
+test "a lone survivor tells as much of the story as it can" {
   others = ["lobby", "quay", "market", "lighthouse", "exit"]
   gallery = harbor_after(others.map(name => "0 crash {name}\n").join(""))
   expect gallery.playlists() == [[], [], [0, 2, 3], [], [], []]
@@ -211,7 +211,7 @@ test "whatever fails, the screens follow the rules each second, and settle after
   expect gallery.playlists() == plan.layout.playlists
 }
 
-test "so do those of a larger museum" (seed: u32) {
+test "whatever fails in a larger museum, the screens follow the rules, and settle" (seed: u32) {
   var rng = random.new(seed)
   kiosk_count = rng.between(7, 14)
   gallery = audited_run(edit rng, kiosk_count, max_delay: 2, [:heal, :loss(10)])

@@ -382,7 +382,7 @@ test "chapters stay at home if they can, and otherwise move as little as they ca
 }
 
 // Drawn museums seldom have two places that are equally good and more than a stop away.
-test "that holds in every corridor whose middle kiosk dies with two chapters" {
+test "chapters move as little as they can in every corridor whose middle kiosk dies with two" {
   with_sound = ids_below(5).filter(kiosk => kiosk == 2 or each(false, true))
   chapters = List.filled_by(2, id => Chapter {
     name: "c{id}",
@@ -394,12 +394,12 @@ test "that holds in every corridor whose middle kiosk dies with two chapters" {
   expect_least_disruption(corridor(5, with_sound, chapters), Situation { down: [2] })
 }
 
-test "that holds where the dead kiosk leads to branches of different lengths" (seed: u32) {
+test "chapters move as little as they can along branches of different lengths" (seed: u32) {
   var rng = random.new(seed)
   expect_least_disruption(samples.forked_museum(edit rng, 7, 3), Situation { down: [0] })
 }
 
-test "that holds where a chapter has a home behind each of several doors" (seed: u32) {
+test "chapters move as little as they can from homes behind several doors" (seed: u32) {
   var rng = random.new(seed)
   museum = samples.museum_with_doors(edit rng, 7, 3)
   expect_least_disruption(museum, Situation {
