@@ -1,5 +1,6 @@
 // Decides where the chapters go when kiosks are down. The answer depends only on the museum and the
 // situation, so kiosks that agree on the situation agree on the layout without electing a leader.
+import ./effort { Effort }
 import ./layout { Layout, Playlist }
 import ./moves
 import ./museum { ChapterId, KioskId, Museum, Route }
@@ -56,10 +57,6 @@ pub fn opening_plan(opening: Layout) -> Plan {
 // Packing chapters is NP-hard, so each search gets a fixed effort. It's counted in dead ends and
 // not in time, so that every kiosk stops at the same point.
 const usual_max_dead_ends = 2000
-
-// The last searches for a chapter's place also have a reserve, of this many times that effort.
-// They share it, so that a museum with many hopeless questions is still quick to plan.
-const reserve_factor = 10
 
 // Keeps each wish, from the highest rank down, if any layout can keep it beside those above it.
 // Then leaves chapters at their homes where it can, and otherwise near them.
@@ -212,7 +209,7 @@ fn Puzzle.keep_order(edit self, museum: Museum, at: Size) {
 fn Puzzle.grant_wishes(edit self, museum: Museum, max_dead_ends: Int) -> List<Wish> {
   wishes = ranked_wishes(museum).filter(wish => @is_met(wish.route, wish.chapter) is not none)
   var kept = List.filled(museum.routes.size, List<ChapterId>()), undecided = List<Wish>()
-  var reserve = reserve_factor * max_dead_ends, done = 0, count = 1
+  var effort = Effort(max_dead_ends), done = 0, count = 1
   while done < wishes.size {
     batch = wishes[done..].first_items(count)
     are_met = @solver.all_of(batch.filter_map(wish => @is_met(wish.route, wish.chapter)))
@@ -220,11 +217,7 @@ fn Puzzle.grant_wishes(edit self, museum: Museum, max_dead_ends: Int) -> List<Wi
       @spread_out(museum, route, kept[route], group.map(wish => wish.chapter), are_met)
     }
 
-    var verdict = @solver.probe(are_met, max_dead_ends)
-    if verdict is :gave_up and batch.size == 1 {
-      verdict = @solver.insist(are_met, max_dead_ends, edit reserve)
-    }
-
+    verdict = effort.ask(edit @solver, are_met, is_last_chance: batch.size == 1)
     if verdict is :granted {
       for wish in batch { kept[wish.route].push(wish.chapter) }
       done += batch.size
@@ -276,7 +269,7 @@ fn Puzzle.spread_out(
 fn Puzzle.prefer_homes(edit self, museum: Museum, max_dead_ends: Int) {
   for id, chapter in museum.chapters {
     for home in chapter.homes.sorted() {
-      if @plays[id][home] is some(plays) { _ = @solver.prefer(plays, max_dead_ends) }
+      if @plays[id][home] is some(plays) { _ = @solver.prefer([plays], max_dead_ends) }
     }
   }
 }
@@ -315,8 +308,8 @@ fn prefer_short_moves(edit solver: Solver, rings: [Ring], max_dead_ends: Int) {
   for equally_far in rings.chunks_by(ring => ring.distance) {
     var needed = List<Ring>()
     for ring in equally_far {
-      verdict = solver.prefer_all(ring.places.map(place => negate(place.literal)), max_dead_ends)
-      if verdict is not :granted { needed.push(ring) }
+      outcome = solver.prefer(ring.places.map(place => negate(place.literal)), max_dead_ends)
+      if outcome.verdict is not :granted { needed.push(ring) }
     }
 
     // A lone place leaves no choice, and a copy that's one stop away can't be any nearer.
@@ -326,7 +319,7 @@ fn prefer_short_moves(edit solver: Solver, rings: [Ring], max_dead_ends: Int) {
   }
 
   for ring in rings.filter(ring => ring.places.size > 1) {
-    for place in ring.places { _ = solver.prefer(negate(place.literal), max_dead_ends) }
+    for place in ring.places { _ = solver.prefer([negate(place.literal)], max_dead_ends) }
   }
 }
 
@@ -336,7 +329,7 @@ fn thin(edit solver: Solver, ring: Ring, max_dead_ends: Int) {
   copies = ring.places.map(place => Weighted { ..place, weight: 1 })
   fewest_copies = solver.lightest(copies, max_dead_ends)
   fewest_routes = solver.lightest(ring.places, max_dead_ends)
-  _ = solver.prefer_any([fewest_copies, fewest_routes], max_dead_ends)
+  _ = solver.prefer([solver.any_of([fewest_copies, fewest_routes])], max_dead_ends)
 }
 
 fn Puzzle.playlists(self, kiosk_count: Size) -> List<Playlist> {

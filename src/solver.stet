@@ -8,7 +8,17 @@ pub fn negate(literal: Literal) -> Literal { literal ^ 1 }
 
 pub data Weighted { literal: Literal, weight: Int }
 
+// How a search goes on from its dead ends. Starting over now and then, with what it has learned,
+// keeps one bad choice from using up its effort. That's much better where the trouble is in a small
+// part of a large problem, and much worse where too many things compete for too few places.
+pub type Tactic = press_on | start_over
+
 pub type Verdict = granted | impossible | gave_up
+
+pub type ClauseId = Size
+
+// How a search ended, how many dead ends it met, and the clauses that it learned from them.
+pub data Outcome { verdict: Verdict, dead_ends: Int, learned: List<ClauseId> }
 
 // The weights of the true literals may add up to at most `capacity`.
 type Limit { items: List<Weighted>, capacity: Int }
@@ -17,7 +27,12 @@ type Limit { items: List<Weighted>, capacity: Int }
 type Others { first: Literal, second: Literal }
 
 // Why a literal is true.
-type Reason = chosen | short_clause(Others) | clause(Size) | limit(Size)
+type Reason =
+  | permanent  // It's at level 0, so it holds in every solution from now on.
+  | chosen     // The search is trying it, and it begins a level.
+  | short_clause(Others)
+  | clause(ClauseId)
+  | limit(Size)
 
 type Variable {
   level: Size = 0,
@@ -34,10 +49,8 @@ pub type Solver {
   // their literals, which is much quicker to read. Any other is watched by its first two literals.
   is_true: List<Bool> = [],
   short_clauses: List<List<Others>> = [],
-  watchers: List<List<Size>> = [],
-  clauses: List<List<Literal>> = [],
-  // Those that were learned by probes that gave up. They help other probes, but mislead `insist`.
-  stray_clauses: List<Size> = [],
+  watchers: List<List<ClauseId>> = [],
+  clauses: List<List<Literal>> = [],  // One that has been forgotten is empty.
   limits: List<Limit> = [],
   // What `any_of` has answered.
   disjunctions: Map<List<Literal>, Literal> = Map(),
@@ -75,7 +88,7 @@ pub fn Solver.add_clause(edit self, take literals: List<Literal>) {
   if literals.any(literal => @is_true[literal]) { return }
   literals.retain(literal => @is_open(literal / 2))
   if literals is [only] {
-    @set(only, :chosen)
+    @set(only, :permanent)
     if @propagate() is not none { panic("a clause contradicts the solution") }
   } else if literals.size <= 3 {
     for at, literal in literals {
@@ -118,62 +131,38 @@ pub fn Solver.add_limit(edit self, take items: List<Weighted>, capacity: Int) {
 // Whether the literal is true in the current solution.
 pub fn Solver.holds(self, literal: Literal) -> Bool { @solution[literal / 2] == literal }
 
-// Makes the literal hold from now on, if that's possible beside every preference granted so far.
-// It gives up after `max_dead_ends`.
-pub fn Solver.prefer(edit self, wanted: Literal, max_dead_ends: Int) -> Verdict {
-  @prefer_all([wanted], max_dead_ends)
-}
-
-// The same, but the search keeps starting over with what it has learned, so that one bad choice
-// can't use up its effort. That's much better where the trouble is in a small part of a large
-// problem, and much worse where it's that too many things compete for too few places.
-pub fn Solver.probe(edit self, wanted: Literal, max_dead_ends: Int) -> Verdict {
-  clause_count = @clauses.size
-  verdict = @prefer_all([wanted], max_dead_ends, restarts: true)
-  if verdict is :gave_up {
-    for id in clause_count..@clauses.size { @stray_clauses.push(id) }
-  }
-
-  verdict
-}
-
-// Like `prefer`, but it may meet more dead ends by spending them from `reserve`.
-pub fn Solver.insist(edit self, wanted: Literal, max_dead_ends: Int, edit reserve: Int) -> Verdict {
-  @forget_stray_clauses()
-  clause_count = @clauses.size
-  limit = @dead_ends + max_dead_ends
-  verdict = @prefer(wanted, max_dead_ends + reserve)
-  if @dead_ends >= limit {
-    reserve -= @dead_ends - limit
-
-    // What a long search learned in vain would slow every later one.
-    if verdict is not :granted { @forget_clauses_from(clause_count) }
-  }
-
-  verdict
-}
-
-// Like `prefer`, for several literals, which are granted all together or not at all.
-pub fn Solver.prefer_all(
+// Makes all the literals hold from now on, if that's possible beside every preference granted so
+// far. It gives up after `max_dead_ends`.
+pub fn Solver.prefer(
   edit self,
   wanted: [Literal],
   max_dead_ends: Int,
-  restarts: Bool = false,
-) -> Verdict {
+  tactic: Tactic = :press_on,
+) -> Outcome {
+  earlier_dead_ends = @dead_ends
+  first_learned = @clauses.size
   is_met = wanted.all(literal => @holds(literal))
-  verdict = if is_met { Verdict.granted } else { @search(wanted, max_dead_ends, restarts) }
+  verdict = if is_met { Verdict.granted } else { @search(wanted, max_dead_ends, tactic) }
   @undo_to(0)
   for literal in wanted {
-    if verdict is :granted and not @is_true[literal] { @set(literal, :chosen) }
+    if verdict is :granted and not @is_true[literal] { @set(literal, :permanent) }
   }
 
   if @propagate() is not none { panic("a granted preference contradicts its own solution") }
-  verdict
+  Outcome {
+    verdict,
+    dead_ends: @dead_ends - earlier_dead_ends,
+    learned: List.filled_by(@clauses.size - first_learned, n => first_learned + n),
+  }
 }
 
-// Like `prefer`, for several literals, of which any one will do.
-pub fn Solver.prefer_any(edit self, wanted: [Literal], max_dead_ends: Int) -> Verdict {
-  @prefer(@any_of(wanted), max_dead_ends)
+// Drops clauses that were learned. This is safe between searches, since nothing asks for the causes
+// of a literal at level 0.
+pub fn Solver.forget(edit self, learned: [ClauseId]) {
+  require @level_starts.is_empty()
+
+  for id in learned { @clauses[id] = [] }
+  for edit ids in @watchers { ids.retain(id => not @clauses[id].is_empty()) }
 }
 
 // Finds how little the true items can weigh beside every preference granted so far, and returns a
@@ -183,7 +172,7 @@ pub fn Solver.lightest(edit self, items: [Weighted], max_dead_ends: Int) -> Lite
   open_items = items.filter(item => @is_open(item.literal / 2))
   var weight = @weight_of(open_items)
   at_most = @add_bounds(open_items, weight)
-  while weight > 0 and @search([at_most[weight - 1]], max_dead_ends) is :granted {
+  while weight > 0 and @search([at_most[weight - 1]], max_dead_ends, :press_on) is :granted {
     @undo_to(0)
     weight = @weight_of(open_items)
   }
@@ -212,15 +201,11 @@ fn Solver.add_bounds(edit self, items: [Weighted], max_weight: Int) -> List<Lite
   at_most
 }
 
-// How many dead ends a probe meets before it starts over.
+// A search starts over when the count of all searches' dead ends is a multiple of this, so its
+// first restart may come sooner.
 const restart_interval = 100
 
-fn Solver.search(
-  edit self,
-  wanted: [Literal],
-  max_dead_ends: Int,
-  restarts: Bool = false,
-) -> Verdict {
+fn Solver.search(edit self, wanted: [Literal], max_dead_ends: Int, tactic: Tactic) -> Verdict {
   limit = @dead_ends + max_dead_ends
   var next_variable = 0
   @contested.clear()
@@ -229,7 +214,7 @@ fn Solver.search(
       if @dead_ends == limit { return :gave_up }
       @dead_ends += 1
       @learn_from(conflict)
-      if restarts and @dead_ends % restart_interval == 0 { @undo_to(0) }
+      if tactic is :start_over and @dead_ends % restart_interval == 0 { @undo_to(0) }
       next_variable = 0
       continue
     }
@@ -291,28 +276,12 @@ fn Solver.undo_to(edit self, level: Size) {
   @propagated = start
 }
 
-fn Solver.watch(edit self, take literals: List<Literal>) -> Size {
+fn Solver.watch(edit self, take literals: List<Literal>) -> ClauseId {
   id = @clauses.size
   @watchers[literals[0]].push(id)
   @watchers[literals[1]].push(id)
   @clauses.push(literals)
   id
-}
-
-// This is safe between searches, since nothing asks for the causes of a literal at level 0.
-fn Solver.forget_clauses_from(edit self, first: Size) {
-  require @level_starts.is_empty()
-
-  @clauses.truncate(first)
-  for edit ids in @watchers { ids.retain(id => id < first) }
-}
-
-fn Solver.forget_stray_clauses(edit self) {
-  require @level_starts.is_empty()
-
-  stray = Set.of(replace(edit @stray_clauses, []))
-  for edit ids in @watchers { ids.retain(id => not stray.has(id)) }
-  for id in stray { @clauses[id] = [] }
 }
 
 // Sets every literal that's forced. At a dead end, returns a clause whose literals are all false.
@@ -397,7 +366,7 @@ fn Solver.causes_of(self, literal: Literal) -> List<Literal> {
     :short_clause(others) => [others.first, others.second]
     :clause(id) => @clauses[id].filter(other => other != literal)
     :limit(id) => @users_of(id, variable.trail_position)
-    :chosen => panic("a choice has no causes")
+    :permanent | :chosen => panic("no cause is kept for this literal")
   }
 }
 
@@ -432,7 +401,7 @@ fn Solver.learn_from(edit self, conflict: [Literal]) {
     @set(forced, :clause(id))
   } else {
     @undo_to(0)
-    @set(forced, :chosen)
+    @set(forced, :permanent)
   }
 }
 

@@ -1,9 +1,9 @@
 import random
 
-const variable_count = 9
+pub const variable_count = 9
 
 // Bit v of an assignment is the value of variable v.
-fn is_true_in(assignment: Int, literal: Literal) -> Bool {
+pub fn is_true_in(assignment: Int, literal: Literal) -> Bool {
   ((assignment >> (literal / 2)) & 1) != literal % 2
 }
 
@@ -12,7 +12,7 @@ fn weight_in(assignment: Int, items: [Weighted]) -> Int {
 }
 
 // A solver with drawn clauses and limits, and every assignment that they allow.
-fn random_problem(edit rng: random.Rng) -> (Solver, List<Int>) {
+pub fn random_problem(edit rng: random.Rng) -> (Solver, List<Int>) {
   var solver = Solver()
   literals = List.filled_by(variable_count, _ => solver.add_variable())
   var allowed = List.filled_by(1 << variable_count, assignment => assignment)
@@ -37,7 +37,7 @@ fn random_problem(edit rng: random.Rng) -> (Solver, List<Int>) {
   (solver, allowed)
 }
 
-fn expect_solution_among(solver: Solver, allowed: [Int]) {
+pub fn expect_solution_among(solver: Solver, allowed: [Int]) {
   expect allowed.any(assignment => {
     every variable in 0..variable_count {
       is_true_in(assignment, 2 * variable) == solver.holds(2 * variable)
@@ -54,15 +54,13 @@ test "each preference is granted just when trying every assignment finds a way" 
       _ => rng.below(2 * variable_count),
     )
     ways = allowed.filter(assignment => wanted.all(literal => is_true_in(assignment, literal)))
-    verdict = if rng.chance(0.3) {
-      solver.probe(solver.all_of(wanted), 1000)
-    } else if wanted is [only] {
-      solver.prefer(only, 1000)
+    outcome = if rng.chance(0.3) {
+      solver.prefer([solver.all_of(wanted)], 1000, :start_over)
     } else {
-      solver.prefer_all(wanted, 1000)
+      solver.prefer(wanted, 1000)
     }
 
-    expect verdict == if ways.is_empty() { :impossible } else { :granted }
+    expect outcome.verdict == if ways.is_empty() { :impossible } else { :granted }
     if not ways.is_empty() { allowed = ways }
     expect_solution_among(solver, allowed)
   }
@@ -77,7 +75,8 @@ test "preferring either of two least weights leaves just the assignments with on
       weight: rng.below(4),
     }))
 
-    expect solver.prefer_any(scales.map(items => solver.lightest(items, 1000)), 1000) == :granted
+    bounds = scales.map(items => solver.lightest(items, 1000))
+    expect solver.prefer([solver.any_of(bounds)], 1000).verdict == :granted
     least = scales.map(items => allowed.map(assignment => weight_in(assignment, items)).min())
     allowed.retain(assignment => any at, items in scales {
       weight_in(assignment, items) == least[at]
@@ -87,7 +86,8 @@ test "preferring either of two least weights leaves just the assignments with on
 
     wanted = rng.below(2 * variable_count)
     ways = allowed.filter(assignment => is_true_in(assignment, wanted))
-    expect solver.prefer(wanted, 1000) == if ways.is_empty() { :impossible } else { :granted }
+    expect solver.prefer([wanted], 1000).verdict
+      == if ways.is_empty() { :impossible } else { :granted }
     if not ways.is_empty() { allowed = ways }
   }
 }
@@ -103,7 +103,8 @@ test "clauses that are added between preferences count as much as the first ones
     } else {
       is_met = solver.any_of(literals)
       expect solver.any_of(literals) == is_met
-      expect solver.prefer(is_met, 1000) == if ways.is_empty() { :impossible } else { :granted }
+      expect solver.prefer([is_met], 1000).verdict
+        == if ways.is_empty() { :impossible } else { :granted }
     }
 
     if not ways.is_empty() { allowed = ways }
@@ -112,7 +113,7 @@ test "clauses that are added between preferences count as much as the first ones
 }
 
 // Returns a literal that means every pigeon has a hole to itself.
-fn add_pigeons(edit solver: Solver, pigeons: Size, holes: Size) -> Literal {
+pub fn add_pigeons(edit solver: Solver, pigeons: Size, holes: Size) -> Literal {
   are_housed = solver.add_variable()
   places = List.filled_by(pigeons, _ => List.filled_by(holes, _ => solver.add_variable()))
   for choices in places { solver.add_clause(choices + [negate(are_housed)]) }
@@ -127,63 +128,25 @@ test "a search that gives up leaves the solver fit for more" {
   var solver = Solver()
   crowded = add_pigeons(edit solver, 6, 5)
   snug = add_pigeons(edit solver, 5, 5)
-  expect solver.prefer(crowded, 3) == :gave_up
+  expect solver.prefer([crowded], 3).verdict == :gave_up
   expect not solver.holds(crowded)
-  expect solver.prefer(snug, 100_000) == :granted
-  expect solver.prefer(crowded, 100_000) == :impossible
+  expect solver.prefer([snug], 100_000).verdict == :granted
+  expect solver.prefer([crowded], 100_000).verdict == :impossible
   expect solver.holds(snug)
 }
 
-test "a probe that starts over many times still gets the right answer" {
+test "a search that starts over many times still gets the right answer" {
   var solver = Solver()
   crowded = add_pigeons(edit solver, 7, 6)
   snug = add_pigeons(edit solver, 6, 6)
-  expect solver.probe(crowded, 100_000) == :impossible and solver.dead_ends > restart_interval
-  expect solver.probe(snug, 100_000) == :granted and solver.holds(snug)
+  outcome = solver.prefer([crowded], 100_000, :start_over)
+  expect outcome.verdict == :impossible and outcome.dead_ends > restart_interval
+  expect solver.prefer([snug], 100_000, :start_over).verdict == :granted and solver.holds(snug)
 }
 
-test "what a probe learned in vain is kept for other probes, but not for a longer search" {
-  var solver = Solver(), reserve = 0
-  crowded = add_pigeons(edit solver, 9, 8)
-  watched = solver.watchers.sum(ids => ids.size)
-  for _ in 0..2 { expect solver.probe(crowded, 50) == :gave_up }
-  expect solver.watchers.sum(ids => ids.size) > watched + 2 * 50
-  expect solver.insist(crowded, 5, edit reserve) == :gave_up
-  expect solver.watchers.sum(ids => ids.size) == watched
-}
+// These let the tests of src/effort.stet see what its searches cost, and what they leave behind.
+pub fn dead_end_count(solver: Solver) -> Int { solver.dead_ends }
 
-test "a search takes from the reserve just what it needs beyond its own effort" {
-  var solver = Solver(), reserve = 100_000
-  snug = add_pigeons(edit solver, 5, 5)
-  crowded = add_pigeons(edit solver, 6, 5)
-  expect solver.insist(snug, 1000, edit reserve) == :granted and reserve == 100_000
-  before = solver.dead_ends
-  expect solver.insist(crowded, 3, edit reserve) == :impossible
-  expect reserve < 100_000 and 100_000 - reserve == solver.dead_ends - before - 3
-}
+pub fn watch_count(solver: Solver) -> Int { solver.watchers.sum(ids => ids.size) }
 
-test "hopeless searches spend the reserve once, and leave nothing behind to slow the next" {
-  var solver = Solver(), reserve = 50
-  hopeless = List.filled_by(3, _ => add_pigeons(edit solver, 9, 8))
-  clause_count = solver.clauses.size
-  for wanted in hopeless { expect solver.insist(wanted, 5, edit reserve) == :gave_up }
-  expect reserve == 0 and solver.dead_ends == 50 + 3 * 5 and solver.clauses.size == clause_count
-}
-
-test "answers stay right after searches that gave up and forgot" (seed: u32) {
-  var rng = random.new(seed)
-  var (solver, allowed) = random_problem(edit rng)
-  for _ in 0..12 {
-    wanted = rng.below(2 * variable_count)
-    ways = allowed.filter(assignment => is_true_in(assignment, wanted))
-    var reserve = rng.below(4)
-    if rng.chance(0.5) and solver.probe(wanted, rng.below(3)) is :granted { allowed = ways }
-    match solver.insist(wanted, 0, edit reserve) {
-      :granted => allowed = ways
-      :impossible => expect ways.is_empty()
-      :gave_up => expect reserve == 0
-    }
-
-    expect_solution_among(solver, allowed)
-  }
-}
+pub fn clause_count(solver: Solver) -> Int { solver.clauses.count(clause => not clause.is_empty()) }
