@@ -3,8 +3,8 @@
 import ./effort { Effort }
 import ./layout { Layout, Playlist }
 import ./moves
-import ./museum { ChapterId, KioskId, Museum, Route }
-import ./solver { Literal, Solver, Weighted, negate }
+import ./museum { ChapterId, KioskId, Museum, Route, Seconds }
+import ./solver { Literal, Solver, Verdict, Weighted, negate }
 
 // Both lists are in increasing order.
 pub data Situation {
@@ -108,6 +108,8 @@ type Puzzle {
   plays: List<List<Literal?>> = [],
   // met_within[chapter][route][n]: the chapter is at one of the route's first n stops.
   met_within: List<List<List<Literal?>>> = [],
+  // By route, the chapters that it has been granted so far.
+  kept: List<List<ChapterId>>,
 }
   claim every id, placements in @plays {
     every kiosk, placement in placements { placement is none or is_usable(@situation, kiosk, id) }
@@ -117,7 +119,7 @@ type Puzzle {
 fn Puzzle.new(museum: Museum, situation: Situation) -> Puzzle {
   claim result.situation == situation
 
-  var puzzle = Puzzle { situation }
+  var puzzle = Puzzle { situation, kept: List.filled(museum.routes.size, []) }
   for _ in museum.chapters { puzzle.add_next_chapter(museum) }
   for kiosk in 0..museum.kiosks.size { puzzle.limit_seconds(museum, kiosk) }
   for route in 0..museum.routes.size { puzzle.keep_order(museum, route) }
@@ -204,22 +206,14 @@ fn Puzzle.keep_order(edit self, museum: Museum, at: Size) {
 
 // Grants each wish that it can, from the highest rank down, and returns those that it gave up on.
 // One search can grant many, so it asks for twice as many after a success, and half as many after a
-// failure. A wish is refused only when it's asked for alone, and given up on only after both kinds
-// of search.
+// failure. A wish is refused or given up on only when it's asked for alone.
 fn Puzzle.grant_wishes(edit self, museum: Museum, max_dead_ends: Int) -> List<Wish> {
   wishes = ranked_wishes(museum).filter(wish => @is_met(wish.route, wish.chapter) is not none)
-  var kept = List.filled(museum.routes.size, List<ChapterId>()), undecided = List<Wish>()
-  var effort = Effort(max_dead_ends), done = 0, count = 1
+  var effort = Effort(max_dead_ends), undecided = List<Wish>(), done = 0, count = 1
   while done < wishes.size {
     batch = wishes[done..].first_items(count)
-    are_met = @solver.all_of(batch.filter_map(wish => @is_met(wish.route, wish.chapter)))
-    for route, group in batch.group_by(wish => wish.route) {
-      @spread_out(museum, route, kept[route], group.map(wish => wish.chapter), are_met)
-    }
-
-    verdict = effort.ask(edit @solver, are_met, is_last_chance: batch.size == 1)
+    verdict = @grant_together(museum, batch, edit effort)
     if verdict is :granted {
-      for wish in batch { kept[wish.route].push(wish.chapter) }
       done += batch.size
       count = 2 * batch.size
     } else if batch.size > 1 {
@@ -233,37 +227,71 @@ fn Puzzle.grant_wishes(edit self, museum: Museum, max_dead_ends: Int) -> List<Wi
   undecided
 }
 
+// Grants all of these wishes, or none of them.
+fn Puzzle.grant_together(
+  edit self,
+  museum: Museum,
+  wishes: [Wish],
+  edit effort: Effort,
+) -> Verdict {
+  are_met = @solver.all_of(wishes.filter_map(wish => @is_met(wish.route, wish.chapter)))
+  for route, group in wishes.group_by(wish => wish.route) {
+    @spread_out(museum, route, group.map(wish => wish.chapter), are_met)
+  }
+
+  verdict = effort.ask(edit @solver, are_met, is_last_chance: wishes.size == 1)
+  if verdict is :granted {
+    for wish in wishes { @kept[wish.route].push(wish.chapter) }
+  }
+
+  verdict
+}
+
 // Take a run of the route's chapters that's too long for one stop. If the route has met the last of
 // them by that stop, it met the first before it. That follows from the other rules, but the solver
 // would need a dead end to learn it of each run and stop. This tells it of the runs that have any
 // of the `added` chapters, for the layouts in which those `are_met`.
-fn Puzzle.spread_out(
-  edit self,
-  museum: Museum,
-  route: Size,
-  kept: [ChapterId],
-  added: [ChapterId],
-  are_met: Literal,
-) {
-  story = (kept + added).sorted()
-  is_added = story.map(id => added.has(id))
+fn Puzzle.spread_out(edit self, museum: Museum, route: Size, added: [ChapterId], are_met: Literal) {
+  story = Story(museum, @kept[route], added)
+  var runs_by_limit = Map<Seconds, List<Run>>()
   for at, stop in museum.routes[route].stops {
-    var first = 0, seconds = 0, last_added = -1
-    for last, id in story {
-      if is_added[last] { last_added = last }
-      seconds += museum.chapters[id].seconds
-      while seconds > museum.kiosks[stop].seconds {
-        if first <= last_added and @met_within[id][route][at + 1] is some(has_met_last) {
-          var clause: List<Literal> = [negate(are_met), negate(has_met_last)]
-          if @met_within[story[first]][route][at] is some(had_met) { clause.push(had_met) }
-          @solver.add_clause(clause)
-        }
-
-        seconds -= museum.chapters[story[first]].seconds
-        first += 1
-      }
+    limit = museum.kiosks[stop].seconds
+    for run in runs_by_limit.get_or_insert_by(limit, () => story.runs_over(limit)) {
+      has_met_last = @met_within[run.last][route][at + 1] else continue
+      var clause: List<Literal> = [negate(are_met), negate(has_met_last)]
+      if @met_within[run.first][route][at] is some(had_met_first) { clause.push(had_met_first) }
+      @solver.add_clause(clause)
     }
   }
+}
+
+// The chapters that a route is to meet, as if they played without a break.
+type Story {
+  chapters: List<ChapterId>,
+  is_added: List<Bool>,
+  elapsed: List<Int>,  // How long the first n chapters take, from n = 0.
+}
+
+fn Story.new(museum: Museum, kept: [ChapterId], added: [ChapterId]) -> Story {
+  chapters = (kept + added).sorted()
+  var elapsed: List<Int> = [0]
+  for at, id in chapters { elapsed.push(elapsed[at] + museum.chapters[id].seconds) }
+  Story { chapters, is_added: chapters.map(id => added.has(id)), elapsed }
+}
+
+// Some chapters that follow one another in a Story.
+data Run { first: ChapterId, last: ChapterId }
+
+// From each chapter, the shortest run that's longer than the limit, if it has an added chapter.
+fn Story.runs_over(self, limit: Seconds) -> List<Run> {
+  var runs = List<Run>(), end = 0
+  for start, first in @chapters {
+    // This run can't end sooner than the one before did.
+    end += @elapsed[end..].find_where(seconds => seconds - @elapsed[start] > limit) else break
+    if @is_added[start..end].has(true) { runs.push(Run { first, last: @chapters[end - 1] }) }
+  }
+
+  runs
 }
 
 fn Puzzle.prefer_homes(edit self, museum: Museum, max_dead_ends: Int) {

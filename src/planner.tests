@@ -151,6 +151,17 @@ fn corridor(kiosk_count: Size, with_sound: [KioskId], chapters: List<Chapter>) -
   Frozen.of(Museum { kiosks, routes: copy routes[..], chapters })
 }
 
+test "the runs that are too long for a stop are the shortest, and have an added chapter" {
+  seconds = [30, 30, 0, 10, 70, 20]
+  museum = corridor(1, with_sound: [], seconds.map(length => chapter_at(0, length))).value
+  whole = Story(museum, kept: [], added: ids_below(seconds.size))
+  expect whole.runs_over(60).map(run => (run.first, run.last))
+    == [(0, 3), (1, 4), (2, 4), (3, 4), (4, 4)]
+  expect Story(museum, kept: [0, 2, 3, 4, 5], added: [1]).runs_over(60)
+    == [Run { first: 0, last: 3 }, Run { first: 1, last: 4 }]
+  expect Story(museum, kept: [1, 0], added: [5]).runs_over(60) == [Run { first: 0, last: 5 }]
+}
+
 test "a tie between two places doesn't send another chapter farther away" {
   museum = corridor(5, with_sound: [0, 2, 4], [
     Chapter { name: "song", seconds: 30, needs: ["sound"], homes: [2] },
