@@ -1,11 +1,15 @@
 #!/usr/bin/env python3
-"""Runs museums far larger than the example through the built program, $PROGRAM."""
+"""Runs museums far larger than the example through the built program, $PROGRAM.
+
+Each test runs even if another fails. To run just one, pass `-k` and a word from its name.
+"""
 import itertools
 import json
 import os
 import random
 import re
 import subprocess
+import unittest
 
 
 def run_unchecked(museum, script, *options):
@@ -25,6 +29,15 @@ def run(museum, script, *options):
     assert "haven't settled" not in done.stdout
     check_printed_tour(museum, done.stdout)
     return done.stdout
+
+
+def run_within(seconds, museum, script, *options):
+    """Like `run`, with a limit on the program's processor time."""
+    started = os.times().children_user
+    output = run(museum, script, *options)
+    taken = os.times().children_user - started
+    assert taken < seconds, f"it took {taken:.0f} s"
+    return output
 
 
 def check_printed_tour(museum, output):
@@ -49,6 +62,11 @@ def check_printed_tour(museum, output):
         assert [name for name in met if name in story] == [name for name in story if name in met]
         for name in set(story) - set(met):
             assert (name, route["name"]) in listed, name
+
+
+def harbor():
+    with open(os.path.join(os.path.dirname(__file__), "../examples/harbor.json")) as file:
+        return json.load(file)
 
 
 def branching_museum():
@@ -150,6 +168,14 @@ def crashes(kiosks):
     return "".join(f"5 crash {kiosk}\n" for kiosk in kiosks)
 
 
+def door_crashes(count):
+    return crashes(f"door{n}" for n in range(count))
+
+
+def planned_layouts(output):
+    return set(re.findall("planned a layout .*", output))
+
+
 def omissions(output):
     """Each entry's chapter, and the routes that lost it."""
     entries = re.findall(r"^  (\S+) \((?:optional|REQUIRED),.* from (.*)", output, re.M)
@@ -212,12 +238,16 @@ def halls_and_wings(hall_count, hall_length, wing_length):
     return {"kiosks": kiosks, "routes": routes, "chapters": chapters}
 
 
-def run_within(seconds, museum, script, *options):
-    started = os.times().children_user
-    output = run(museum, script, *options)
-    taken = os.times().children_user - started
-    assert taken < seconds, f"it took {taken:.0f} s"
-    return output
+def drawn_halls_and_wings(seed):
+    """About 50 kiosks in a drawn shape, with a drawn story, and one or two early ones to crash."""
+    rng = random.Random(seed)
+    hall_count = rng.randint(2, 5)
+    wing_length = rng.randint(2, 16 // hall_count)
+    museum = halls_and_wings(hall_count, 50 // hall_count - 2 * wing_length, wing_length)
+    for chapter in museum["chapters"]:
+        chapter["importance"] = rng.randint(0, 4 * (seed % 2))
+        chapter["seconds"] -= rng.randint(0, 5 * (seed // 2 % 2))
+    return museum, rng.sample([kiosk["name"] for kiosk in museum["kiosks"][:20]], rng.randint(1, 2))
 
 
 def losses(output):
@@ -251,131 +281,158 @@ def printed_walks(museum, output):
     return found
 
 
-output = run(branching_museum(), "0 loss 30\n5 crash hall0\n5 crash hall3\n40 crash west4a\n")
-assert "gave up" not in output
+class Network(unittest.TestCase):
+    def test_three_crashes_on_a_poor_network_are_planned_for(self):
+        script = "0 loss 30\n5 crash hall0\n5 crash hall3\n40 crash west4a\n"
+        assert "gave up" not in run(branching_museum(), script)
 
-# As the network fails and recovers, the kiosks hear from one another at different moments. Each
-# plan takes a search, so there's to be one for each kiosk alone, and one for them all.
-output = run(branching_museum(), "5 loss 100\n200 loss 0\n", "--delay", "10")
-assert len(set(re.findall("planned a layout .*", output))) == 40 + 1
+    def test_a_blackout_takes_a_plan_for_each_of_40_kiosks_alone_and_one_for_them_all(self):
+        # As the network fails and recovers, the kiosks hear from one another at different moments.
+        output = run(branching_museum(), "5 loss 100\n200 loss 0\n", "--delay", "10")
+        self.assertEqual(len(planned_layouts(output)), 40 + 1)
 
-# Nor does a network so poor that they never settle have them search for each passing view.
-output = run_unchecked(branching_museum(), "5 crash hall3\n", "--loss", "97").stdout
-assert "haven't settled" in output and len(set(re.findall("planned a layout .*", output))) <= 2
+    def test_kiosks_that_never_settle_do_not_plan_for_each_passing_view(self):
+        output = run_unchecked(branching_museum(), "5 crash hall3\n", "--loss", "97").stdout
+        assert "haven't settled" in output
+        self.assertLessEqual(len(planned_layouts(output)), 2)
 
-# Promises have to last down the whole chain, and then every chapter has to shift along by one.
-output = run(corridor(), "0 loss 20\n600 crash k0\n")
-assert "now playing" not in output.split("k0 crashed")[0]
-assert output.count("(from ") == 49 and "Nothing is omitted" in output
+    def test_promises_last_down_a_long_chain_and_then_every_chapter_shifts_along(self):
+        output = run(corridor(), "0 loss 20\n600 crash k0\n")
+        assert "now playing" not in output.split("k0 crashed")[0]
+        assert output.count("(from ") == 49 and "Nothing is omitted" in output
 
-# They last even where the silence limit is little more than a message takes.
-output = run(corridor(), "", "--silence", "4", "--until", "300")
-assert "now playing" not in output
+    def test_promises_last_where_the_silence_limit_is_little_more_than_a_message_takes(self):
+        assert "now playing" not in run(corridor(), "", "--silence", "4", "--until", "300")
 
-output = run(pigeonholes(), "".join(f"0 crash door{n}\n" for n in range(13)))
-assert output.count("REQUIRED") == 1 and "The search for a place gave up" in output
 
-# The report says so too of a chapter whose optional prerequisite was left out with it.
-museum = pigeonholes()
-museum["chapters"][-1]["optional"] = True
-museum["chapters"].append({"name": "key", "seconds": 0, "after": ["door12-intro"], "at": ["door12"]})
-output = run(museum, crashes(f"door{n}" for n in range(13)))
-assert re.search(r"^  key \(REQUIRED.*\n    The search for a place gave up", output, re.M), output
+class Search(unittest.TestCase):
+    def test_a_search_that_gives_up_says_so(self):
+        output = run(pigeonholes(), "".join(f"0 crash door{n}\n" for n in range(13)))
+        assert output.count("REQUIRED") == 1 and "The search for a place gave up" in output
 
-# Sixteen hopeless searches among 40 kiosks take about a second, and not a long search each.
-started = os.times().children_user
-output = run(pigeonholes(28), crashes(f"door{n}" for n in range(28)))
-assert output.count("REQUIRED") == 16 and os.times().children_user - started < 10
+    def test_giving_up_is_the_reason_even_where_a_prerequisite_is_left_out_too(self):
+        museum = pigeonholes()
+        museum["chapters"][-1]["optional"] = True
+        key = {"name": "key", "seconds": 0, "after": ["door12-intro"], "at": ["door12"]}
+        museum["chapters"].append(key)
+        output = run(museum, door_crashes(13))
+        self.assertRegex(output, r"\n  key \(REQUIRED.*\n    The search for a place gave up")
 
-# Nine kiosks for eleven chapters is few enough to rule out.
-museum = pigeonholes(11, shared_count=9)
-output = run(museum, crashes(f"door{n}" for n in range(11)))
-assert output.count("No layout has a place") == 2 and "gave up" not in output
+    def test_sixteen_hopeless_chapters_do_not_get_a_long_search_each(self):
+        output = run_within(10, pigeonholes(28), door_crashes(28))
+        self.assertEqual(output.count("REQUIRED"), 16)
 
-# Each of the 32 branches gets its own copy, at its nearest kiosk with room.
-output = run(fan(16), "5 crash hall\n")
-hosts = re.findall(r"^ +([a-z]+)\d* .*welcome \(from hall\)", output.split("Tour at")[1], re.M)
-assert hosts == ["east", "west"] * 16
+    def test_nine_kiosks_for_eleven_chapters_are_few_enough_to_rule_out(self):
+        output = run(pigeonholes(11, shared_count=9), door_crashes(11))
+        assert output.count("No layout has a place") == 2 and "gave up" not in output
 
-# Every required chapter fits, though it takes a long search to find room for the last of them.
-museum, down = tight_line(40, seed=182)
-optional = ["c1-2", "c13-2", "c14-1", "c21-0", "c21-2", "c28-0", "c39-0", "c39-1", "c39-2"]
-require_all_but(museum, optional)
-output = run(museum, crashes(down))
-assert omitted(output) == optional and "gave up" not in output, omitted(output)
-assert "k2   131/136s  c1-0 (from k1), c1-1 (from k1), c2-0\n" in output
-assert "- k5, k8, k9, k16, k26, k38: if it were here, route line reaches c2-0 before c1-2" in output
+    def test_each_of_32_branches_gets_its_own_copy_at_its_nearest_kiosk_with_room(self):
+        tour = run(fan(16), "5 crash hall\n").split("Tour at")[1]
+        hosts = re.findall(r"^ +([a-z]+)\d* .*welcome \(from hall\)", tour, re.M)
+        self.assertEqual(hosts, ["east", "west"] * 16)
 
-museum, down = tight_line(60, seed=76)
-optional = ["c10-1", "c23-2", "c53-1", "c53-2", "c54-2"]
-require_all_but(museum, optional)
-output = run(museum, crashes(down))
-assert omitted(output) == optional and "gave up" not in output, omitted(output)
-assert "k7   140/143s  c6-1 (from k6), c6-2 (from k6), c7-0\n" in output
+    def run_line_that_loses_only(self, optional, kiosk_count, seed):
+        """Every other chapter is required, and it takes a long search to find room for the last."""
+        museum, down = tight_line(kiosk_count, seed)
+        require_all_but(museum, optional)
+        output = run(museum, crashes(down))
+        self.assertEqual(omitted(output), optional)
+        assert "gave up" not in output
+        return output
 
-# Long lines lose just the chapters that they have to.
-for seed in range(10):
-    museum, down = tight_line(80, seed)
-    output = run(museum, crashes(down))
-    assert omitted(output) == rightly_omitted(museum, down) and "gave up" not in output, seed
+    def test_every_required_chapter_fits_a_tight_line_of_40(self):
+        optional = ["c1-2", "c13-2", "c14-1", "c21-0", "c21-2", "c28-0", "c39-0", "c39-1", "c39-2"]
+        output = self.run_line_that_loses_only(optional, 40, seed=182)
+        assert "k2   131/136s  c1-0 (from k1), c1-1 (from k1), c2-0\n" in output
+        obstacle = "if it were here, route line reaches c2-0 before c1-2"
+        assert f"- k5, k8, k9, k16, k26, k38: {obstacle}" in output
 
-# One crash shifts every later chapter along, and is still quick to plan for.
-for shape, seconds, lost in [((5, 4, 2), 5, 688), ((8, 1, 2), 30, 6656), ((2, 30, 10), 30, 96)]:
-    output = run_within(seconds, halls_and_wings(*shape), "5 crash k1\n", "-q")
-    assert losses(output) == lost and "REQUIRED" not in output and "gave up" not in output, shape
+    def test_every_required_chapter_fits_a_tight_line_of_60(self):
+        optional = ["c10-1", "c23-2", "c53-1", "c53-2", "c54-2"]
+        output = self.run_line_that_loses_only(optional, 60, seed=76)
+        assert "k7   140/143s  c6-1 (from k6), c6-2 (from k6), c7-0\n" in output
 
-# Longer wings are harder, since more of their chapters compete for the next hall.
-assert "gave up" not in run_within(30, halls_and_wings(2, 20, 15), "5 crash k0\n", "-q")
+    def test_long_lines_lose_just_the_chapters_that_they_have_to(self):
+        for seed in range(10):
+            with self.subTest(seed=seed):
+                museum, down = tight_line(80, seed)
+                output = run(museum, crashes(down))
+                self.assertEqual(omitted(output), rightly_omitted(museum, down))
+                assert "gave up" not in output
 
-museum = halls_and_wings(5, 4, 2)
-output = run_within(5, museum, "5 crash k1\n200 restart k1\n", "-q", "--until", "600")
-assert output == run(museum, "", "-q").replace("Tour at 0s", "Tour at 600s")
 
-# So are other crashes in museums of other shapes and stories, and no search is cut short for it.
-for seed in range(8):
-    rng = random.Random(seed)
-    hall_count = rng.randint(2, 5)
-    wing_length = rng.randint(2, 16 // hall_count)
-    museum = halls_and_wings(hall_count, 50 // hall_count - 2 * wing_length, wing_length)
-    for chapter in museum["chapters"]:
-        chapter["importance"] = rng.randint(0, 4 * (seed % 2))
-        chapter["seconds"] -= rng.randint(0, 5 * (seed // 2 % 2))
-    down = rng.sample([kiosk["name"] for kiosk in museum["kiosks"][:20]], rng.randint(1, 2))
-    assert "gave up" not in run_within(10, museum, crashes(down), "-q"), seed
+class PlanningTime(unittest.TestCase):
+    def test_a_crash_that_shifts_every_later_chapter_along_is_quick_to_plan_for(self):
+        # The losses aren't worked out independently. They're recorded from plans whose search never
+        # gave up, so they're those of the best layout by rank. An earlier and slower search found
+        # the same for the first two.
+        for shape, seconds, lost in [
+            ((5, 4, 2), 5, 688),  # 32 routes lose 20 to 23, and 21.5 on average.
+            ((8, 1, 2), 30, 6656),  # 256 routes lose 21 to 31, and 26 on average.
+            ((2, 30, 10), 30, 96),  # 4 routes lose 24.
+        ]:
+            with self.subTest(shape=shape):
+                output = run_within(seconds, halls_and_wings(*shape), "5 crash k1\n", "-q")
+                self.assertEqual(losses(output), lost)
+                assert "REQUIRED" not in output and "gave up" not in output
 
-# Whichever of the harbor's kiosks crashes, none of 160 walkers meets a chapter unprepared.
-with open(os.path.join(os.path.dirname(__file__), "../examples/harbor.json")) as file:
-    harbor = json.load(file)
-for kiosk in harbor["kiosks"]:
-    output = run(harbor, walks(harbor, 160, 5) + f"1000 crash {kiosk['name']}\n", "--stride", "100")
-    assert len(printed_walks(harbor, output)) == 160 and "Of 160 who finished" in output
+    def test_longer_wings_are_quick_to_plan_for_when_the_first_kiosk_crashes(self):
+        # They're harder, since more of their chapters compete for the next hall.
+        assert "gave up" not in run_within(30, halls_and_wings(2, 20, 15), "5 crash k0\n", "-q")
 
-# Nor in a large museum, on a poor network.
-museum = branching_museum()
-for chapter in museum["chapters"][::2]:
-    chapter["recap"] = 10
-output = run(museum, walks(museum, 12, 100) + "0 loss 30\n700 crash hall1\n1500 crash hall3\n")
-assert len(printed_walks(museum, output)) == 12 and "recap of" in output
+    def test_the_opening_layout_is_quick_to_return(self):
+        museum = halls_and_wings(5, 4, 2)
+        output = run_within(5, museum, "5 crash k1\n200 restart k1\n", "-q", "--until", "600")
+        assert output == run(museum, "", "-q").replace("Tour at 0s", "Tour at 600s")
 
-# With no fault, a long chain of prerequisites reaches every walker whole.
-museum = corridor()
-output = run(museum, walks(museum, 3, 0), "--stride", "1")
-assert printed_walks(museum, output) == [[chapter["name"] for chapter in museum["chapters"]]] * 3
+    def test_drawn_crashes_in_drawn_branching_museums_are_quick_to_plan_for(self):
+        for seed in range(8):
+            with self.subTest(seed=seed):
+                museum, down = drawn_halls_and_wings(seed)
+                assert "gave up" not in run_within(10, museum, crashes(down), "-q")
 
-# A second costs no more for the thousands who are queuing in it.
-started = os.times().children_user
-output = run(harbor, walks(harbor, 2000, 0), "-q")
-assert "Of 2000 who finished, 0 missed" in output and "Missed" not in output
-assert os.times().children_user - started < 20
 
-# An attendant who resets every kiosk each ten seconds frees just the screens that outages left
-# stuck, and every walker still finishes.
-outages = "".join(f"{at} crash quay\n{at + 10} restart quay\n" for at in range(1000, 20000, 1000))
-names = [kiosk["name"] for kiosk in harbor["kiosks"]]
-resets = "".join(f"{at} reset {name}\n" for at in range(0, 20000, 10) for name in names)
-output = run(harbor, walks(harbor, 200, 5) + outages + resets)
-gone = re.findall(r"(\d+)s  \* (\w+) left (\w+), but it's down", output)
-freed = re.findall(r"(\d+)s  \* (\w+) was reset, ending (\w+)'s session", output)
-assert gone and freed == [(str(int(at) + 10), kiosk, name) for at, name, kiosk in gone]
-assert len(printed_walks(harbor, output)) == 200 and "Of 200 who finished" in output
-assert "timed out" not in output
+class Walkers(unittest.TestCase):
+    def test_no_walker_meets_a_chapter_unprepared_whichever_harbor_kiosk_crashes(self):
+        museum = harbor()
+        for kiosk in museum["kiosks"]:
+            with self.subTest(kiosk=kiosk["name"]):
+                script = walks(museum, 160, 5) + f"1000 crash {kiosk['name']}\n"
+                output = run(museum, script, "--stride", "100")
+                assert len(printed_walks(museum, output)) == 160 and "Of 160 who finished" in output
+
+    def test_no_walker_meets_a_chapter_unprepared_in_a_large_museum_on_a_poor_network(self):
+        museum = branching_museum()
+        for chapter in museum["chapters"][::2]:
+            chapter["recap"] = 10
+        faults = "0 loss 30\n700 crash hall1\n1500 crash hall3\n"
+        output = run(museum, walks(museum, 12, 100) + faults)
+        assert len(printed_walks(museum, output)) == 12 and "recap of" in output
+
+    def test_with_no_fault_a_long_chain_of_prerequisites_reaches_every_walker_whole(self):
+        museum = corridor()
+        output = run(museum, walks(museum, 3, 0), "--stride", "1")
+        story = [chapter["name"] for chapter in museum["chapters"]]
+        self.assertEqual(printed_walks(museum, output), [story] * 3)
+
+    def test_a_second_costs_no_more_for_the_thousands_who_are_queuing_in_it(self):
+        museum = harbor()
+        output = run_within(20, museum, walks(museum, 2000, 0), "-q")
+        assert "Of 2000 who finished, 0 missed" in output and "Missed" not in output
+
+    def test_resetting_every_kiosk_each_ten_seconds_frees_just_the_stuck_screens(self):
+        museum = harbor()
+        names = [kiosk["name"] for kiosk in museum["kiosks"]]
+        crash_times = range(1000, 20000, 1000)
+        outages = "".join(f"{at} crash quay\n{at + 10} restart quay\n" for at in crash_times)
+        resets = "".join(f"{at} reset {name}\n" for at in range(0, 20000, 10) for name in names)
+        output = run(museum, walks(museum, 200, 5) + outages + resets)
+        gone = re.findall(r"(\d+)s  \* (\w+) left (\w+), but it's down", output)
+        freed = re.findall(r"(\d+)s  \* (\w+) was reset, ending (\w+)'s session", output)
+        assert gone and freed == [(str(int(at) + 10), kiosk, name) for at, name, kiosk in gone]
+        assert len(printed_walks(museum, output)) == 200 and "Of 200 who finished" in output
+        assert "timed out" not in output
+
+
+if __name__ == "__main__":
+    unittest.main()
