@@ -1,11 +1,8 @@
 import random
 import ./gallery { Gallery }
 import ./happening { Happening }
-import ./layout
 import ./museum { Chapter, Kiosk, Route, ids_below }
-import ./network { Network }
-import ./node { Timing }
-import ./samples
+import ./samples { Setup, open_gallery }
 import ./script { Event }
 import ./showing { length_of }
 import ./walker { Stop }
@@ -71,14 +68,9 @@ fn after_walks(
 
   var script = walks + events
   rng.shuffle(edit script)
-  var gallery = Gallery(
-    layout.opening(Frozen.of(Museum { ..site.value, chapters })),
-    Timing { silence: 12, max_delay: 2, idle_limit: 30 * rng.below(2) },
-    Network(kiosk_count + 1, seed: rng.below(1 << 32), loss: 0, max_delay: 2),
-    script.sorted_by(event => event.at),
-    stride,
-  )
-
+  setup = Setup { silence: 12, idle_limit: 30 * rng.below(2), seed: rng.below(1 << 32), stride }
+  with_recaps = Frozen.of(Museum { ..site.value, chapters })
+  var gallery = open_gallery(with_recaps, script.sorted_by(event => event.at), setup)
   gallery.run_until_settled(patience: 0)
   expect gallery.crowd.walkers().size == walks.size
   gallery

@@ -1,7 +1,7 @@
 import random
 import ./museum { Chapter, Kiosk, Route }
 import ./network { Delay, Percent }
-import ./samples { harbor_after, random_events }
+import ./samples { Setup, harbor_after, open_gallery, random_events }
 
 const without_quay: List<Playlist> = [[0, 2], [], [3, 4], [3, 6], [7, 8], [9, 10]]
 
@@ -31,8 +31,8 @@ test "with no fault or loss, nothing changes at any silence limit that outlasts 
   count = rng.between(1, 14)
   museum = if rng.chance(0.5) { chain(count) } else { samples.random_museum(edit rng, count, 20) }
   max_delay = rng.between(1, 5)
-  timing = Timing { silence: rng.between(max_delay, 6 * max_delay), max_delay, idle_limit: 0 }
-  var gallery = Gallery(layout.opening(museum), timing, Network(count + 1, seed, 0, max_delay), [])
+  silence = rng.between(max_delay, 6 * max_delay)
+  var gallery = open_gallery(museum, [], Setup { silence, max_delay, seed })
   for _ in 0..120 { gallery.step() }
   expect gallery.log == []
 }
@@ -87,7 +87,7 @@ data Viewing { visitor: Text, playlist: Playlist, since: Time, until: Time, has_
 
 // Watches the screens from outside, with no knowledge of promises or plans.
 type Auditor {
-  timing: Timing,
+  setup: Setup,
   viewings: Map<KioskId, Viewing> = Map(),
   // When each kiosk last crashed, and what it was playing.
   crashes: Map<KioskId, (Time, Playlist)> = Map(),
@@ -130,7 +130,7 @@ fn Auditor.watch(edit self, gallery: Gallery) {
 fn Auditor.credited(self, gallery: Gallery, kiosk: KioskId) -> Playlist {
   if gallery.is_up[kiosk] { return gallery.playlists()[kiosk] }
   (crashed_at, playlist) = @crashes.get(kiosk) else panic("a kiosk is down without a crash")
-  grace = 8 + max(2, @timing.max_delay) * gallery.nodes.size
+  grace = 8 + max(2, @setup.max_delay) * gallery.nodes.size
   if gallery.now - crashed_at < grace { playlist } else { [] }
 }
 
@@ -142,7 +142,7 @@ fn Auditor.read(edit self, gallery: Gallery, what: Happening) {
     :began_session(kiosk, visitor) => {
       playlist = gallery.nodes[kiosk].screen.playlist()
       seconds = playlist.sum(id => gallery.museum.chapters[id].seconds)
-      until = gallery.now + seconds + @timing.idle_limit
+      until = gallery.now + seconds + @setup.idle_limit
       @viewings[kiosk] = Viewing { visitor, playlist, since: gallery.now, until }
     }
     :left(kiosk, visitor) => if @viewings.get(kiosk)?.visitor == visitor {
@@ -170,10 +170,8 @@ fn audited_run(
 ) -> Gallery {
   museum = samples.random_museum(edit rng, kiosk_count, 2 * kiosk_count)
   events = random_events(edit rng, kiosk_count) + calm.map(action => Event { at: 200, action })
-  network = Network(kiosk_count + 1, seed: rng.below(1 << 32), loss: 0, max_delay)
-  timing = Timing { silence: 8, max_delay, idle_limit: 5 }
-  var gallery = Gallery(layout.opening(museum), timing, network, events)
-  var auditor = Auditor { timing }
+  setup = Setup { silence: 8, max_delay, idle_limit: 5, seed: rng.below(1 << 32) }
+  var gallery = open_gallery(museum, events, setup), auditor = Auditor { setup }
   while gallery.now < 200 or not gallery.is_settled() {
     expect gallery.now < 400
     auditor.watch(gallery)
@@ -243,16 +241,15 @@ test "once every node is back, so is the opening layout, and it stays" (seed: u3
 test "a reset does just what its visitor's leaving would, or else nothing" (seed: u32) {
   var rng = random.new(seed)
   count = rng.between(1, 5)
-  opening = layout.opening(samples.random_museum(edit rng, count, 2 * count))
+  museum = samples.random_museum(edit rng, count, 2 * count)
   walks = List.filled_by(rng.below(8), number => Event {
     at: rng.below(150),
-    action: :walk(rng.below(opening.museum.routes.size), "w{number}"),
+    action: :walk(rng.below(museum.routes.size), "w{number}"),
   })
 
   events = (random_events(edit rng, count) + walks).sorted_by(event => event.at)
-  timing = Timing { silence: 8, max_delay: 2, idle_limit: 30 }
-  network = Network(count + 1, seed, loss: 0, max_delay: 2)
-  var with_resets = Gallery(opening, timing, network, events)
+  setup = Setup { idle_limit: 30, seed }
+  var with_resets = open_gallery(museum, events, setup)
   for _ in 0..300 { with_resets.step() }
 
   var outcomes = with_resets.log.filter(entry => entry.what is :freed(..) | :nothing_to_reset(_))
@@ -265,7 +262,7 @@ test "a reset does just what its visitor's leaving would, or else nothing" (seed
     }
   }
 
-  var with_leaves = Gallery(opening, timing, network, replaced)
+  var with_leaves = open_gallery(museum, replaced, setup)
   for _ in 0..300 { with_leaves.step() }
   expect with_leaves.crowd.walkers() == with_resets.crowd.walkers()
   expect with_leaves.log == with_resets.log.filter_map(entry => match entry.what {
@@ -287,10 +284,10 @@ test "a dead screen's chapters count as prerequisites for 24 seconds at most" {
 test "a run ends only once any loss has had time to tell, and the kiosks have settled" (seed: u32) {
   var rng = random.new(seed)
   count = rng.between(1, 4)
-  opening = layout.opening(samples.random_museum(edit rng, count, 2 * count))
+  museum = samples.random_museum(edit rng, count, 2 * count)
   shares: List<Percent> = [0, 1, 30, 90, 99, 100]
-  var loss = shares[rng.below(shares.size)], set_at = 0
-  network = Network(count + 1, seed, loss, max_delay: 2)
+  opening_loss = shares[rng.below(shares.size)]
+  var loss = opening_loss, set_at = 0
   var events = List<Event>(), at = 0
   for number in 0..rng.below(5) {
     at += rng.below(2) * rng.below(100)
@@ -306,7 +303,7 @@ test "a run ends only once any loss has had time to tell, and the kiosks have se
 
   silence = rng.between(1, 20)
   patience = 150
-  var gallery = Gallery(opening, Timing { silence, max_delay: 2, idle_limit: 0 }, network, events)
+  var gallery = open_gallery(museum, events, Setup { silence, loss: opening_loss, seed })
   var stepped = copy gallery
   gallery.run_until_settled(patience)
 

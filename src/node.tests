@@ -1,9 +1,7 @@
 import random
-import ./gallery { Gallery }
-import ./network { Network }
 import ./promise { Promise }
 import ./protocol { Message }
-import ./samples
+import ./samples { Setup, open_gallery }
 
 const lobby = 0
 const quay = 1
@@ -125,12 +123,9 @@ test "a layout is planned only for a situation that all its kiosks have been in"
   var rng = random.new(seed)
   count = rng.between(2, 7)
   max_delay = rng.between(1, 3)
-  var gallery = Gallery(
-    layout.opening(samples.random_museum(edit rng, count, count)),
-    Timing { silence: 8, max_delay, idle_limit: 5 },
-    Network(count + 1, seed, 0, max_delay),
-    samples.random_events(edit rng, count),
-  )
+  site = samples.random_museum(edit rng, count, count)
+  events = samples.random_events(edit rng, count)
+  var gallery = open_gallery(site, events, Setup { max_delay, idle_limit: 5, seed })
 
   var views = Set.of(ids_below(count).map(kiosk => (kiosk, Situation {})))
   while gallery.now < 220 {

@@ -1,7 +1,5 @@
 import random
-import ./network { Network }
-import ./node { Timing }
-import ./samples { harbor_after }
+import ./samples { Setup, harbor_after, open_gallery }
 import ./script { Action, Event }
 
 fn reasons_after(script_text: Str, patience: Size = 600) -> List<(ChapterId, Reason)> {
@@ -64,8 +62,7 @@ test "every lost chapter is explained, and no kiosk could simply have added it" 
   var rng = random.new(seed)
   site = samples.random_museum(edit rng, 6, 12)
   events = List.filled_by(2, _ => Event { at: 0, action: :crash(rng.below(7)) })
-  timing = Timing { silence: 8, max_delay: 1, idle_limit: 0 }
-  var gallery = Gallery(layout.opening(site), timing, Network(7, seed, 0, 1), events)
+  var gallery = open_gallery(site, events, Setup { max_delay: 1, seed })
   gallery.run_until_settled(200)
   omissions = find_all(gallery)
   for at, route in site.routes {
@@ -101,8 +98,7 @@ test "whenever the kiosks have settled, none is waiting for anything" (seed: u32
     events.push(Event { at: 60 * round + rng.between(31, 36), action: fault })
   }
 
-  timing = Timing { silence: 8, max_delay: 2, idle_limit: 0 }
-  var gallery = Gallery(layout.opening(site), timing, Network(5, seed, 0, 2), events)
+  var gallery = open_gallery(site, events, Setup { seed })
   while gallery.now < 240 {
     gallery.step()
     if not gallery.is_settled() { continue }

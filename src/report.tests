@@ -1,9 +1,7 @@
 import random
 import ./layout { Playlist }
 import ./museum { Route }
-import ./network { Network }
-import ./node { Timing }
-import ./samples
+import ./samples { Setup, open_gallery }
 import ./script { Event }
 
 // A drawn museum with a second kind of equipment, once it has settled after up to three crashes.
@@ -24,10 +22,9 @@ fn after_crashes(seed: u32) -> Gallery {
     museum.Chapter { ..chapter, needs }
   })
 
-  opening = layout.opening(Frozen.of(Museum { kiosks, routes: site.routes, chapters }))
+  with_touch = Frozen.of(Museum { kiosks, routes: site.routes, chapters })
   events = List.filled_by(3, _ => Event { at: 0, action: :crash(rng.below(7)) })
-  timing = Timing { silence: 8, max_delay: 1, idle_limit: 0 }
-  var gallery = Gallery(opening, timing, Network(8, seed, 0, 1), events)
+  var gallery = open_gallery(with_touch, events, Setup { max_delay: 1, seed })
   gallery.run_until_settled(200)
   expect gallery.is_settled()
   gallery
@@ -151,10 +148,9 @@ fn after_doors_die(edit rng: random.Rng) -> Gallery {
     homes: [rng.below(door_count)],
   })
 
-  opening = layout.opening(Frozen.of(Museum { kiosks, routes, chapters }))
+  site = Frozen.of(Museum { kiosks, routes, chapters })
   events = List.filled_by(door_count, door => Event { at: 0, action: :crash(door) })
-  timing = Timing { silence: 8, max_delay: 1, idle_limit: 0 }
-  var gallery = Gallery(opening, timing, Network(kiosks.size + 1, 1, 0, 1), events)
+  var gallery = open_gallery(site, events, Setup { max_delay: 1 })
   gallery.run_until_settled(200)
   gallery
 }

@@ -2,10 +2,33 @@
 import random
 import ./gallery { Gallery }
 import ./layout
-import ./museum { Chapter, Kiosk, Museum, Route, ids_below }
-import ./network { Network, Percent }
-import ./node { Timing }
+import ./museum { Chapter, Kiosk, Museum, Route, Seconds, ids_below }
+import ./network { Delay, Network, Percent }
+import ./node { Silence, Timing }
 import ./script { Action, Event }
+import ./walker { Stride, usual_stride }
+
+// What the command's options would set.
+pub data Setup {
+  silence: Silence = 8,
+  max_delay: Delay = 2,
+  idle_limit: Seconds = 0,
+  loss: Percent = 0,
+  seed: Int = 1,
+  stride: Stride = usual_stride,
+}
+
+// The museum at second 0, with these events to come.
+pub fn open_gallery(site: Frozen<Museum>, events: [Event], setup: Setup) -> Gallery {
+  timing = Timing {
+    silence: setup.silence,
+    max_delay: setup.max_delay,
+    idle_limit: setup.idle_limit,
+  }
+
+  network = Network(site.kiosks.size + 1, setup.seed, setup.loss, setup.max_delay)
+  Gallery(layout.opening(site), timing, network, events, setup.stride)
+}
 
 pub const harbor_json: [u8] = embed "../examples/harbor.json"
 
@@ -14,13 +37,8 @@ pub fn harbor() -> Frozen<Museum> { Frozen.of(museum.parse(harbor_json)) }
 // The harbor museum once it has run this script, and then settled or run out of patience.
 pub fn harbor_after(script_text: Str, loss: Percent = 0, patience: Size = 600) -> Gallery {
   site = harbor()
-  var result = Gallery(
-    layout.opening(site),
-    Timing { silence: 12, max_delay: 2, idle_limit: 30 },
-    Network(7, seed: 1, loss, max_delay: 2),
-    script.parse(site.value, script_text),
-  )
-
+  events = script.parse(site.value, script_text)
+  var result = open_gallery(site, events, Setup { silence: 12, idle_limit: 30, loss })
   result.run_until_settled(patience)
   result
 }
