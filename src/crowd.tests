@@ -120,7 +120,8 @@ fn Figure.walk_on(edit self, now: Time, stride: Stride) {
   @arrives_at = now + stride
 }
 
-// This is written from the ticket. It has no queues, and looks at every walker in each second.
+// This follows the rules for walkers and resets in README.md and NOTES.md. It has no queues, and
+// looks at every walker in each second.
 type Model {
   gallery: Gallery,
   stride: Stride,

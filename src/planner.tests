@@ -1,4 +1,5 @@
 import random
+import ./layout_model { all_layouts, follows_the_spec, walk, was_on_route }
 import ./museum { Chapter, Kiosk, ids_below }
 import ./samples
 
@@ -45,39 +46,6 @@ test "with nothing down, the opening layout stands" (seed: u32) {
   expect plan(museum, Situation {}).layout.playlists == museum.opening_playlists()
 }
 
-// The model below is written from the spec, and judges a layout by walking each route.
-fn walk(playlists: [Playlist], stops: [KioskId]) -> List<ChapterId> {
-  var met = List<ChapterId>()
-  for stop in stops {
-    for id in playlists[stop] { met.push_unique(id) }
-  }
-
-  met
-}
-
-fn was_on_route(museum: Museum, route: Route, id: ChapterId) -> Bool {
-  museum.chapters[id].homes.any(home => route.stops.has(home))
-}
-
-fn follows_the_spec(museum: Museum, playlists: [Playlist]) -> Bool {
-  for id, kiosk in museum.kiosks {
-    chapters = playlists[id].map(chapter => museum.chapters[chapter])
-    if chapters.sum(chapter => chapter.seconds) > kiosk.seconds { return false }
-    if chapters.any(chapter => chapter.needs.any(need => not kiosk.has.has(need))) { return false }
-  }
-
-  for route in museum.routes {
-    met = walk(playlists, route.stops)
-    for at, id in met {
-      if not museum.chapters[id].prerequisites.all(other => met[..at].has(other)) { return false }
-    }
-
-    if not met.filter(id => was_on_route(museum, route, id)).is_sorted() { return false }
-  }
-
-  true
-}
-
 // Whether each chapter is on each of its routes, from the chapter that matters most.
 fn score(museum: Museum, playlists: [Playlist]) -> List<Bool> {
   var kept = List<Bool>()
@@ -105,29 +73,11 @@ test "no layout keeps more important chapters than the plan does" (seed: u32) {
 
   chosen = plan(museum, situation)
   expect chosen.undecided.is_empty()
-  var places = List<(KioskId, ChapterId)>()
-  for kiosk in 0..4 {
-    for id in 0..museum.chapters.size {
-      if not situation.down.has(kiosk) and not situation.unavailable.has(id) {
-        places.push((kiosk, id))
-      } else {
-        expect not chosen.layout.playlists[kiosk].has(id)
-      }
-    }
+  for kiosk, playlist in chosen.layout.playlists {
+    expect playlist.all(id => not situation.down.has(kiosk) and not situation.unavailable.has(id))
   }
 
-  var best = List<Bool>()
-  for subset in 0..1 << places.size {
-    var playlists = List.filled(4, Playlist())
-    for bit, (kiosk, id) in places {
-      if ((subset >> bit) & 1) == 1 { playlists[kiosk].push(id) }
-    }
-
-    if follows_the_spec(museum.value, playlists) {
-      best = max(best, score(museum.value, playlists))
-    }
-  }
-
+  best = all_layouts(museum.value, situation).map(other => score(museum.value, other)).max()
   expect follows_the_spec(museum.value, chosen.layout.playlists)
   expect score(museum.value, chosen.layout.playlists) == best
 }
@@ -233,26 +183,6 @@ test "one copy on a shared kiosk ties with one on each branch, and the later lis
 
 test "one far copy that serves every route isn't split into a far one and a near one" {
   expect places_in([30, 0, 30, 30, 30], [[0, 1, 2, 4], [0, 3, 4]], [chapter_at(0)]) == [[4]]
-}
-
-// Every layout that follows the spec, built up a chapter at a time.
-fn all_layouts(museum: Museum, situation: Situation) -> List<List<Playlist>> {
-  var layouts: List<List<Playlist>> = [List.filled(museum.kiosks.size, Playlist())]
-  for id in 0..museum.chapters.size {
-    if situation.unavailable.has(id) { continue }
-    for kiosk in 0..museum.kiosks.size {
-      if situation.down.has(kiosk) { continue }
-      for at in 0..layouts.size {
-        var playlists = copy layouts[at]
-        playlists[kiosk].push(id)
-        layouts.push(playlists)
-      }
-    }
-
-    layouts.retain(playlists => follows_the_spec(museum, playlists))
-  }
-
-  layouts
 }
 
 test "a chapter gives way to less important ones only if its search gave up" (seed: u32) {

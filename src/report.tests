@@ -1,5 +1,6 @@
 import random
 import ./layout { Playlist }
+import ./layout_model { all_layouts, walk, was_on_route }
 import ./museum { Route }
 import ./samples { Setup, open_gallery }
 import ./script { Event }
@@ -73,11 +74,7 @@ test "given the equipment and time that its line names, a kiosk can play the cha
   }
 }
 
-// The model below is written from the ticket, and judges a kiosk by walking each route.
-fn walk(playlists: [Playlist], stops: [KioskId]) -> List<ChapterId> {
-  Set.of(stops.flat_map(stop => playlists[stop])).keys()
-}
-
+// The model below follows "The omissions" in README.md, and judges a kiosk by walking each route.
 fn missing_prerequisite(site: Museum, route: Route, met: [ChapterId], id: ChapterId) -> Text? {
   before = met[..try met.find(id)]
   missing = try site.chapters[id].prerequisites.first_where(other => not before.has(other))
@@ -85,7 +82,7 @@ fn missing_prerequisite(site: Museum, route: Route, met: [ChapterId], id: Chapte
 }
 
 fn broken_order(site: Museum, route: Route, met: [ChapterId], id: ChapterId) -> Text? {
-  own = met.filter(other => site.chapters[other].homes.any(home => route.stops.has(home)))
+  own = met.filter(other => was_on_route(site, route, other))
   story = own.sorted()
   if own == story { return none }
 
@@ -155,23 +152,8 @@ fn after_doors_die(edit rng: random.Rng) -> Gallery {
   gallery
 }
 
-fn layouts_of_rooms(site: Frozen<Museum>) -> List<List<Playlist>> {
-  var all: List<List<Playlist>> = [List.filled(site.kiosks.size, Playlist())]
-  for room in door_count..site.kiosks.size {
-    for id in 0..site.chapters.size {
-      all.append(all.map(playlists => with_copy(playlists, room, id)))
-    }
-  }
-
-  all.filter(playlists => {
-    _ = layout.Layout(site, playlists) catch _ { return false }
-    true
-  })
-}
-
 fn has_own(site: Museum, playlists: [Playlist], route: Size, id: ChapterId) -> Bool {
-  stops = site.routes[route].stops
-  site.chapters[id].homes.any(home => stops.has(home)) and walk(playlists, stops).has(id)
+  was_on_route(site, site.routes[route], id) and walk(playlists, site.routes[route].stops).has(id)
 }
 
 test "when the report says that no layout has a place, that's true as it's worded" (seed: u32) {
@@ -179,7 +161,7 @@ test "when the report says that no layout has a place, that's true as it's worde
   gallery = after_doors_die(edit rng)
   site = gallery.museum.value
   tour = gallery.playlists()
-  layouts = layouts_of_rooms(gallery.museum)
+  layouts = all_layouts(site, Situation { down: museum.ids_below(door_count) })
   routes = museum.ids_below(site.routes.size)
   ranked = museum.ids_below(site.chapters.size).sorted_by(id => {
     (site.chapters[id].is_optional, -site.chapters[id].importance)

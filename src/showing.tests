@@ -48,7 +48,8 @@ test at_lighthouse {
   [fleet, shanties], [credits]    => "herring 10, fleet 60, shanties too late"
 }
 
-// The model below is written from the ticket. It tries every set of chapters to play in full.
+// The model below follows "The walkers" in README.md. It tries every set of chapters to play in
+// full.
 data Case { site: Museum, playlist: Playlist, seen: List<Part> }
 
 fn Case.knows(self, id: ChapterId) -> Bool { @seen.map(part => part.chapter).has(id) }
