@@ -1,9 +1,20 @@
 import random
+import ./harbor_ids {
+  auction, credits, fleet, founding, herring, lighthouse, lobby, rebuilding, recipes, storm,
+  welcome,
+}
 import ./museum { Chapter, Kiosk, Route }
 import ./network { Delay, Percent }
 import ./samples { Setup, harbor_after, open_gallery, random_events }
 
-const without_quay: List<Playlist> = [[0, 2], [], [3, 4], [3, 6], [7, 8], [9, 10]]
+const without_quay: List<Playlist> = [
+  [welcome, founding],
+  [],
+  [herring, fleet],
+  [herring, auction],
+  [recipes, storm],
+  [rebuilding, credits],
+]
 
 test "a healthy gallery never changes, even when messages are lost" {
   gallery = harbor_after("500 heal", loss: each(0, 30))
@@ -50,23 +61,24 @@ test "a kiosk that comes back gets its chapters back" {
 test "a lone survivor tells as much of the story as it can" {
   others = ["lobby", "quay", "market", "lighthouse", "exit"]
   gallery = harbor_after(others.map(name => "0 crash {name}\n").join(""))
-  expect gallery.playlists() == [[], [], [0, 2, 3], [], [], []]
+  expect gallery.playlists() == [[], [], [welcome, founding, herring], [], [], []]
 }
 
 test "with the archive down, content comes from other kiosks" {
   gallery = harbor_after("0 crash quay\n90 crash archive\n90 crash boathouse")
-  expect gallery.log.any(entry => entry.at > 90 and entry.what == :fetched(4, 3))
-  expect gallery.playlists() == [[0, 2], [], [], [3, 6], [3, 8], [9, 10]]
+  expect gallery.log.any(entry => entry.at > 90 and entry.what == :fetched(lighthouse, herring))
+  expect gallery.playlists()
+    == [[welcome, founding], [], [], [herring, auction], [herring, storm], [rebuilding, credits]]
 }
 
 test "content that nobody has is planned around, until the archive is back" {
   outage = "0 crash archive\n0 crash exit"
-  expect harbor_after(outage).playlists()[4] == [8]
-  expect harbor_after("{outage}\n90 restart archive").playlists()[4] == [8, 9]
+  expect harbor_after(outage).playlists()[lighthouse] == [storm]
+  expect harbor_after("{outage}\n90 restart archive").playlists()[lighthouse] == [storm, rebuilding]
 }
 
 test "a visitor holds a switch off until they leave or time out" {
-  switch = Happening.switched(0, [0, 2])
+  switch = Happening.switched(lobby, [welcome, founding])
   left = harbor_after("0 crash quay\n10 visit lobby ada\n100 leave lobby ada")
   expect left.log.first_where(entry => entry.what == switch)?.at == 100
   wandered = harbor_after("0 crash quay\n10 visit lobby ada")

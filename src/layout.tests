@@ -1,3 +1,7 @@
+import ./harbor_ids {
+  auction, boathouse, credits, exit, fleet, founding, herring, lighthouse, lobby, market, old_maps,
+  quay, rebuilding, recipes, shanties, storm, welcome,
+}
 import ./samples
 
 // Harbor's opening layout, with the given kiosks' playlists replaced.
@@ -9,27 +13,45 @@ fn harbor_with(changes: [(KioskId, Playlist)]) -> Layout {
 }
 
 test "a kiosk may be exactly full, and no more" {
-  expect harbor_with([(4, [8, 9]), (5, [10])]) succeeds
-  expect harbor_with([(4, [8, 9, 10])]) fails Flaw.overfull(4)
+  expect harbor_with([(lighthouse, [storm, rebuilding]), (exit, [credits])]) succeeds
+  expect harbor_with([(lighthouse, [storm, rebuilding, credits])]) fails Flaw.overfull(lighthouse)
 }
 
 test "a kiosk needs a chapter's equipment" {
-  expect harbor_with([(4, []), (5, [8])]) fails Flaw.lacks(5, 8, "sound")
+  expect harbor_with([(lighthouse, []), (exit, [storm])]) fails Flaw.lacks(exit, storm, "sound")
 }
 
 test "a prerequisite on one branch doesn't serve the other" {
-  expect harbor_with([(1, [2]), (2, [3, 4]), (3, [])]) fails Flaw.prerequisite_missing("town", 8, 3)
+  expect harbor_with([
+    (quay, [founding]),
+    (boathouse, [herring, fleet]),
+    (market, []),
+  ]) fails Flaw.prerequisite_missing("town", storm, herring)
 }
 
 test "a prerequisite at a later stop is too late" {
-  expect harbor_with([(0, [1, 2]), (1, [0, 3])]) fails Flaw.prerequisite_missing("sea", 2, 0)
+  expect harbor_with([
+    (lobby, [old_maps, founding]),
+    (quay, [welcome, herring]),
+  ]) fails Flaw.prerequisite_missing("sea", founding, welcome)
 }
 
 test "chapters can't swap, even with no prerequisite between them" {
-  expect harbor_with([(3, [6]), (5, [7, 9])]) fails Flaw.out_of_order("town", 7, 8)
+  expect harbor_with([(market, [auction]), (exit, [recipes, rebuilding])]) fails Flaw.out_of_order(
+    "town",
+    recipes,
+    storm,
+  )
 }
 
 test "a chapter from another route may come at any point" {
-  expect harbor_with([(2, [4, 5]), (3, [6]), (4, [7, 8])]) succeeds
-  expect harbor_with([(3, [6, 7]), (2, [4, 5, 7])]) succeeds
+  expect harbor_with([
+    (boathouse, [fleet, shanties]),
+    (market, [auction]),
+    (lighthouse, [recipes, storm]),
+  ]) succeeds
+  expect harbor_with([
+    (market, [auction, recipes]),
+    (boathouse, [fleet, shanties, recipes]),
+  ]) succeeds
 }

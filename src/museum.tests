@@ -1,3 +1,7 @@
+import ./harbor_ids {
+  auction, credits, exit, fleet, founding, herring, lighthouse, lobby, market, old_maps, quay,
+  rebuilding, recipes, sea, shanties, storm, town, welcome,
+}
 import ./samples { harbor_json }
 
 fn mistake_after_edit(before: Str, after: Str) -> Text {
@@ -7,11 +11,18 @@ fn mistake_after_edit(before: Str, after: Str) -> Text {
 
 test "names become positions" {
   museum = parse(harbor_json)
-  expect museum.routes[1].stops == [0, 1, 3, 4, 5]
-  expect museum.chapters[3].prerequisites == [2]
-  expect museum.opening_playlists() == [[0, 1], [2, 3], [4, 5], [6, 7], [8], [9, 10]]
-  expect museum.routes[0].tells(museum.chapters[4])
-  expect not museum.routes[1].tells(museum.chapters[4])
+  expect museum.routes[town].stops == [lobby, quay, market, lighthouse, exit]
+  expect museum.chapters[herring].prerequisites == [founding]
+  expect museum.opening_playlists() == [
+    [welcome, old_maps],
+    [founding, herring],
+    [fleet, shanties],
+    [auction, recipes],
+    [storm],
+    [rebuilding, credits],
+  ]
+  expect museum.routes[sea].tells(museum.chapters[fleet])
+  expect not museum.routes[town].tells(museum.chapters[fleet])
 }
 
 test mistake_after_edit {
@@ -35,9 +46,9 @@ test "a bad name, number or field is refused" {
 
 test "a recap may be as long as its chapter, and no longer" {
   expect parse(harbor_json).chapters[..2].map(chapter => chapter.recap) == [10, none]
-  welcome = `"seconds": 40, "recap": 10`
-  expect mistake_after_edit(welcome, `"seconds": 40, "recap": ` + each("0", "40")) == "accepted"
-  expect mistake_after_edit(welcome, `"seconds": 40, "recap": 41`)
+  lengths = `"seconds": 40, "recap": 10`
+  expect mistake_after_edit(lengths, `"seconds": 40, "recap": ` + each("0", "40")) == "accepted"
+  expect mistake_after_edit(lengths, `"seconds": 40, "recap": 41`)
     == "chapter welcome has a recap that's longer than its 40s"
-  expect mistake_after_edit(welcome, `"seconds": 40, "recap": -1`).contains("chapters[0].recap")
+  expect mistake_after_edit(lengths, `"seconds": 40, "recap": -1`).contains("chapters[0].recap")
 }

@@ -1,11 +1,11 @@
 import random
+import ./harbor_ids {
+  archive_node, auction, boathouse, credits, exit, fleet, founding, herring, lighthouse, lobby,
+  market, old_maps, quay, rebuilding, recipes, shanties, storm, welcome,
+}
 import ./promise { Promise }
 import ./protocol { Message }
 import ./samples { Setup, open_gallery }
-
-const lobby = 0
-const quay = 1
-const founding = 2
 
 fn installed_lobby() -> Node {
   install(layout.opening(samples.harbor()), Timing {
@@ -35,7 +35,7 @@ fn Node.hear_survivors(edit self, now: Time, sees: Situation, is_ready: Bool = f
     status,
     archive.status(@screen.museum.value, now),
   ]
-  _ = @receive(Envelope { from: 2, to: lobby, message: :gossip(Frozen.of(news)) })
+  _ = @receive(Envelope { from: boathouse, to: lobby, message: :gossip(Frozen.of(news)) })
 }
 
 test "a silent kiosk counts as down once the limit has passed" {
@@ -51,7 +51,7 @@ test "a kiosk plans only once the other survivors see what it does" {
   var node = installed_lobby()
   node.hear_survivors(13, Situation {})
   _ = node.run(13)
-  expect node.proposed is none and node.screen.playlist() == [0, 1]
+  expect node.proposed is none and node.screen.playlist() == [welcome, old_maps]
   node.hear_survivors(14, without_quay)
   _ = node.run(14)
   expect node.proposed?.situation == without_quay
@@ -61,7 +61,7 @@ test "a plan is adopted only when the content is here and the others are ready" 
   var node = installed_lobby()
   node.hear_survivors(13, without_quay, is_ready: true)
   request = node.run(13).last() else panic("nothing was sent")
-  expect request == Envelope { from: lobby, to: 6, message: :fetch(founding) }
+  expect request == Envelope { from: lobby, to: archive_node, message: :fetch(founding) }
   expect node.adopted?.situation == Situation {}
 
   _ = node.receive(archive.receive(request) else panic("the archive didn't answer"))
@@ -92,14 +92,16 @@ test "a restarted kiosk listens before it decides that it's alone" {
   _ = node.run(112)
   expect node.proposed is none
   _ = node.run(113)
-  expect node.adopted?.situation
-    == Situation { down: [1, 2, 3, 4, 5], unavailable: [2, 3, 4, 5, 6, 7, 8, 9, 10] }
+  expect node.adopted?.situation == Situation {
+    down: [quay, boathouse, market, lighthouse, exit],
+    unavailable: [founding, herring, fleet, shanties, auction, recipes, storm, rebuilding, credits],
+  }
 }
 
 test "a kiosk serves only the content that it has" {
   var node = installed_lobby()
-  expect node.receive(Envelope { from: quay, to: lobby, message: :fetch(0) })
-    == Envelope { from: lobby, to: quay, message: :content(0) }
+  expect node.receive(Envelope { from: quay, to: lobby, message: :fetch(welcome) })
+    == Envelope { from: lobby, to: quay, message: :content(welcome) }
   expect node.receive(Envelope { from: quay, to: lobby, message: :fetch(founding) }) is none
 }
 
@@ -112,9 +114,9 @@ fn Node.promises_sent(edit self, now: Time) -> List<Promise> {
 test "a restarted kiosk plays what it promised until the promise runs out" {
   var node = installed_lobby()
   promised = node.promises_sent(5)
-  expect promised.map(slot => (slot.chapter, slot.until)) == [(0, 29), (1, 29)]
+  expect promised.map(slot => (slot.chapter, slot.until)) == [(welcome, 29), (old_maps, 29)]
   node.restart(28)
-  expect node.promises_sent(28) == promised and node.screen.playlist() == [0, 1]
+  expect node.promises_sent(28) == promised and node.screen.playlist() == [welcome, old_maps]
   expect node.promises_sent(29) == [] and node.screen.playlist() == []
 }
 

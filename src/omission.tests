@@ -1,4 +1,8 @@
 import random
+import ./harbor_ids {
+  boathouse, credits, exit, fleet, herring, lighthouse, lobby, old_maps, quay, rebuilding, sea,
+  shanties, storm, town,
+}
 import ./samples { Setup, harbor_after, open_gallery }
 import ./script { Action, Event }
 
@@ -13,44 +17,51 @@ test "a chapter that's crowded out says what's in the way at each kiosk" {
   gallery = harbor_after("0 crash quay")
   omissions = find_all(gallery)
   expect omissions == [
-    Omission { chapter: 1, routes: [0, 1], reason: :outranked(false) },
-    Omission { chapter: 5, routes: [0], reason: :outranked(false) },
+    Omission { chapter: old_maps, routes: [sea, town], reason: :outranked(false) },
+    Omission { chapter: shanties, routes: [sea], reason: :outranked(false) },
   ]
+
+  on_sea = Flaw.prerequisite_missing("sea", shanties, fleet)
+  on_town = Flaw.prerequisite_missing("town", shanties, fleet)
   expect obstacles(gallery, omissions[1]) == [
-    (0, :would_break([:lacks(0, 5, "sound"), :overfull(0), :prerequisite_missing("sea", 5, 4)])),
-    (1, :down),
-    (2, :would_break([:overfull(2)])),
-    (4, :would_break([:overfull(4), :prerequisite_missing("town", 5, 4)])),
-    (5, :would_break([:lacks(5, 5, "sound"), :overfull(5), :prerequisite_missing("town", 5, 4)])),
+    (lobby, :would_break([:lacks(lobby, shanties, "sound"), :overfull(lobby), on_sea])),
+    (quay, :down),
+    (boathouse, :would_break([:overfull(boathouse)])),
+    (lighthouse, :would_break([:overfull(lighthouse), on_town])),
+    (exit, :would_break([:lacks(exit, shanties, "sound"), :overfull(exit), on_town])),
   ]
 }
 
 test "missing equipment is named as the cause, and its dependents point to it" {
   reasons = reasons_after("0 crash quay\n0 crash boathouse\n0 crash market\n0 crash lighthouse")
-  expect reasons.has((3, :no_suitable_kiosk)) and reasons.has((4, :prerequisite_omitted(3)))
+  expect reasons.has((herring, :no_suitable_kiosk))
+    and reasons.has((fleet, :prerequisite_omitted(herring)))
 }
 
 test "missing content is named as the cause" {
-  expect reasons_after("0 crash archive\n0 crash exit") == [(9, :no_content), (10, :no_content)]
+  expect reasons_after("0 crash archive\n0 crash exit")
+    == [(rebuilding, :no_content), (credits, :no_content)]
 }
 
 test "a split network is named as the cause" {
-  expect reasons_after("0 cut lighthouse exit archive").has((8, :out_of_touch(false)))
+  expect reasons_after("0 cut lighthouse exit archive").has((storm, :out_of_touch(false)))
 }
 
 test "a run that stops early says that the kiosks haven't settled" {
-  expect reasons_after("0 crash exit", patience: 5) == [(9, :unsettled), (10, :unsettled)]
+  expect reasons_after("0 crash exit", patience: 5)
+    == [(rebuilding, :unsettled), (credits, :unsettled)]
 }
 
 // The lighthouse is to take over `rebuilding` from the exit.
 fn lighthouse_obstacle(script_text: Str, patience: Size) -> Obstacle {
   gallery = harbor_after("0 crash exit\n{script_text}", patience: patience)
-  omission = find_all(gallery).first_where(found => found.chapter == 9) else panic("it's playing")
-  obstacles(gallery, omission)[4].1
+  omission =
+    find_all(gallery).first_where(found => found.chapter == rebuilding) else panic("it's playing")
+  obstacles(gallery, omission)[lighthouse].1
 }
 
 test lighthouse_obstacle {
-  "", 5                        => :left_to(5)
+  "", 5                        => :left_to(exit)
   "", 13                       => :comparing_news
   "", 15                       => :fetching
   "14 crash lobby", 10         => :waiting_for_others

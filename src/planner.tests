@@ -1,4 +1,5 @@
 import random
+import ./harbor_ids { boathouse, exit, herring, lighthouse, lobby, market, quay }
 import ./layout_model { all_layouts, follows_the_spec, walk, was_on_route }
 import ./museum { Chapter, Kiosk, ids_below }
 import ./samples
@@ -10,7 +11,7 @@ fn harbor_without(down: [KioskId], unavailable: [ChapterId] = []) -> List<Text> 
 }
 
 test "a dead kiosk's chapters go onto both branches, and optional ones make room" {
-  expect harbor_without([1]) == [
+  expect harbor_without([quay]) == [
     "welcome, founding",
     "nothing",
     "herring, fleet",
@@ -21,7 +22,7 @@ test "a dead kiosk's chapters go onto both branches, and optional ones make room
 }
 
 test "other chapters shift along to make room" {
-  expect harbor_without([2]) == [
+  expect harbor_without([boathouse]) == [
     "welcome, founding",
     "herring, fleet",
     "nothing",
@@ -32,12 +33,13 @@ test "other chapters shift along to make room" {
 }
 
 test "a chapter with no content takes those that depend on it" {
-  expect harbor_without([1], unavailable: [3])
+  expect harbor_without([quay], unavailable: [herring])
     == ["welcome, old-maps", "nothing", "founding", "founding, recipes", "nothing", "credits"]
 }
 
 test "with every kiosk down, nothing is played" {
-  expect harbor_without([0, 1, 2, 3, 4, 5]).all(names => names == "nothing")
+  expect harbor_without([lobby, quay, boathouse, market, lighthouse, exit])
+    .all(names => names == "nothing")
 }
 
 test "with nothing down, the opening layout stands" (seed: u32) {

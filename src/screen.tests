@@ -1,12 +1,12 @@
+import ./harbor_ids {
+  boathouse, exit, herring, lighthouse, market, quay, rebuilding, recipes, storm,
+}
 import ./samples
 
-const herring = 3
-const recipes = 7
-const storm = 8
-const rebuilding = 9
-
 // The lighthouse is on both routes, and plays storm, which comes after herring.
-fn lighthouse() -> Screen { Screen(layout.opening(samples.harbor()), 4, until: 10) }
+fn lighthouse_screen() -> Screen {
+  Screen(layout.opening(samples.harbor()), lighthouse, until: 10)
+}
 
 // What the lighthouse has heard, if these kiosks have each promised herring until some time.
 fn herring_at(offers: [(KioskId, Time)], now: Time) -> Heard {
@@ -16,41 +16,41 @@ fn herring_at(offers: [(KioskId, Time)], now: Time) -> Heard {
 }
 
 test "a chapter is promised only as long as its prerequisite is, and then comes off" {
-  var screen = lighthouse()
-  screen.update([storm], herring_at([(1, 15)], now: 5))
+  var screen = lighthouse_screen()
+  screen.update([storm], herring_at([(quay, 15)], now: 5))
   expect screen.playing == [Promise { chapter: storm, until: 15 }]
-  screen.update([storm], herring_at([(1, 15)], now: 15))
+  screen.update([storm], herring_at([(quay, 15)], now: 15))
   expect screen.playlist() == []
 }
 
 test "a prerequisite has to be promised on both branches, and not at a later stop" {
-  var screen = lighthouse()
-  screen.update([storm], herring_at([(2, 30), (5, 30)], now: 10))
+  var screen = lighthouse_screen()
+  screen.update([storm], herring_at([(boathouse, 30), (exit, 30)], now: 10))
   expect screen.playlist() == []
-  screen.update([storm], herring_at([(2, 30), (3, 20)], now: 11))
+  screen.update([storm], herring_at([(boathouse, 30), (market, 20)], now: 11))
   expect screen.playing == [Promise { chapter: storm, until: 20 }]
 }
 
 test "a chapter isn't played before its content is here" {
-  var screen = lighthouse()
-  screen.update([storm, rebuilding], herring_at([(1, 30)], now: 1))
+  var screen = lighthouse_screen()
+  screen.update([storm, rebuilding], herring_at([(quay, 30)], now: 1))
   expect screen.playlist() == [storm]
   screen.store(rebuilding)
-  screen.update([storm, rebuilding], herring_at([(1, 30)], now: 2))
+  screen.update([storm, rebuilding], herring_at([(quay, 30)], now: 2))
   expect screen.playlist() == [storm, rebuilding]
 }
 
 test "a switch waits for the promises that it would break" {
-  var screen = lighthouse()
+  var screen = lighthouse_screen()
   screen.store(recipes)
-  screen.update([recipes], herring_at([(1, 30)], now: 9))
+  screen.update([recipes], herring_at([(quay, 30)], now: 9))
   expect screen.playlist() == [storm]
-  screen.update([recipes], herring_at([(1, 30)], now: 10))
+  screen.update([recipes], herring_at([(quay, 30)], now: 10))
   expect screen.playlist() == [recipes]
 }
 
 test "a chapter stays until its own visitor leaves" {
-  var screen = lighthouse()
+  var screen = lighthouse_screen()
   expect screen.visit("ada", now: 0, idle_limit: 30)
   expect not screen.visit("bo", now: 1, idle_limit: 30) and not screen.leave("bo")
   screen.update([], herring_at([], now: 50))
@@ -61,7 +61,7 @@ test "a chapter stays until its own visitor leaves" {
 }
 
 test "a session times out after the playlist and the idle limit" {
-  var screen = lighthouse()
+  var screen = lighthouse_screen()
   expect screen.visit("ada", now: 5, idle_limit: 30)
   expect screen.time_out(104) is none
   expect screen.time_out(105)?.visitor == "ada"

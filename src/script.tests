@@ -1,3 +1,4 @@
+import ./harbor_ids { archive_node, exit, lobby, market, quay, town }
 import ./samples
 
 test "every kind of line is read, in order of time" {
@@ -15,15 +16,15 @@ test "every kind of line is read, in order of time" {
     8 walk town bo
     """
   expect parse(samples.harbor().value, source) == [
-    Event { at: 5, action: :crash(6) },
-    Event { at: 5, action: :cut([0, 5]) },
+    Event { at: 5, action: :crash(archive_node) },
+    Event { at: 5, action: :cut([lobby, exit]) },
     Event { at: 6, action: :heal },
     Event { at: 7, action: :loss(100) },
-    Event { at: 8, action: :visit(3, "ada") },
-    Event { at: 8, action: :leave(3, "ada") },
-    Event { at: 8, action: :reset(3) },
-    Event { at: 8, action: :walk(1, "bo") },
-    Event { at: 9, action: :restart(1) },
+    Event { at: 8, action: :visit(market, "ada") },
+    Event { at: 8, action: :leave(market, "ada") },
+    Event { at: 8, action: :reset(market) },
+    Event { at: 8, action: :walk(town, "bo") },
+    Event { at: 9, action: :restart(quay) },
   ]
 }
 

@@ -1,17 +1,10 @@
 import random
+import ./harbor_ids {
+  credits, fleet, founding, herring, lighthouse, old_maps, rebuilding, recipes, sea, shanties,
+  storm, welcome,
+}
 import ./museum { Chapter, Kiosk, ids_below }
 import ./samples
-
-const welcome = 0
-const old_maps = 1
-const founding = 2
-const herring = 3
-const fleet = 4
-const shanties = 5
-const recipes = 7
-const storm = 8
-const rebuilding = 9
-const credits = 10
 
 fn in_full(site: Museum, id: ChapterId) -> Part {
   Part { chapter: id, is_recap: false, seconds: site.chapters[id].seconds }
@@ -20,7 +13,7 @@ fn in_full(site: Museum, id: ChapterId) -> Part {
 // The showing at the harbor's lighthouse, which allows 120s, for a walker on the sea route.
 fn at_lighthouse(playlist: Playlist, watched: [ChapterId]) -> Text {
   site = samples.harbor().value
-  found = pick(site, site.routes[0], 4, playlist, watched.map(id => in_full(site, id)))
+  found = pick(site, site.routes[sea], lighthouse, playlist, watched.map(id => in_full(site, id)))
   played = found.parts.map(part => "{site.chapters[part.chapter].name} {part.seconds}")
   held = found.held_back.map(
     held => "{site.chapters[held.chapter].name} " + match held.reason {
