@@ -95,7 +95,7 @@ pub fn flaws_if_added(current: Layout, kiosk: KioskId, id: ChapterId) -> List<Fl
     if not museum.kiosks[kiosk].has.has(need) { flaws.push_unique(:lacks(kiosk, id, need)) }
   }
 
-  used = current.playlists[kiosk].sum(other => museum.chapters[other].seconds)
+  used = museum.length_of(current.playlists[kiosk])
   if used + museum.chapters[id].seconds > museum.kiosks[kiosk].seconds {
     flaws.push(:overfull(kiosk))
   }

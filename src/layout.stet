@@ -124,9 +124,7 @@ fn check_kiosk(museum: Museum, kiosk: KioskId, playlist: [ChapterId]) {
     }
   }
 
-  if playlist.sum(id => museum.chapters[id].seconds) > museum.kiosks[kiosk].seconds {
-    fail Flaw.overfull(kiosk)
-  }
+  if museum.length_of(playlist) > museum.kiosks[kiosk].seconds { fail Flaw.overfull(kiosk) }
 }
 
 pub fn meets(playlists: [Playlist], stops: [KioskId], id: ChapterId) -> Bool {

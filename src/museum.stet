@@ -160,6 +160,9 @@ pub fn Museum.story_of(self, route: Route) -> List<ChapterId> {
   ids_below(@chapters.size).filter(id => route.tells(@chapters[id]))
 }
 
+// How long these chapters take to play in full.
+pub fn Museum.length_of(self, ids: [ChapterId]) -> Size { ids.sum(id => @chapters[id].seconds) }
+
 pub fn ids_below(count: Size) -> List<Size> { List.filled_by(count, id => Size(id)) }
 
 // What each kiosk plays at opening.

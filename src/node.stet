@@ -357,7 +357,7 @@ pub fn Node.begin_showing(edit self, visitor: Str, now: Time, seconds: Size) {
     and session.visitor == visitor
     and session.times_out_at == now + seconds + @timing.idle_limit
 
-  @screen.begin(Session { visitor, times_out_at: now + seconds + @timing.idle_limit })
+  @screen.begin_session(visitor, now, seconds, @timing.idle_limit)
 }
 
 pub fn Node.leave(edit self, visitor: Str) -> Bool {

@@ -1,8 +1,8 @@
 // Works out which chapters each route has lost, and why.
 import ./fit
 import ./gallery { Gallery }
-import ./layout { Flaw, Playlist }
-import ./museum { ChapterId, KioskId, Route }
+import ./layout { Flaw, Playlist, meets }
+import ./museum { ChapterId, KioskId }
 import ./planner { Wish }
 
 pub data Omission { chapter: ChapterId, routes: List<Size>, reason: Reason }
@@ -72,7 +72,7 @@ fn omissions_of(gallery: Gallery, playlists: [Playlist], id: ChapterId) -> List<
 
   var omissions = List<Omission>()
   for at, route in gallery.museum.routes {
-    if not route.tells(gallery.museum.chapters[id]) or is_on_route(playlists, route, id) {
+    if not route.tells(gallery.museum.chapters[id]) or meets(playlists, route.stops, id) {
       continue
     }
 
@@ -120,10 +120,6 @@ spec fn was_given_up(gallery: Gallery, wish: Wish) -> Bool {
     }
 }
 
-fn is_on_route(playlists: [Playlist], route: Route, id: ChapterId) -> Bool {
-  route.stops.any(stop => playlists[stop].has(id))
-}
-
 fn reason_for(gallery: Gallery, wish: Wish) -> Reason {
   claim (result is :search_gave_up) == was_given_up(gallery, wish)
 
@@ -137,7 +133,7 @@ fn reason_for(gallery: Gallery, wish: Wish) -> Reason {
   }
 
   playlists = gallery.playlists()
-  if chapter.prerequisites.first_where(id => not is_on_route(playlists, route, id)) is some(id) {
+  if chapter.prerequisites.first_where(id => not meets(playlists, route.stops, id)) is some(id) {
     return :prerequisite_omitted(id)
   }
 
@@ -145,7 +141,7 @@ fn reason_for(gallery: Gallery, wish: Wish) -> Reason {
   if plans.all(plan => plan.situation.unavailable.has(wish.chapter)) { return :no_content }
 
   earlier_route_keeps_it = gallery.museum.routes[..wish.route].any(earlier => {
-    earlier.tells(chapter) and is_on_route(playlists, earlier, wish.chapter)
+    earlier.tells(chapter) and meets(playlists, earlier.stops, wish.chapter)
   })
 
   if plans.any(plan => plan.situation.down.any(kiosk => gallery.is_up[kiosk])) {

@@ -119,7 +119,6 @@ fn tour_row(gallery: Gallery, stop: KioskId, playlist: [ChapterId]) -> List<Text
   kiosk = museum.kiosks[stop]
   if not gallery.is_up[stop] { return ["    {kiosk.name}", "down"] }
 
-  seconds = playlist.sum(id => museum.chapters[id].seconds)
   titles = playlist.map(id => {
     chapter = museum.chapters[id]
     if chapter.homes.has(stop) {
@@ -134,7 +133,7 @@ fn tour_row(gallery: Gallery, stop: KioskId, playlist: [ChapterId]) -> List<Text
     listing.add(" [in use by {session.visitor}]")
   }
 
-  ["    {kiosk.name}", "{seconds}/{kiosk.seconds}s", listing]
+  ["    {kiosk.name}", "{museum.length_of(playlist)}/{kiosk.seconds}s", listing]
 }
 
 pub fn omissions(gallery: Gallery, found: [Omission]) -> Text {

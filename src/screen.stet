@@ -65,8 +65,8 @@ pub fn Screen.playlist(self) -> Playlist {
 
 pub fn Screen.store(edit self, chapter: ChapterId) { @stored.add(chapter) }
 
-// The session times out once the visitor has had time for every chapter, and `idle_limit` more.
-// Returns false if someone else is using the screen or there's nothing on it.
+// Begins a session for the whole playlist. Returns false if someone else is using the screen or
+// there's nothing on it.
 pub fn Screen.visit(edit self, visitor: Str, now: Time, idle_limit: Seconds) -> Bool {
   claim result == ((old @session) is none and not @playing.is_empty())
   claim if result {
@@ -77,15 +77,21 @@ pub fn Screen.visit(edit self, visitor: Str, now: Time, idle_limit: Seconds) -> 
   }
 
   if @session is not none or @playing.is_empty() { return false }
-  seconds = @playing.sum(slot => @museum.chapters[slot.chapter].seconds)
-  @begin(Session { visitor, times_out_at: now + seconds + idle_limit })
+  @begin_session(visitor, now, @museum.length_of(@playlist()), idle_limit)
   true
 }
 
-pub fn Screen.begin(edit self, take session: Session) {
+// The session times out once the visitor has had `seconds` to watch, and `idle_limit` more.
+pub fn Screen.begin_session(
+  edit self,
+  visitor: Str,
+  now: Time,
+  seconds: Size,
+  idle_limit: Seconds,
+) {
   require @session is none
 
-  @session = session
+  @session = Session { visitor, times_out_at: now + seconds + idle_limit }
 }
 
 // Returns false if this visitor has no session here.
