@@ -19,8 +19,8 @@ pub type Crowd {
   claim every kiosk, queue in @queues {
     every walker in queue { is_due_at(walker, @museum, kiosk) }
   }
-  claim every kiosk, slot in @viewings {
-    if slot is some(viewing) { is_due_at(viewing.walker, @museum, kiosk) }
+  claim every kiosk, current in @viewings {
+    if current is some(viewing) { is_due_at(viewing.walker, @museum, kiosk) }
   }
   claim every method { identical(@museum, old @museum) }
   claim every method except [take_turn, end_viewing] { identical(@viewings, old @viewings) }

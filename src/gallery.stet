@@ -45,9 +45,9 @@ pub type Gallery {
   claim adds_up(@museum.value, board_of(@nodes), @now)
   // A promise runs out within `promise_length`, and a kiosk that's down makes no new ones.
   claim every kiosk, node in @nodes {
-    every slot in node.screen.playing {
-      slot.until <= @now + node.promise_length
-        and (@is_up[kiosk] or crashed_since(@log, kiosk, slot.until - node.promise_length))
+    every promise in node.screen.playing {
+      promise.until <= @now + node.promise_length
+        and (@is_up[kiosk] or crashed_since(@log, kiosk, promise.until - node.promise_length))
     }
   }
   claim every method except [step, run_until_settled] { @now == old @now }

@@ -95,12 +95,12 @@ test "a queue of visitors doesn't hold a switch off" {
   expect gallery.now == 190 and gallery.playlists() == without_quay
 }
 
-data Viewing { visitor: Text, playlist: Playlist, since: Time, until: Time, has_gone: Bool = false }
+data Visit { visitor: Text, playlist: Playlist, since: Time, until: Time, has_gone: Bool = false }
 
 // Watches the screens from outside, with no knowledge of promises or plans.
 type Auditor {
   setup: Setup,
-  viewings: Map<KioskId, Viewing> = Map(),
+  visits: Map<KioskId, Visit> = Map(),
   // When each kiosk last crashed, and what it was playing.
   crashes: Map<KioskId, (Time, Playlist)> = Map(),
   fetched: Set<(KioskId, ChapterId)> = Set(),
@@ -112,7 +112,7 @@ fn Auditor.watch(edit self, gallery: Gallery) {
   playlists = gallery.playlists()
   for entry in gallery.log[@entries_read..] { @read(gallery, entry.what) }
   @entries_read = gallery.log.size
-  @viewings.retain((_, viewing) => gallery.now < viewing.until)
+  @visits.retain((_, visit) => gallery.now < visit.until)
 
   for kiosk, playlist in playlists {
     chapters = playlist.map(id => museum.chapters[id])
@@ -120,11 +120,11 @@ fn Auditor.watch(edit self, gallery: Gallery) {
     expect chapters.all(chapter => chapter.needs.all(need => museum.kiosks[kiosk].has.has(need)))
     expect playlist.is_sorted() and Set.of(playlist).size == playlist.size
     expect playlist.all(id => museum.chapters[id].homes.has(kiosk) or @fetched.has((kiosk, id)))
-    if @viewings.get(kiosk) is some(viewing) {
-      expect playlist == viewing.playlist or not gallery.is_up[kiosk]
+    if @visits.get(kiosk) is some(visit) {
+      expect playlist == visit.playlist or not gallery.is_up[kiosk]
 
       // This visitor was offered the playlist earlier, and nobody else can be now.
-      if viewing.since < gallery.now { continue }
+      if visit.since < gallery.now { continue }
     }
 
     for route in museum.routes {
@@ -155,17 +155,15 @@ fn Auditor.read(edit self, gallery: Gallery, what: Happening) {
       playlist = gallery.nodes[kiosk].screen.playlist()
       seconds = playlist.sum(id => gallery.museum.chapters[id].seconds)
       until = gallery.now + seconds + @setup.idle_limit
-      @viewings[kiosk] = Viewing { visitor, playlist, since: gallery.now, until }
+      @visits[kiosk] = Visit { visitor, playlist, since: gallery.now, until }
     }
-    :left(kiosk, visitor) => if @viewings.get(kiosk)?.visitor == visitor {
-      _ = @viewings.swap_remove(kiosk)
+    :left(kiosk, visitor) => if @visits.get(kiosk)?.visitor == visitor {
+      _ = @visits.swap_remove(kiosk)
     }
-    :left_unseen(kiosk, _) => if edit @viewings.get(kiosk) is some(viewing) {
-      viewing.has_gone = true
-    }
+    :left_unseen(kiosk, _) => if edit @visits.get(kiosk) is some(visit) { visit.has_gone = true }
     :freed(kiosk, visitor) => {
-      viewing = @viewings.swap_remove(kiosk) else panic("a reset ends a session that had begun")
-      expect viewing.visitor == visitor and viewing.has_gone
+      visit = @visits.swap_remove(kiosk) else panic("a reset ends a session that had begun")
+      expect visit.visitor == visitor and visit.has_gone
     }
     :fetched(kiosk, id) => _ = @fetched.add((kiosk, id))
     else => {}

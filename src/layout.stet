@@ -27,8 +27,8 @@ pub spec fn is_well_formed(museum: Museum, playlists: [Playlist]) -> Bool {
 
 // Each chapter comes later in the story than all those before it.
 pub spec fn is_in_story_order(playlist: [ChapterId]) -> Bool {
-  every slot, later in playlist {
-    every earlier in 0..slot { playlist[earlier] < later }
+  every position, later in playlist {
+    every earlier in 0..position { playlist[earlier] < later }
   }
 }
 
@@ -52,10 +52,10 @@ pub spec fn has_prerequisites_first(museum: Museum, playlists: [Playlist], route
   require is_well_formed(museum, playlists), every stop in route.stops { stop < playlists.size }
 
   every at, stop in route.stops {
-    every slot, id in playlists[stop] {
+    every position, id in playlists[stop] {
       every prerequisite in museum.chapters[id].prerequisites {
         is_played_at(playlists, route.stops[..at], prerequisite)
-          or playlists[stop][..slot].has(prerequisite)
+          or playlists[stop][..position].has(prerequisite)
       }
     }
   }
@@ -89,7 +89,7 @@ pub fn Layout.new(museum: Frozen<Museum>, take playlists: List<Playlist>) -> Lay
   require playlists.size == museum.kiosks.size
   require every playlist in playlists {
     (every id in playlist { id < museum.chapters.size })
-      and every slot in 1..playlist.size { playlist[slot - 1] < playlist[slot] }
+      and every position in 1..playlist.size { playlist[position - 1] < playlist[position] }
   }
 
   claim if succeeds {
@@ -139,10 +139,10 @@ fn check_prerequisites(museum: Museum, playlists: [Playlist], route: Route) {
   claim succeeds == has_prerequisites_first(museum, playlists, route)
 
   for at, stop in route.stops {
-    for slot, id in playlists[stop] {
+    for position, id in playlists[stop] {
       for prerequisite in museum.chapters[id].prerequisites {
         is_earlier = meets(playlists, route.stops[..at], prerequisite)
-          or playlists[stop][..slot].has(prerequisite)
+          or playlists[stop][..position].has(prerequisite)
         if not is_earlier { fail Flaw.prerequisite_missing(route.name, id, prerequisite) }
       }
     }

@@ -73,14 +73,14 @@ pub spec fn Node.has_promised_safely(self, before: Node, now: Time) -> Bool {
       @heard(),
       now,
     )
-    and every slot in @screen.playing {
-      slot.until <= now + @promise_length or is_promised(was, slot.chapter, slot.until)
+    and every promise in @screen.playing {
+      promise.until <= now + @promise_length or is_promised(was, promise.chapter, promise.until)
     }
 }
 
 // No chapter has outstayed its promise.
 pub spec fn Node.is_current(self, now: Time) -> Bool {
-  every slot in @screen.playing { slot.until > now }
+  every promise in @screen.playing { promise.until > now }
 }
 
 // The kiosks as they're installed, each knowing what the others play.
@@ -90,7 +90,7 @@ pub fn install(opening: Layout, timing: Timing) -> List<Node> {
     node.screen.kiosk == kiosk
       and identical(node.screen.museum, opening.museum)
       and node.screen.playlist() == opening.playlists[kiosk]
-      and every slot in node.screen.playing { slot.until == node.promise_length }
+      and every promise in node.screen.playing { promise.until == node.promise_length }
   }
 
   claim every node in result {
@@ -119,7 +119,7 @@ fn opening_screens(opening: Layout, until: Time) -> List<Screen> {
     screen.kiosk == kiosk
       and identical(screen.museum, opening.museum)
       and screen.playlist() == opening.playlists[kiosk]
-      and every slot in screen.playing { slot.until == until }
+      and every promise in screen.playing { promise.until == until }
   }
 
   var screens = List<Screen>()

@@ -114,7 +114,8 @@ fn Node.promises_sent(edit self, now: Time) -> List<Promise> {
 test "a restarted kiosk plays what it promised until the promise runs out" {
   var node = installed_lobby()
   promised = node.promises_sent(5)
-  expect promised.map(slot => (slot.chapter, slot.until)) == [(welcome, 29), (old_maps, 29)]
+  expect promised.map(promise => (promise.chapter, promise.until))
+    == [(welcome, 29), (old_maps, 29)]
   node.restart(28)
   expect node.promises_sent(28) == promised and node.screen.playlist() == [welcome, old_maps]
   expect node.promises_sent(29) == [] and node.screen.playlist() == []

@@ -99,7 +99,7 @@ spec fn is_lost(gallery: Gallery, route: Int, id: Int) -> Bool {
     stops = gallery.museum.routes[route].stops
     (any home in gallery.museum.chapters[id].homes { stops.has(home) }) and every stop in stops {
       not gallery.is_up[stop]
-        or every slot in gallery.nodes[stop].screen.playing { slot.chapter != id }
+        or every promise in gallery.nodes[stop].screen.playing { promise.chapter != id }
     }
   }
 }

@@ -28,10 +28,10 @@ pub type Plan {
   // So a visitor who walks past the dead screens can still watch each prerequisite first.
   claim every route in @layout.museum.routes {
     every at, stop in route.stops {
-      every slot, id in @layout.playlists[stop] {
+      every position, id in @layout.playlists[stop] {
         every prerequisite in @layout.museum.chapters[id].prerequisites {
           (is_usable(@situation, stop, prerequisite)
-              and @layout.playlists[stop][..slot].has(prerequisite))
+              and @layout.playlists[stop][..position].has(prerequisite))
             or any earlier in route.stops[..at] {
               is_usable(@situation, earlier, prerequisite)
                 and @layout.playlists[earlier].has(prerequisite)

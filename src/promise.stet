@@ -12,7 +12,7 @@ pub data Promise { chapter: ChapterId, until: Time }
 pub type Board = List<List<Promise>>
 
 pub spec fn is_promised(promises: [Promise], chapter: ChapterId, until: Time) -> Bool {
-  any slot in promises { slot.chapter == chapter and slot.until >= until }
+  any promise in promises { promise.chapter == chapter and promise.until >= until }
 }
 
 pub spec fn is_promised_at(
@@ -39,15 +39,15 @@ pub spec fn are_kept(made: [Promise], playing: [Promise], now: Time) -> Bool {
 pub spec fn is_backed(
   museum: Museum,
   kiosk: KioskId,
-  slot: Promise,
+  promise: Promise,
   earlier_here: [Promise],
   board: Board,
 ) -> Bool {
-  slot.chapter < museum.chapters.size and every route in museum.routes {
+  promise.chapter < museum.chapters.size and every route in museum.routes {
     if route.stops.find(kiosk) is some(at) {
-      every prerequisite in museum.chapters[slot.chapter].prerequisites {
-        is_promised(earlier_here, prerequisite, slot.until)
-          or is_promised_at(board, route.stops[..at], prerequisite, slot.until)
+      every prerequisite in museum.chapters[promise.chapter].prerequisites {
+        is_promised(earlier_here, prerequisite, promise.until)
+          or is_promised_at(board, route.stops[..at], prerequisite, promise.until)
       }
     }
   }
@@ -62,10 +62,10 @@ pub spec fn are_new_ones_backed(
   heard: Board,
   now: Time,
 ) -> Bool {
-  every at, slot in after {
-    slot.until <= now
-      or is_promised(before, slot.chapter, slot.until)
-      or is_backed(museum, kiosk, slot, after[..at], heard)
+  every at, promise in after {
+    promise.until <= now
+      or is_promised(before, promise.chapter, promise.until)
+      or is_backed(museum, kiosk, promise, after[..at], heard)
   }
 }
 
@@ -77,8 +77,8 @@ pub spec fn is_truthful(heard: Board, board: Board, now: Time) -> Bool {
 // Each promise that's still running is backed by those that the other screens have really made.
 pub spec fn adds_up(museum: Museum, board: Board, now: Time) -> Bool {
   every kiosk, playing in board {
-    every at, slot in playing {
-      slot.until <= now or is_backed(museum, kiosk, slot, playing[..at], board)
+    every at, promise in playing {
+      promise.until <= now or is_backed(museum, kiosk, promise, playing[..at], board)
     }
   }
 }
@@ -101,29 +101,29 @@ pub proof fn still_adds_up(
   }
 
   require are_new_ones_backed(museum, kiosk, before[kiosk], after[kiosk], heard, now)
-  require is_in_story_order(after[kiosk].map(slot => slot.chapter))
+  require is_in_story_order(after[kiosk].map(promise => promise.chapter))
   claim adds_up(museum, after, now)
 
   // The other screens rest on promises that this one has kept.
   prove every other, playing in after {
-    every at, slot in playing {
-      if other != kiosk and slot.until > now {
-        is_backed(museum, other, slot, playing[..at], after)
+    every at, promise in playing {
+      if other != kiosk and promise.until > now {
+        is_backed(museum, other, promise, playing[..at], after)
       }
     }
   }
 
   // A new promise rests on what the kiosk has heard, which is true.
-  prove every at, slot in after[kiosk] {
-    if slot.until > now and is_backed(museum, kiosk, slot, after[kiosk][..at], heard) {
-      is_backed(museum, kiosk, slot, after[kiosk][..at], after)
+  prove every at, promise in after[kiosk] {
+    if promise.until > now and is_backed(museum, kiosk, promise, after[kiosk][..at], heard) {
+      is_backed(museum, kiosk, promise, after[kiosk][..at], after)
     }
   }
 
   // One that it carries over rests on the same promises as before.
-  prove every at, slot in after[kiosk] {
-    if slot.until > now and is_promised(before[kiosk], slot.chapter, slot.until) {
-      is_backed(museum, kiosk, slot, after[kiosk][..at], after)
+  prove every at, promise in after[kiosk] {
+    if promise.until > now and is_promised(before[kiosk], promise.chapter, promise.until) {
+      is_backed(museum, kiosk, promise, after[kiosk][..at], after)
     }
   }
 }
@@ -132,8 +132,8 @@ pub proof fn still_adds_up(
 pub proof fn opening_adds_up(opening: Layout, board: Board, until: Time) {
   require board.size == opening.playlists.size
   require every kiosk, playing in board {
-    playing.map(slot => slot.chapter) == opening.playlists[kiosk]
-      and every slot in playing { slot.until == until }
+    playing.map(promise => promise.chapter) == opening.playlists[kiosk]
+      and every promise in playing { promise.until == until }
   }
 
   claim adds_up(opening.museum.value, board, 0)

@@ -28,8 +28,8 @@ pub type Screen {
   pub readonly session: Session? = none,
 }
   claim @kiosk < @museum.kiosks.size
-  claim every slot in @playing {
-    slot.chapter < @museum.chapters.size and @stored.has(slot.chapter)
+  claim every promise in @playing {
+    promise.chapter < @museum.chapters.size and @stored.has(promise.chapter)
   }
   claim suits(@museum.value, @kiosk, @playlist())
   claim is_in_story_order(@playlist())
@@ -50,7 +50,7 @@ pub fn Screen.new(opening: Layout, kiosk: KioskId, until: Time) -> Screen {
   require kiosk < opening.playlists.size
   claim result.kiosk == kiosk and identical(result.museum, opening.museum)
   claim result.playlist() == opening.playlists[kiosk]
-  claim every slot in result.playing { slot.until == until }
+  claim every promise in result.playing { promise.until == until }
 
   playlist = opening.playlists[kiosk]
   playing = playlist.map(chapter => Promise { chapter, until })
@@ -58,9 +58,10 @@ pub fn Screen.new(opening: Layout, kiosk: KioskId, until: Time) -> Screen {
 }
 
 pub fn Screen.playlist(self) -> Playlist {
-  claim result.size == @playing.size and every at, slot in @playing { result[at] == slot.chapter }
+  claim result.size == @playing.size
+    and every at, promise in @playing { result[at] == promise.chapter }
 
-  @playing.map(slot => slot.chapter)
+  @playing.map(promise => promise.chapter)
 }
 
 pub fn Screen.store(edit self, chapter: ChapterId) { @stored.add(chapter) }
@@ -133,20 +134,20 @@ pub fn Screen.update(edit self, target: Playlist, heard: Heard) {
   )
 
   // Nor does it go past the horizon.
-  claim every slot in @playing {
-    slot.until <= heard.horizon or is_promised(old @playing, slot.chapter, slot.until)
+  claim every promise in @playing {
+    promise.until <= heard.horizon or is_promised(old @playing, promise.chapter, promise.until)
   }
 
   // With no visitor, nothing plays beyond its promise.
   claim if @session is none {
-    every slot in @playing { slot.until > heard.now }
+    every promise in @playing { promise.until > heard.now }
   }
 
   next = @playable(target, heard)
   if @session is none and keeps_promises(@playing, next, heard.now) {
     @playing = next
   } else if @session is none {
-    @playing = @renewed(next, heard).filter(slot => slot.until > heard.now)
+    @playing = @renewed(next, heard).filter(promise => promise.until > heard.now)
   } else {
     @playing = @renewed(next, heard)
   }
@@ -156,18 +157,18 @@ pub fn Screen.update(edit self, target: Playlist, heard: Heard) {
 fn Screen.playable(self, target: Playlist, heard: Heard) -> List<Promise> {
   proved require every id in target { id < @museum.chapters.size }
   proved require is_in_story_order(target)
-  claim is_in_story_order(result.map(slot => slot.chapter))
-  claim every slot in result {
-    target.has(slot.chapter)
-      and @stored.has(slot.chapter)
-      and heard.now < slot.until <= heard.horizon
+  claim is_in_story_order(result.map(promise => promise.chapter))
+  claim every promise in result {
+    target.has(promise.chapter)
+      and @stored.has(promise.chapter)
+      and heard.now < promise.until <= heard.horizon
   }
 
-  claim every at, slot in result {
-    is_backed(@museum.value, @kiosk, slot, result[..at], heard.promises)
+  claim every at, promise in result {
+    is_backed(@museum.value, @kiosk, promise, result[..at], heard.promises)
   }
 
-  claim result.sum(slot => @museum.chapters[slot.chapter].seconds)
+  claim result.sum(promise => @museum.chapters[promise.chapter].seconds)
     <= target.sum(id => @museum.chapters[id].seconds)
 
   var next = List<Promise>()
@@ -182,22 +183,22 @@ fn Screen.playable(self, target: Playlist, heard: Heard) -> List<Promise> {
 // What's playing now, while a switch to `next` has to wait. Only the chapters that the switch will
 // keep are promised any further, so that the others run out.
 fn Screen.renewed(self, next: [Promise], heard: Heard) -> List<Promise> {
-  proved require every slot in next { slot.until <= heard.horizon }
-  claim result.map(slot => slot.chapter) == @playlist()
-  claim every at, slot in result {
-    slot.chapter == @playing[at].chapter and slot.until >= @playing[at].until
+  proved require every promise in next { promise.until <= heard.horizon }
+  claim result.map(promise => promise.chapter) == @playlist()
+  claim every at, promise in result {
+    promise.chapter == @playing[at].chapter and promise.until >= @playing[at].until
   }
 
-  claim every at, slot in result {
-    slot.until == @playing[at].until
-      or (slot.until <= heard.horizon
-        and is_backed(@museum.value, @kiosk, slot, result[..at], heard.promises))
+  claim every at, promise in result {
+    promise.until == @playing[at].until
+      or (promise.until <= heard.horizon
+        and is_backed(@museum.value, @kiosk, promise, result[..at], heard.promises))
   }
 
   var renewed = List<Promise>()
-  for slot in @playing {
-    until = @backed_until(slot.chapter, renewed, heard, promised_until(next, slot.chapter))
-    renewed.push(Promise { ..slot, until: max(slot.until, until) })
+  for promise in @playing {
+    until = @backed_until(promise.chapter, renewed, heard, promised_until(next, promise.chapter))
+    renewed.push(Promise { ..promise, until: max(promise.until, until) })
   }
 
   renewed
@@ -250,7 +251,7 @@ fn Heard.longest_promise(self, stops: [KioskId], chapter: ChapterId) -> Time {
 fn promised_until(promises: [Promise], chapter: ChapterId) -> Time {
   claim result == 0 or is_promised(promises, chapter, result)
 
-  promises.first_where(slot => slot.chapter == chapter)?.until else 0
+  promises.first_where(promise => promise.chapter == chapter)?.until else 0
 }
 
 fn keeps_promises(before: [Promise], after: [Promise], now: Time) -> Bool {

@@ -17,7 +17,7 @@ pub spec fn is_among(parts: [Part], id: Int) -> Bool {
 }
 
 // Each prerequisite of a chapter that plays in full was `seen` before, or is earlier in `parts`.
-pub spec fn has_prerequisites_first(museum: Museum, seen: [Part], parts: [Part]) -> Bool {
+pub spec fn is_prepared_for(museum: Museum, seen: [Part], parts: [Part]) -> Bool {
   every at, part in parts {
     part.chapter < museum.chapters.size
       and (part.is_recap or every id in museum.chapters[part.chapter].prerequisites {
@@ -64,7 +64,7 @@ pub fn pick(
   seen: [Part],
 ) -> Showing {
   require kiosk < museum.kiosks.size, every part in seen { part.chapter < museum.chapters.size }
-  claim has_prerequisites_first(museum, seen, result.parts) and fits(museum, kiosk, result.parts)
+  claim is_prepared_for(museum, seen, result.parts) and fits(museum, kiosk, result.parts)
   claim is_in_story_order(result.parts)
 
   // Only a recap can come from outside the playlist, and nothing is shown twice.
@@ -145,7 +145,7 @@ fn shortest_with(
   seen: [Part],
 ) -> List<Part>? {
   claim if result is some(found) {
-    has_prerequisites_first(museum, seen, found) and is_in_story_order(found)
+    is_prepared_for(museum, seen, found) and is_in_story_order(found)
   }
 
   claim if result is some(found) {

@@ -2,7 +2,7 @@
 import ./layout { Playlist }
 import ./museum { ChapterId, KioskId, Museum, Route }
 import ./promise { Time }
-import ./showing { HeldBack, Part, Showing, fits, has_prerequisites_first, length_of }
+import ./showing { HeldBack, Part, Showing, fits, is_prepared_for, length_of }
 
 // The seconds from leaving one stop to reaching the next.
 pub type Stride = Int where 1 <= it <= 4_294_967_295
@@ -31,7 +31,7 @@ pub type Walker {
 }
   claim every kiosk in @route.stops { kiosk < @museum.kiosks.size }
   // They knew the prerequisites of all that they've watched.
-  claim has_prerequisites_first(@museum.value, [], watched_at(@stops))
+  claim is_prepared_for(@museum.value, [], watched_at(@stops))
   claim every stop in @stops { fits(@museum.value, stop.kiosk, stop.watched) }
 
 spec fn watched_at(stops: [Stop]) -> [Part] { stops.flat_map(stop => stop.watched) }
@@ -44,7 +44,7 @@ pub type Viewing {
   pub readonly ends_at: Time,
 }
   claim @ends_at == @began_at + @showing.parts.sum(part => part.seconds)
-  claim has_prerequisites_first(@walker.museum.value, watched_at(@walker.stops), @showing.parts)
+  claim is_prepared_for(@walker.museum.value, watched_at(@walker.stops), @showing.parts)
   claim @walker.next_stop() is some(kiosk) and fits(@walker.museum.value, kiosk, @showing.parts)
 
 pub fn Walker.new(

@@ -8,17 +8,17 @@ spec fn crashed_since(log: [Entry], kiosk: KioskId, time: Int) -> Bool {
 }
 
 // What a visitor needs, said without promises. On every route to this kiosk, each of its chapters'
-// prerequisites is earlier on the same screen, or is showing at an earlier stop.
-spec fn Gallery.has_prerequisites_first(self, kiosk: KioskId) -> Bool {
+// prerequisites is earlier on the same screen, or is playing at an earlier stop.
+spec fn Gallery.can_offer_playlist(self, kiosk: KioskId) -> Bool {
   require kiosk < @nodes.size
 
   playlist = @nodes[kiosk].screen.playlist()
   every route in @museum.routes {
     every at, stop in route.stops {
-      stop != kiosk or every slot, id in playlist {
+      stop != kiosk or every position, id in playlist {
         every prerequisite in @museum.chapters[id].prerequisites {
-          playlist[..slot].has(prerequisite)
-            or any earlier in route.stops[..at] { @is_showing(earlier, prerequisite) }
+          playlist[..position].has(prerequisite)
+            or any earlier in route.stops[..at] { @counts_as_playing(earlier, prerequisite) }
         }
       }
     }
@@ -26,7 +26,7 @@ spec fn Gallery.has_prerequisites_first(self, kiosk: KioskId) -> Bool {
 }
 
 // No kiosk can know of a crash at once, so a dead screen's chapters count for a short while.
-spec fn Gallery.is_showing(self, kiosk: KioskId, id: ChapterId) -> Bool {
+spec fn Gallery.counts_as_playing(self, kiosk: KioskId, id: ChapterId) -> Bool {
   require kiosk < @nodes.size
 
   node = @nodes[kiosk]
@@ -37,7 +37,7 @@ spec fn Gallery.is_showing(self, kiosk: KioskId, id: ChapterId) -> Bool {
 // That holds of every screen that a new visitor could walk up to.
 spec fn Gallery.is_fit_to_visit(self) -> Bool {
   every kiosk, node in @nodes {
-    if @is_up[kiosk] and node.screen.session is none { @has_prerequisites_first(kiosk) }
+    if @is_up[kiosk] and node.screen.session is none { @can_offer_playlist(kiosk) }
   }
 }
 
@@ -87,8 +87,8 @@ spec fn Gallery.has_let_go(self, kiosk: KioskId, visitor: Text) -> Bool {
 }
 
 spec fn Gallery.begins_no_viewing(self, before: Gallery) -> Bool {
-  @crowd.viewings.size == before.crowd.viewings.size and every kiosk, slot in @crowd.viewings {
-    slot is none or identical(slot, before.crowd.viewings[kiosk])
+  @crowd.viewings.size == before.crowd.viewings.size and every kiosk, viewing in @crowd.viewings {
+    viewing is none or identical(viewing, before.crowd.viewings[kiosk])
   }
 }
 
@@ -113,24 +113,24 @@ spec fn actions_at(events: [Event], time: Time) -> [Action] {
 
 spec fn board_of(nodes: [Node]) -> Board { nodes.map(node => node.screen.playing) }
 
-// A chapter that's promised beyond now has prerequisites that are too, so they're still showing.
+// A chapter that's promised beyond now has prerequisites that are too, so they're still playing.
 proof fn promises_put_prerequisites_first(gallery: Gallery) {
   claim every kiosk, node in gallery.nodes {
-    if node.is_current(gallery.now) { gallery.has_prerequisites_first(kiosk) }
+    if node.is_current(gallery.now) { gallery.can_offer_playlist(kiosk) }
   }
 
   spec board = board_of(gallery.nodes)
   prove every kiosk, playing in board {
-    every slot in playing {
-      if slot.until > gallery.now { gallery.is_showing(kiosk, slot.chapter) }
+    every promise in playing {
+      if promise.until > gallery.now { gallery.counts_as_playing(kiosk, promise.chapter) }
     }
   }
 
   prove every kiosk, node in gallery.nodes {
-    if node.is_current(gallery.now) { gallery.has_prerequisites_first(kiosk) }
+    if node.is_current(gallery.now) { gallery.can_offer_playlist(kiosk) }
   } by {
-    prove every at, slot in board[kiosk] {
-      is_backed(gallery.museum.value, kiosk, slot, board[kiosk][..at], board)
+    prove every at, promise in board[kiosk] {
+      is_backed(gallery.museum.value, kiosk, promise, board[kiosk][..at], board)
     }
   }
 }

@@ -71,7 +71,7 @@ fn Gallery.tick(edit self, kiosk: KioskId) {
 fn Gallery.update_screen(edit self, kiosk: KioskId) {
   proved require kiosk < @nodes.size, @is_up[kiosk]
   claim @nodes[kiosk].screen.session is not none
-    or (@nodes[kiosk].is_current(@now) and @has_prerequisites_first(kiosk))
+    or (@nodes[kiosk].is_current(@now) and @can_offer_playlist(kiosk))
   claim @nodes[kiosk].screen.session == (old @nodes)[kiosk].screen.session
   claim @is_up == old @is_up and identical(@crowd, old @crowd)
   claim every other, node in @nodes { other == kiosk or identical(node, (old @nodes)[other]) }

@@ -3,7 +3,7 @@ part of gallery
 
 fn Gallery.visit(edit self, kiosk: KioskId, visitor: Str) -> Happening {
   require kiosk < @nodes.size
-  claim result is :turned_away(..) or @has_prerequisites_first(kiosk)
+  claim result is :turned_away(..) or @can_offer_playlist(kiosk)
   claim @bears_out(result)
 
   if not @is_up[kiosk] { return :turned_away(kiosk, visitor) }

@@ -19,7 +19,7 @@ fn Gallery.serve_queue(edit self, kiosk: KioskId) {
 
 fn Gallery.take_turn(edit self, kiosk: KioskId) {
   proved require kiosk < @nodes.size, @is_up[kiosk], @nodes[kiosk].screen.session is none
-  claim @has_prerequisites_first(kiosk) and @is_up == old @is_up
+  claim @can_offer_playlist(kiosk) and @is_up == old @is_up
   claim every other, node in @nodes { other == kiosk or identical(node, (old @nodes)[other]) }
 
   // The showing is from what's on the screen, and the walker's session lasts to its end.
