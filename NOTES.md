@@ -24,8 +24,8 @@
 10. With no fault or loss and the default timing, every walker watches their route's whole story,
     once and in order.
 11. Watching an optional chapter never gets a required one held back as "too late".
-12. Once a working kiosk has been reset, nobody waits there for a visitor who has gone, and no walker
-    has lost their place in a queue or anything that they've watched.
+12. Once a working kiosk has been reset, nobody waits there for a visitor who has gone, and no
+    walker has lost their place in a queue or anything that they've watched.
 
 ## Other rules
 

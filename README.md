@@ -1,28 +1,65 @@
 # Gallery Story Reshuffle
 
-A museum tells one story across kiosks. When a screen dies, the survivors take over its chapters,
-shift others along and drop the least important, keeping the order in which visitors meet them on
-every route. This command simulates that through crashes and lost messages, shows the resulting
-tour, explains each chapter that it had to omit, and follows visitors as they walk.
+A museum tells one story across kiosks, and a broken screen shouldn't remove the chapter that
+explains the next room. So when a screen dies, the other kiosks take over its chapters, shift others
+along and drop the least important, keeping the story in order on every route. This command
+simulates that, so that a curator can see what a fault would cost. It shows the resulting tour,
+explains each chapter that it had to omit, and can follow visitors as they walk.
+
+## An example
+[examples/harbor.json](examples/harbor.json) is a museum with six kiosks and two routes. These
+commands build the program, and crash the kiosk named `exit` five seconds after opening:
 
     stet build
+    echo '5 crash exit' | tmp/main examples/harbor.json - -q
+
+The second one prints this:
+
+    Tour at 24s
+      Route sea
+        lobby        90/120s  welcome, old-maps
+        quay        110/120s  founding, herring
+        boathouse   105/150s  fleet, shanties
+        lighthouse  120/120s  storm, rebuilding (from exit)
+        exit            down
+      Route town
+        lobby        90/120s  welcome, old-maps
+        quay        110/120s  founding, herring
+        market      100/120s  auction, recipes
+        lighthouse  120/120s  storm, rebuilding (from exit)
+        exit            down
+
+    Omitted
+      credits (optional, importance 1, 20s) from sea, town
+        No layout has a place for it beside the chapters that rank higher.
+        - lobby, boathouse: if it were here, route sea reaches credits before rebuilding
+        - quay: too full; if it were here, route sea reaches credits before rebuilding
+        - market: if it were here, route town reaches credits before rebuilding
+        - lighthouse: too full
+        - exit: down
+
+Each row of the tour gives a kiosk, the seconds that it uses and is allowed, and its chapters. The
+lighthouse has taken over `rebuilding`, which fills it. The optional `credits` are omitted, since
+any other kiosk would play them too early.
+
+## Running it
+    tmp/main MUSEUM [SCRIPT] [options]
+
+The museum is a JSON file, and the script lists what happens to it. A script of `-` is read from
+standard input, and with none you get the opening tour. The report begins with a timeline of what
+the kiosks did, unless you pass `-q`. `--help` lists all the options. Here are three more runs to
+try, and [examples/bad-day.out](examples/bad-day.out) is what the first one prints:
+
     tmp/main examples/harbor.json examples/bad-day.txt
     echo '5 crash lighthouse' | tmp/main examples/harbor.json - --loss 50 --seed 7
     printf '0 walk sea ann\n100 crash quay\n' | tmp/main examples/harbor.json - -q --stride 100
 
-[examples/bad-day.out](examples/bad-day.out) is what the first run prints. `--help` lists the
-options. It exits with 0, or 1 if the tour lacks a required chapter, 2 for bad input and 3 for lost
-output.
-
-A run goes on to `--until`, or else until the script and the walkers have finished. If 1% to 99% of
-messages are then being lost, it goes on to at least ten times `--silence` after that share was last
-set, or an hour after if that's sooner. `--loss` sets it at second 0. Then it goes on until the
-kiosks settle or an hour passes. A later blackout can still be missed, so try a lossy network with a
-long `--until` too. The kiosks have settled when each working one knows what's really in reach, and
-is playing its part of the plan for that.
+The command exits with 1 if the tour lacks a required chapter, 2 if the input is bad and 3 if the
+output couldn't be written. Otherwise it exits with 0.
 
 ## The museum
-A JSON file such as [examples/harbor.json](examples/harbor.json), with three lists:
+The museum's file has three lists. The kiosks that play a chapter at opening are its homes, and the
+chapters that a route passes at opening are its own. Defaults are in parentheses.
 
 | List | Fields |
 |-|-|
@@ -39,15 +76,36 @@ or `archive`, the store that has every chapter's content.
 | `5 crash NODE`, `9 restart NODE` | It stops, and comes back with only what's on its disk |
 | `5 cut NODE...`, `9 heal` | These nodes can reach only each other, until the network heals |
 | `5 loss PERCENT` | This share of messages is lost from now on |
-| `5 visit KIOSK VISITOR`, `9 leave KIOSK VISITOR` | A visitor's session |
+| `5 visit KIOSK VISITOR`, `9 leave KIOSK VISITOR` | A visitor begins or ends a session. They get the kiosk's whole playlist, and aren't followed from one kiosk to the next |
 | `9 reset KIOSK` | An attendant frees a stuck screen, whose visitor left while it was down. The session ends as if they had left now. It does nothing to a kiosk that's down or free, or whose visitor is still there |
 | `5 walk ROUTE VISITOR` | A walker sets out. No other line may have a visitor of that name |
 
+## The omissions
+Each route tries to keep its own chapters, and the report explains each one that it loses, even a
+required one. Required chapters rank highest, then the more important, and then the earlier in the
+story. Plans are compared by the rank of what they keep, and not by how many entries the report
+lists.
+
+If a chapter can be kept on only some of its routes, those listed first win. So where an earlier
+route had it at opening and still meets it, "No layout has a place for it" and "The network is
+split" end with "while routes listed earlier keep it". Listing the routes in another order may help.
+
+Under an omitted chapter, each kiosk's line gives all that's in the way there, and kiosks with the
+same text share a line:
+
+    - exit: no touch; too full; if it were here, route town reaches storm before auction
+
+First comes each missing piece of equipment, in the order of the chapter's `needs`, and then time.
+Last is at most one rule about a route: a missing prerequisite before broken order, and the first
+listed route. Broken order names the chapter's neighbor in the story, among the route's own chapters
+that it still meets: the one before if the kiosk is too early, and the one after if it's too late.
+
 ## The walkers
-A walker reaches the first stop as they set out, and each next one `--stride` seconds (20) after
-leaving the last. They pass a kiosk that's down. At one in use they queue, by arrival and then by
-who set out first. In each second the script's other events come first, then walkers leave, and then
-others take their turns. If a kiosk crashes, its walker and its queue walk on at once.
+A walker is a visitor who is followed along a route. They reach the first stop as they set out, and
+each next one `--stride` seconds (20) after leaving the last. They pass a kiosk that's down. At one
+in use they queue, by arrival and then by who set out first. In each second the script's events come
+first, then walkers leave, and then others take their turns. If a kiosk crashes, its walker and its
+queue walk on at once.
 
 On their turn, a showing is picked from the playlist that a `visit` would get (src/showing.stet).
 They have a session until it ends, or walk on if it's empty. They know a chapter once they've
@@ -73,26 +131,18 @@ that plays the highest-ranked chapter in full, and then the next. The report end
 | `Missed` | The route's own chapters that they finished without knowing |
 
 An optional prerequisite can be too late, like any optional chapter. If it has no recap, it then
-holds back the chapters that come after it, even required ones. To prevent that, give it a recap or
+holds back the chapters that depend on it, even required ones. To prevent that, give it a recap or
 make it required.
 
-## The omissions
-Required chapters rank highest, then the more important, and then the earlier in the story. Plans
-are compared by the rank of what they keep, and not by how many entries the report lists.
+## When a run ends
+With `--until`, a run stops at that second. Otherwise it goes on until the script and the walkers
+have finished, and then until the kiosks settle or an hour passes. They have settled when each
+working one knows what's really in reach, and is playing its part of the plan for that.
 
-If a chapter can be kept on only some of its routes, those listed first win. So where an earlier
-route had it at opening and still meets it, "No layout has a place for it" and "The network is
-split" end with "while routes listed earlier keep it". Listing the routes in another order may help.
-
-Under an omitted chapter, each kiosk's line gives all that's in the way there, and kiosks with the
-same text share a line:
-
-    - exit: no touch; too full; if it were here, route town reaches storm before auction
-
-First comes each missing piece of equipment, in the order of the chapter's `needs`, and then time.
-Last is at most one rule about a route: a missing prerequisite before broken order, and the first
-listed route. Broken order names the chapter's neighbor in the story, among the route's own chapters
-that it still meets: the one before if the kiosk is too early, and the one after if it's too late.
+A lossy network needs time to show its effect. So if 1% to 99% of messages are being lost when the
+script and the walkers finish, the run first goes on to ten times `--silence` after that share was
+last set, or an hour after if that's sooner. `--loss` sets it at second 0. A later blackout can
+still be missed, so try a lossy network with a long `--until` too.
 
 ## How it works
 There's no leader, so even one survivor can act. Kiosks gossip each second, and once the survivors
@@ -105,26 +155,33 @@ reshuffle, or when messages are lost.
 The search is limited by counting dead ends, so every kiosk stops at the same point. Each search may
 meet 2,000. It asks to keep many chapters at once, and fewer if that fails. A chapter that's still
 in doubt when it's asked for alone gets a second search. Those share a reserve of 20,000 more dead
-ends for the plan, on which the higher ranked draw first. The report says if the effort ran out on
-keeping a chapter, but not if it ran out on leaving one at home or finding it a nearer place. Either
-way, a last pass moves any copy that fits a nearer kiosk as things stand (src/moves.stet).
+ends for the plan, on which the higher ranked draw first (src/effort.stet). The report says if the
+effort ran out on keeping a chapter, but not if it ran out on leaving one at home or finding it a
+nearer place. Either way, a last pass moves any copy that fits a nearer kiosk as things stand
+(src/moves.stet).
 
 ## How long it takes
-A run plans once for each situation that the kiosks agree on. These times are for a crash near the
-entrance, with three chapters on each kiosk and little time to spare. They vary by a factor of two
-on a busy machine. Each hall is followed by a choice of two wings, with a route for every way
-through, and each room's first chapter comes after the last room's.
+A run plans once for each situation that the kiosks agree on. Each time below is for the one crash
+in its row, and **another crash in the same museum can be far slower**. The two rows for halls of 20
+differ only in whether the first kiosk dies, or the second. Times also vary by a factor of two on a
+busy machine.
 
-| Museum | Kiosks | Routes | Seconds |
-|-|-:|-:|-:|
-| One line | 100 | 1 | under 1 |
-| 5 halls of 4, with wings of 2 | 40 | 32 | 1 |
-| 8 halls of 1, with wings of 2 | 40 | 256 | 6 |
-| 10 halls of 1, with wings of 2 | 50 | 1,024 | 45, and 2 GB of memory |
-| 2 halls of 30, with wings of 10 | 100 | 4 | 3 |
-| 4 halls of 15, with wings of 5 | 100 | 16 | 10 |
-| 2 halls of 20, with wings of 15 | 100 | 4 | 8 |
-| 2 halls of 10, with wings of 20 | 100 | 4 | 240, and the search gives up on 76 chapters |
+The functions in test/large.py build these museums. Their kiosks are numbered from `k0` at the
+entrance, and each has three chapters and little time to spare. Each hall is followed by a choice of
+two wings, with a route for every way through, and each room's first chapter comes after the last
+room's.
+
+| Museum | Kiosks | Routes | Script | Seconds |
+|-|-:|-:|-|-|
+| One line | 100 | 1 | `5 crash k1` | under 1 |
+| 5 halls of 4, with wings of 2 | 40 | 32 | `5 crash k1` | 1 |
+| 8 halls of 1, with wings of 2 | 40 | 256 | `5 crash k1` | 6 |
+| 10 halls of 1, with wings of 2 | 50 | 1,024 | `5 crash k1` | 50, and 2 GB of memory |
+| 2 halls of 30, with wings of 10 | 100 | 4 | `5 crash k1` | 3 |
+| 4 halls of 15, with wings of 5 | 100 | 16 | `5 crash k1` | 9 |
+| 2 halls of 20, with wings of 15 | 100 | 4 | `5 crash k0` | 5 to 7 |
+| 2 halls of 20, with wings of 15 | 100 | 4 | `5 crash k1` | 86, and the search gives up on 58 chapters |
+| 2 halls of 10, with wings of 20 | 100 | 4 | `5 crash k0` | 220, and the search gives up on 76 chapters |
 
 So two kinds of museum are slower. One has hundreds of routes, since the work grows with routes
 times stops times chapters. The other has long wings whose chains of prerequisites have to be packed
@@ -134,10 +191,12 @@ minutes.
 Every second is simulated, so 20,000 walkers, who queue for 25 days in the harbor, take 10 to 20
 seconds.
 
-## What's proved, and what's tested
-**Proved,** for any museum, script and pattern of lost, late or repeated messages
+## What's proved
+The rules below are proved for any museum, any script and any pattern of lost, late or repeated
+messages. `stet prove` checks the proofs. They say nothing of a run that panics or never ends, and
+they're about the simulation, in which the nodes share one clock and a crash never damages a disk.
 
-Layouts
+### Layouts
 - No layout can exist in which a route reaches a chapter before its prerequisites or meets its own
   chapters out of order, or in which a kiosk lacks the time or equipment for its chapters. The
   planner's search isn't proved: these rules are checked on every plan, and what's proved is that
@@ -150,7 +209,7 @@ Layouts
   where it is, without breaking a rule or costing a route one of its own chapters. The last pass
   that sees to this never does either. Counting the stops from the home that lost it is only tested.
 
-Screens
+### Screens
 - A screen plays its chapters in story order. It never holds more than its allowed seconds, or a
   chapter whose equipment or content it lacks, even partway through a reshuffle. A kiosk adopts a
   layout only once it has the content for its part.
@@ -164,7 +223,7 @@ Screens
   at most `--silence`, plus an allowance for each kiosk: a quarter of `--silence` (rounded up), or
   `--delay` if that's longer.
 
-Sessions
+### Sessions
 - A working kiosk accepts a `visit` whenever its screen is free and has something on it. The
   screen's chapters don't change during the session.
 - Only the visitor's leaving, a reset after they've gone or the timeout ends a session. For a
@@ -173,7 +232,7 @@ Sessions
   ends. A reset frees it if the kiosk is working. No reset changes a walker, a queue or which nodes
   are up.
 
-Walkers
+### Walkers
 - A walker is never shown a chapter in full before they've watched each prerequisite or its recap.
   A chapter or recap counts as watched only if it had time to finish before they left.
 - A showing is in story order and fits its kiosk's seconds, and all but its recaps are on that
@@ -184,7 +243,7 @@ Walkers
 - Only their kiosk's crash takes a walker away before their showing ends, and their session doesn't
   time out before then. That no `leave` line can name a walker is only tested.
 
-The report
+### The report
 - A chapter is listed as omitted from a route just when the route had it at opening and none of its
   working screens is playing it.
 - Once the kiosks have settled, an omission's reason is that the search gave up just when the plan
@@ -196,40 +255,38 @@ The report
 - When the kiosks count as settled, each working one is playing its part of the layout that it
   adopted, and isn't planning another.
 
-The proofs say nothing of a run that panics or never ends. They're about the simulation, in which
-the nodes share one clock and a crash never damages a disk.
+## What's only tested
+`stet test --scripts` runs the tests. They check the following on examples and on drawn cases.
 
-**Only tested**
-- That things happen when they're due: each line of the script is carried out, a crash sends its
-  walker on, and a session times out. The proofs say what an event does if it happens.
-- That the screens play anything at all after a fault, since dark ones would meet most of the rules
+- Things happen when they're due: each line of the script is carried out, a crash sends its walker
+  on, and a session times out. The proofs only say what an event does if it happens.
+- The screens play again after a fault, which matters because dark ones would meet most of the rules
   above. After random crashes, cuts, loss and visitors in museums of up to 14 kiosks, the kiosks
   settle on the plan for those that really work. In smaller ones, so does each side of a lasting
   split, and the opening layout returns with the last kiosk. Scripts run museums of up to 100.
-- That a layout is planned only for a situation that all of its kiosks have seen, and that the
-  kiosks count as settled only on the plan for what's really in reach.
-- That no layout keeps higher-ranked chapters than the plan, and that chapters stay at home if they
-  can and otherwise move as little as they can, even where that takes moving several copies at once,
-  by trying all layouts of small museums. There, a search that's cut short loses a chapter to lower
-  ranked ones only if the plan records that it gave up. Lines of 80 kiosks keep just what an exact
-  answer does.
-- That branching museums are planned for in seconds, without the search giving up, for four of the
-  shapes above and for drawn ones of 50 kiosks.
-- That a promise lasts 24 seconds in the example, and that with no fault or loss, no screen changes
-  as long as `--silence` is at least `--delay`.
-- That a walker is shown anything, since empty showings would meet the rules above. The showing and
-  the reasons for holding chapters back are compared with trying every set of chapters. With no
-  fault or loss and the default timing, each walker watches their route's whole story, once and in
-  order.
-- When walkers arrive, queue and leave, against a plain model, through random faults, visitors and
+- A layout is planned only for a situation that all of its kiosks have seen, and the kiosks count as
+  settled only on the plan for what's really in reach.
+- No layout keeps higher-ranked chapters than the plan. Chapters stay at home if they can and
+  otherwise move as little as they can, even where that takes moving several copies at once. The
+  tests try all layouts of small museums for this. There, a search that's cut short loses a chapter
+  to lower ranked ones only if the plan records that it gave up. Lines of 80 kiosks keep just what
+  an exact answer does.
+- Branching museums are planned for in seconds, without the search giving up, in four rows of the
+  table above and after drawn crashes in museums of about 50 kiosks.
+- A promise lasts 24 seconds in the harbor. With no fault or loss, no screen changes as long as
+  `--silence` is at least `--delay`.
+- A walker gets the best showing, which matters because an empty one would meet the rules above. The
+  showing and the reasons for holding chapters back are compared with trying every set of chapters.
+  With no fault or loss and the default timing, each walker watches their route's whole story, once
+  and in order.
+- Walkers arrive, queue and leave when a plain model does, through random faults, visitors and
   resets. That includes the next walker's having their turn in the second of a reset.
-- That a run goes on after a reset exactly as it would if the visitor had left then, and that one
-  that does nothing changes nothing.
-- When a run ends, against one that's stepped by hand, for drawn losses and silence limits.
-- That when the timeline says an event had no effect, as in "already running", "dark or in use" or
+- A run goes on after a reset exactly as it would if the visitor had left then, and a reset that
+  does nothing changes nothing.
+- A run ends when one that's stepped by hand does, for drawn losses and silence limits.
+- When the timeline says that an event had no effect, as in "already running", "dark or in use" or
   "did nothing", it really had none.
-- That "No layout has a place for it" is true as it's worded, by trying all layouts of small
-  museums.
-- The other reasons that are given for an omission, the other things that a kiosk's line can say,
-  the order of its obstacles, and which route and chapter they name.
-- Reading the files and options, printing the report, and the exit code.
+- "No layout has a place for it" is true as it's worded, among all the layouts of small museums.
+- The report gives the right words for an omission's other reasons and for a kiosk's other states.
+  It lists obstacles in order, and names the right route and chapter.
+- The files and options are read, the report is printed and the exit code is set as described above.

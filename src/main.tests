@@ -53,6 +53,14 @@ test "the example prints its timeline, tour and omissions" {
   })
 }
 
+const readme: [u8] = embed "../README.md"
+
+test "the README's first example prints what it shows" {
+  report = report_on(harbor_json, "-q", "5 crash exit\n")
+  indented = report.lines().map(line => if line.is_empty() { "" } else { "    {line}" })
+  expect readme.contains("\n\n{indented.join("\n")}\n\n")
+}
+
 test "with no script, shows the opening tour" {
   with_tool(() => {
     run = run_command("harbor.json")
